@@ -1,0 +1,3 @@
+# Modular Railway Hall Plan
+
+An HTTP service in which a model railway society plans a layout from its members' modules.

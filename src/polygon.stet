@@ -1,0 +1,41 @@
+// Outlines as people measure them, in whole millimeters. Everything here is exact.
+import json { Json }
+
+// A kilometer either way is more than any hall.
+pub type Millimeters = Int where -1_000_000 <= it <= 1_000_000
+
+pub data Point is Json { x: Millimeters, y: Millimeters }
+
+// The corners in order, either way round.
+pub type Polygon = List<Point>
+  where 3 <= it.size <= 32 and is_simple(it), "needs 3 to 32 corners, and mustn't touch itself"
+
+// Positive if the way from a through b to c turns left, negative if right, and 0 on one line.
+fn turn(a: Point, b: Point, c: Point) -> Int {
+  (b.x - a.x) * (c.y - a.y) - (b.y - a.y) * (c.x - a.x)
+}
+
+fn Point.is_on_side(self, a: Point, b: Point) -> Bool {
+  turn(a, b, self) == 0
+    and min(a.x, b.x) <= @x <= max(a.x, b.x)
+    and min(a.y, b.y) <= @y <= max(a.y, b.y)
+}
+
+// Whether the line through a and b has c on one side and d on the other.
+fn separates(a: Point, b: Point, c: Point, d: Point) -> Bool {
+  turn(a, b, c).sign() * turn(a, b, d).sign() < 0
+}
+
+fn is_simple(corners: [Point]) -> Bool {
+  for i, a in corners {
+    next = (i + 1) % corners.size
+    b = corners[next]
+    for j, c in corners {
+      d = corners[(j + 1) % corners.size]
+      if j != i and j != next and c.is_on_side(a, b) { return false }
+      if separates(a, b, c, d) and separates(c, d, a, b) { return false }
+    }
+  }
+
+  true
+}

@@ -1,0 +1,29 @@
+// These tests break each rule in `State.rules` on purpose. The routes never do, so nothing else
+// would notice if a rule were weakened.
+import ./samples { straight }
+
+fn put_module(edit state: State, id: Str, owner: Str) {
+  state.modules.put(id, OwnedModule { owner, module: straight() })
+}
+
+// Whether the rules let this member make this edit, to a State in which Ann owns the module "m".
+fn is_allowed(member: Str, make_edit: fn(edit State)) -> Bool {
+  var before = State {}
+  put_module(edit before, "m", "ann")
+  var after = copy before, tx = saved_state.fake_tx(member, Moment.epoch())
+  make_edit(edit after)
+  saved_state.run_rules(before, after, edit tx)
+  tx.broken_rule is none
+}
+
+test "only its owner changes a module" {
+  expect is_allowed("ann", state => state.modules.remove("m"))
+  expect not is_allowed("bo", state => state.modules.remove("m"))
+  expect not is_allowed("bo", state => put_module(edit state, "m", "bo"))
+  expect not is_allowed("bo", state => put_module(edit state, "new", "ann"))
+}
+
+test "a member has at most 1,000 modules" {
+  expect is_allowed("bo", state => for i in 0..1_000 { put_module(edit state, "{i}", "bo") })
+  expect not is_allowed("bo", state => for i in 0..1_001 { put_module(edit state, "{i}", "bo") })
+}
