@@ -1,12 +1,18 @@
 // These tests run the real server on a simulated network, disk and clock.
 import json
+import tasks
 import server/scenarios { TestClient, anonymous, as_user }
+import ./modules { Module }
 import ./samples { straight }
 
 fn with_server(scenario: fn()) { scenarios.run(main, scenario) }
 
 fn sign_up(name: Str) -> TestClient {
   as_user(name).with_login(anonymous().post("/join", "name={name}&password={name}+password", :form))
+}
+
+fn register(owner: TestClient, module: Module) -> Text {
+  owner.post("/modules", json.encode(module)).text_at("id")
 }
 
 test "a member registers a module, if its measurements make sense" with scenarios {
@@ -17,5 +23,30 @@ test "a member registers a module, if its measurements make sense" with scenario
 
     flat = ann.post("/modules", body.replace("-200", "200"))
     expect flat.status() == 400 and flat.text_at("field") == "outline"
+  })
+}
+
+test "only its owner sees, corrects or deletes a module" with scenarios {
+  with_server(() => {
+    (ann, bo) = (sign_up("ann"), sign_up("bo"))
+    (path, longer) = ("/modules/{register(ann, straight())}", json.encode(straight(1200)))
+    for reply in [bo.get(path), bo.put(path, longer), bo.patch(path, longer), bo.delete(path)] {
+      expect reply.status() == 404
+    }
+
+    expect bo.get("/modules").int_at("modules.size") == 0
+    expect ann.put(path, longer).status() == 200
+    expect ann.get("/modules").int_at("modules.0.module.ends.b.x") == 1200
+    expect ann.delete(path).status() == 204 and ann.get(path).status() == 404
+  })
+}
+
+test "two corrections at once are both kept" with scenarios {
+  with_server(() => {
+    ann = sign_up("ann")
+    path = "/modules/{register(ann, straight())}"
+    patches = [`{"ends":{"b":{"x":1003}}}`, `{"ends":{"b":{"y":-2}}}`]
+    _ = simulate(only: [], () => tasks.map_index(2, i => ann.patch(path, patches[i])))
+    expect ann.get(path).json_at("module.ends.b") == `{"x":1003,"y":-2,"heading":0.000}`
   })
 }

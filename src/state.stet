@@ -1,6 +1,8 @@
 // The stored data, and the rules that every change to it follows.
 part access
 
+import error
+import server/http { SignedIn }
 import server/saved_state { Tx }
 import server/store
 import ./modules { Module }
