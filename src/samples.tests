@@ -1,6 +1,7 @@
 // Shapes and modules that the tests share.
 import ./modules { Angle, Label, Module, Position, Track }
 import ./polygon { Millimeters, Point }
+import ./railway { End, Joint, Railway }
 
 pub fn points(pairs: [(Int, Int)]) -> List<Point> { pairs.map(((x, y)) => Point { x, y }) }
 
@@ -17,4 +18,25 @@ pub fn straight(length: Int = 1000) -> Module {
     ends: Map.of_pairs([("a", at(0, 0, 180)), ("b", at(length, 0, 0))]),
     tracks: [Track { from: "a", to: "b" }],
   }
+}
+
+// Reads a name such as "1.b", which is end b of module 1.
+pub fn end(name: Str) -> End {
+  (module, label) = name.cut('.')
+  End { module, end: label else panic("an end's name has a dot") }
+}
+
+// Reads "1.b-2.a", or "1.b|2.a" for an insulated joint.
+pub fn joint(text: Str) -> Joint {
+  insulated = text.has('|')
+  (from, to) = text.cut(if insulated { '|' } else { '-' })
+  Joint { from: end(from), to: end(to else panic("a joint has two ends")), insulated }
+}
+
+// The modules' ids are "0", "1" and so on.
+pub fn railway_of(modules: [Module], joints: Str) -> Railway {
+  var railway = Railway()
+  for index, module in modules { railway.put("{index}", module) }
+  for text in joints.words() { railway.connect(joint(text)) }
+  railway
 }
