@@ -20,6 +20,34 @@ pub fn straight(length: Int = 1000) -> Module {
   }
 }
 
+// A quarter circle with a radius of a meter, which turns left from a to b.
+pub fn curve() -> Module {
+  Module {
+    ..straight(),
+    name: "Curve",
+    outline: points([
+      (0, -200),
+      (500, -200),
+      (1200, 500),
+      (1200, 1000),
+      (800, 1000),
+      (560, 440),
+      (0, 200),
+    ]),
+    ends: Map.of_pairs([("a", at(0, 0, 180)), ("b", at(1000, 1000, 90))]),
+  }
+}
+
+// The same curve from a to c, and a straight from a to b.
+pub fn turnout() -> Module {
+  Module {
+    name: "Turnout",
+    outline: points([(0, -200), (2000, -200), (2000, 200), (1200, 1000), (800, 1000), (0, 200)]),
+    ends: Map.of_pairs([("a", at(0, 0, 180)), ("b", at(2000, 0, 0)), ("c", at(1000, 1000, 90))]),
+    tracks: [Track { from: "a", to: "b" }, Track { from: "a", to: "c" }],
+  }
+}
+
 // Reads a name such as "1.b", which is end b of module 1.
 pub fn end(name: Str) -> End {
   (module, label) = name.cut('.')
