@@ -1,7 +1,7 @@
 // Which modules a layout has, and how their ends are joined. Nothing here knows where they stand.
 import json { Json }
 import server/store
-import ./modules { Label, Module }
+import ./modules { Label, Module, Position }
 import ./refusal { Refusal }
 
 pub const max_modules = 500
@@ -13,6 +13,12 @@ pub data End is Json { module: Text, end: Label }
 pub data Joint is Json { from: End, to: End, insulated: Bool = false }
 
 pub fn Joint.has(self, end: End) -> Bool { @from == end or @to == end }
+
+pub fn Joint.partner_of(self, end: End) -> End {
+  require @has(end)
+
+  if @from == end { @to } else { @from }
+}
 
 pub type Railway {
   pub readonly modules: Map<Text, Module> = Map(),  // by id, so none can appear twice
@@ -42,6 +48,9 @@ fn has_end(modules: Map<Text, Module>, end: End) -> Bool {
 pub fn Railway.new() -> Railway { Railway {} }
 
 pub fn Railway.joint_at(self, end: End) -> Joint? { @joints.first_where(joint => joint.has(end)) }
+
+// Where an end is on its own module.
+pub fn Railway.position_of(self, end: End) -> Position { @modules[end.module].ends[end.end] }
 
 // Adds a module, or gives it new measurements.
 pub fn Railway.put(edit self, id: Str, module: Module) {

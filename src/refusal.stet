@@ -1,6 +1,8 @@
 // Why a change to a layout can't be made. A case's name is the code that the client gets.
 pub table Refusal | message: Literal {
   layout_full     | "The layout has no room for another module."
+  no_such_module  | "The layout has no such module."
+  not_in_hall     | "That module isn't in the hall."
   no_such_end     | "The layout has no such end."
   same_end        | "An end can't be joined to itself."
   end_in_use      | "An end is joined, and has to be disconnected first."

@@ -1,5 +1,7 @@
 // Shapes and modules that the tests share.
 import ./modules { Angle, Label, Module, Position, Track }
+import ./plan { Plan }
+import ./pose { Pose, whole_millimeters }
 import ./polygon { Millimeters, Point }
 import ./railway { End, Joint, Railway }
 
@@ -67,4 +69,23 @@ pub fn railway_of(modules: [Module], joints: Str) -> Railway {
   for index, module in modules { railway.put("{index}", module) }
   for text in joints.words() { railway.connect(joint(text)) }
   railway
+}
+
+// The same, with module 0 in the hall at (5000, 5000), facing along the x axis.
+pub fn plan_of(modules: [Module], joints: Str) -> Plan {
+  var plan = Plan()
+  for index, module in modules { plan.put("{index}", module) }
+  plan.place("0", Pose.of(at(5000, 5000, 0)))
+  for text in joints.words() { plan.connect(joint(text)) }
+  plan
+}
+
+pub fn circle() -> Plan {
+  plan_of(List.filled(4, curve()), "0.b-1.a 1.b-2.a 2.b-3.a 3.b-0.a")
+}
+
+// Where a module stands, or none if it's spare.
+pub fn spot(plan: Plan, id: Str) -> Position? {
+  pose = try plan.poses().get(id)
+  at(whole_millimeters(pose.at.x), whole_millimeters(pose.at.y), pose.heading)
 }

@@ -1,0 +1,112 @@
+// A railway, and where it stands.
+//
+// A section is a group of modules that are joined together. One that's in the hall has a single
+// anchor, which is a module whose pose is stored, and every other pose follows from the joints. A
+// section with no anchor is spare.
+import server/store
+import ./forest { Visit }
+import ./modules { Degrees, Module }
+import ./pose { Pose }
+import ./railway { End, Joint, Railway }
+import ./refusal { Refusal }
+
+pub type Plan { pub readonly railway: Railway, anchors: Map<Text, Pose> = Map() }
+pub Plan is store.Row
+
+pub fn Plan.new() -> Plan { Plan { railway: Railway() } }
+
+// The modules of the sections that have these modules.
+fn Plan.sections_of(self, ids: [Text]) -> Map<Text, Visit<Text>> {
+  forest.span(ids, @railway.joints.map(joint => (joint.from.module, joint.to.module)))
+}
+
+// The modules in the hall. Each anchor begins its section, and any other module comes after one
+// that it's joined to.
+pub fn Plan.poses(self) -> Map<Text, Pose> {
+  var poses = Map<Text, Pose>()
+  for id, visit in @sections_of(@anchors.keys()) {
+    poses[id] = if visit.via is some((neighbor, index)) {
+      joint = @railway.joints[index]
+      own = if joint.from.module == id { joint.from } else { joint.to }
+      poses[neighbor].end(@railway.position_of(joint.partner_of(own)))
+        .met_by(@railway.position_of(own))
+    } else {
+      @anchors[id]
+    }
+  }
+
+  poses
+}
+
+// The joints in the hall that no pose was derived from. Each is the newest of a loop, and is where
+// any error in that loop shows.
+pub fn Plan.closing_joints(self) -> List<Joint> {
+  visits = @sections_of(@anchors.keys())
+  used = Set.of(visits.filter_map((_, visit) => visit.via.map(via => via.1)))
+  var closing = List<Joint>()
+  for index, joint in @railway.joints {
+    if visits.has(joint.from.module) and not used.has(index) { closing.push(joint) }
+  }
+
+  closing
+}
+
+// Anchors each section at the first of these that's in it. A section with none becomes spare.
+fn Plan.anchor_at(edit self, candidates: [(Text, Pose)]) {
+  visits = @sections_of(candidates.map(((id, _)) => id))
+  @anchors = Map()
+  for (id, pose) in candidates {
+    if @railway.modules.has(id) and not @anchors.has(visits[id].root) { @anchors[id] = pose }
+  }
+}
+
+fn Plan.standing(self) -> List<(Text, Pose)> { @poses().map((id, pose) => (id, pose)) }
+
+// A new module is spare. One that's remeasured pushes its neighbors away from the anchor.
+pub fn Plan.put(edit self, id: Str, module: Module) { @railway.put(id, module) }
+
+// The sections that are left behind stay where they stood.
+pub fn Plan.withdraw(edit self, ids: [Text]) {
+  standing = @standing()
+  @railway.withdraw(ids)
+  @anchor_at(standing)
+}
+
+// The section of `from` moves to meet `to`, unless only `from` is in the hall.
+pub fn Plan.connect(edit self, joint: Joint) { @connect_all([joint], still: joint.to.module) }
+
+fn Plan.connect_all(edit self, joints: [Joint], still: Text) {
+  staying = @sections_of([still])
+  for joint in joints { @railway.connect(joint) }
+  @anchor_at(@anchors.map((id, pose) => (id, pose)).sorted_by(((id, _)) => not staying.has(id)))
+}
+
+// Both sides stay where they stood.
+pub fn Plan.disconnect(edit self, a: End, b: End) {
+  standing = @standing()
+  _ = @railway.disconnect(a, b)
+  @anchor_at(standing)
+}
+
+pub fn Plan.insulate(edit self, a: End, b: End, insulated: Bool) {
+  @railway.insulate(a, b, insulated)
+}
+
+// Stands a module at this pose, and its section with it.
+pub fn Plan.place(edit self, id: Text, pose: Pose) {
+  if not @railway.modules.has(id) { fail Refusal.no_such_module }
+  @anchor_at([(id, pose)] + @standing())
+}
+
+// Turns a module's section counterclockwise, about that module's origin.
+pub fn Plan.turn(edit self, id: Text, angle: Degrees) {
+  pose = @poses().get(id) else fail Refusal.not_in_hall
+  @place(id, pose.turned(angle))
+}
+
+// Takes a module's section out of the hall, still joined.
+pub fn Plan.lift(edit self, id: Text) {
+  if not @poses().has(id) { fail Refusal.not_in_hall }
+  section = @sections_of([id])
+  @anchors.retain((anchor, _) => not section.has(anchor))
+}
