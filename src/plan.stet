@@ -3,6 +3,7 @@
 // A section is a group of modules that are joined together. One that's in the hall has a single
 // anchor, which is a module whose pose is stored, and every other pose follows from the joints. A
 // section with no anchor is spare.
+import json { Json }
 import server/store
 import ./forest { Visit }
 import ./modules { Degrees, Module }
@@ -84,7 +85,7 @@ fn Plan.connect_all(edit self, joints: [Joint], still: Text) {
 // Both sides stay where they stood.
 pub fn Plan.disconnect(edit self, a: End, b: End) {
   standing = @standing()
-  _ = @railway.disconnect(a, b)
+  @railway.disconnect(a, b)
   @anchor_at(standing)
 }
 
@@ -109,4 +110,29 @@ pub fn Plan.lift(edit self, id: Text) {
   if not @poses().has(id) { fail Refusal.not_in_hall }
   section = @sections_of([id])
   @anchors.retain((anchor, _) => not section.has(anchor))
+}
+
+// The joint at the end `from` is to be made at the end `to` instead.
+pub data Handover is Json { from: End, to: End }
+
+// Cuts a section out at these joints, and gives them to another. Each keeps its insulation. The old
+// section becomes spare, unless it takes the joints itself, which turns it end for end. The
+// neighbor at the first joint stays still.
+//
+// A failure leaves this half done, so call it on a copy.
+pub fn Plan.replace(edit self, handovers: [Handover]) {
+  require not handovers.is_empty()
+
+  standing = @standing()
+  var joints = List<Joint>()
+  for Handover { from, to } in handovers {
+    cut = @railway.joint_at(from) else fail Refusal.not_joined
+    @railway.disconnect(cut.from, cut.to)
+    joints.push(Joint { from: to, to: cut.partner_of(from), insulated: cut.insulated })
+  }
+
+  outgoing = @sections_of(handovers.map(handover => handover.from.module))
+  if joints.any(joint => outgoing.has(joint.to.module)) { fail Refusal.still_attached }
+  @anchor_at(standing.filter(((id, _)) => not outgoing.has(id)))
+  @connect_all(joints, still: joints[0].to.module)
 }

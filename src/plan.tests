@@ -45,3 +45,29 @@ test "what's left behind stays where it stood, even if the anchor goes" {
   expect plan.poses().size == 4
   for id, _ in plan.railway.modules { expect spot(plan, id) == spot(before, id) }
 }
+
+// Reads "1.a-4.a", which hands the joint at 1.a over to 4.a.
+fn handovers(text: Str) -> List<Handover> {
+  text.words().map(word => Handover { from: joint(word).from, to: joint(word).to })
+}
+
+test "a replaced section becomes spare in one piece, and the line closes up" {
+  var plan = five_straights("0.b|1.a 1.b-2.a 2.b-3.a")
+  plan.turn(each("0", "2", "3"), 0)  // It makes no difference which module is the anchor.
+  plan.replace(handovers("1.a-4.a 2.b-4.b"))
+  expect plan.railway.joints == [joint("1.b-2.a"), joint("4.a|0.b"), joint("4.b-3.a")]
+  expect plan.poses().keys() == ["0", "4", "3"]
+  expect spot(plan, "0") == at(5000, 5000, 0) and spot(plan, "3") == at(7000, 5000, 0)
+}
+
+test "a section that replaces itself is turned end for end" {
+  var plan = plan_of([straight(), curve(), straight()], "0.b-1.a 1.b-2.a")
+  plan.replace(handovers("1.a-1.b 1.b-1.a"))
+  expect spot(plan, "2") == at(7000, 4000, 270)
+}
+
+test "a section of a loop has to be cut out at both ends" {
+  var plan = circle()
+  plan.put("4", curve())
+  expect plan.replace(handovers("1.a-4.a")) fails :still_attached
+}

@@ -109,8 +109,7 @@ fn Railway.find_joint(self, a: End, b: End) -> Size {
   @joints.find_where(joint => a != b and joint.has(a) and joint.has(b)) else fail Refusal.not_joined
 }
 
-// Returns the joint that was undone.
-pub fn Railway.disconnect(edit self, a: End, b: End) -> Joint { @joints.remove(@find_joint(a, b)) }
+pub fn Railway.disconnect(edit self, a: End, b: End) { _ = @joints.remove(@find_joint(a, b)) }
 
 pub fn Railway.insulate(edit self, a: End, b: End, insulated: Bool) {
   index = @find_joint(a, b)

@@ -17,7 +17,8 @@ test "a joint is named by both of its ends, in either order" {
   var railway = line_of_five()
   expect railway.disconnect(end("1.b"), end(each("3.a", "1.b"))) fails :not_joined
   railway.insulate(end("1.b"), end("2.a"), true)
-  expect railway.disconnect(end("2.a"), end("1.b")) == joint("1.b|2.a")
+  expect railway.joint_at(end("1.b")) == joint("1.b|2.a")
+  railway.disconnect(end("2.a"), end("1.b"))
   expect railway.joint_at(end("1.b")) is none
 }
 

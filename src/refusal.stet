@@ -7,4 +7,5 @@ pub table Refusal | message: Literal {
   same_end        | "An end can't be joined to itself."
   end_in_use      | "An end is joined, and has to be disconnected first."
   not_joined      | "There's no such joint."
+  still_attached  | "The section has another joint to the rest of the railway."
 }
