@@ -39,3 +39,43 @@ fn is_simple(corners: [Point]) -> Bool {
 
   true
 }
+
+// Cuts a polygon into triangles, whose corners run counterclockwise, by clipping one ear at a time.
+pub fn triangles(polygon: Polygon) -> List<[Point; 3]> {
+  var corners: List<Point> = if double_area(polygon) > 0 {
+    copy polygon
+  } else {
+    polygon.reversed()
+  }
+
+  var found = List<[Point; 3]>()
+  while corners.size >= 3 {
+    tip = find_ear(corners)
+    found.push(triangle_at(corners, tip))
+    _ = corners.remove(tip)
+  }
+
+  found
+}
+
+// Negative if the corners run clockwise.
+fn double_area(corners: [Point]) -> Int {
+  var sum = 0
+  for i in 2..corners.size { sum += turn(corners[0], corners[i - 1], corners[i]) }
+  sum
+}
+
+fn triangle_at(corners: [Point], tip: Size) -> [Point; 3] {
+  [corners[(tip - 1).floor_mod(corners.size)], corners[tip], corners[(tip + 1) % corners.size]]
+}
+
+fn find_ear(corners: [Point]) -> Size {
+  for tip in 0..corners.size {
+    [a, b, c] = triangle_at(corners, tip)
+    if turn(a, b, c) <= 0 { continue }
+    covered = corners.count(p => turn(a, b, p) >= 0 and turn(b, c, p) >= 0 and turn(c, a, p) >= 0)
+    if covered == 3 { return tip }
+  }
+
+  panic("every simple polygon has an ear")
+}

@@ -1,0 +1,105 @@
+// The floor that something covers. Joined modules touch, and measurements are rounded, so what
+// matters isn't whether two things meet, but how far one presses into the other.
+import arrays
+import vectors { Vec2, vec2 }
+import ./polygon { Point, Polygon }
+import ./pose { Pose }
+
+type Vector = Vec2<F64>
+
+fn vector_of(point: Point) -> Vector { vec2(F64(point.x), F64(point.y)) }
+
+// The corners run counterclockwise, and `outward[i]` is the unit normal of the side after corner i.
+type Triangle { corners: [Vector; 3], outward: [Vector; 3] }
+
+fn Triangle.new(a: Vector, b: Vector, c: Vector) -> Triangle {
+  outward = arrays.map([a - b, b - c, c - a], side => side.perpendicular() / side.length())
+  Triangle { corners: [a, b, c], outward }
+}
+
+// Whether `other` reaches more than `depth` past each of this triangle's sides.
+fn Triangle.is_entered_by(self, other: Triangle, depth: F64) -> Bool {
+  every i in 0..3 {
+    other.corners.any(corner => (@corners[i] - corner).dot(@outward[i]) > depth)
+  }
+}
+
+// Whether one would have to move more than `depth` to clear the other.
+fn Triangle.overlaps(self, other: Triangle, depth: F64) -> Bool {
+  @is_entered_by(other, depth) and other.is_entered_by(self, depth)
+}
+
+fn Triangle.center(self) -> Vector { (@corners[0] + @corners[1] + @corners[2]) / 3 }
+
+// `low` and `high` are the corners of its bounding box.
+pub type Footprint { outline: List<Vector>, triangles: List<Triangle>, low: Vector, high: Vector }
+
+// With no pose, the shape is already in the hall's coordinates.
+pub fn Footprint.new(
+  shape: Polygon,
+  pose: Pose = Pose { at: Vec2.zero(), heading: 0 },
+) -> Footprint {
+  outline = shape.map(corner => pose.point(vector_of(corner)))
+  triangles = polygon.triangles(shape).map(corners => {
+    [a, b, c] = arrays.map(corners, corner => pose.point(vector_of(corner)))
+    Triangle(a, b, c)
+  })
+
+  var low = outline[0], high = outline[0]
+  for corner in outline {
+    low = low.min(corner)
+    high = high.max(corner)
+  }
+
+  Footprint { outline, triangles, low, high }
+}
+
+pub fn Footprint.overlaps(self, other: Footprint, depth: F64) -> Bool {
+  @low.x < other.high.x
+    and other.low.x < @high.x
+    and @low.y < other.high.y
+    and other.low.y < @high.y
+    and @triangles.any(mine => other.triangles.any(theirs => mine.overlaps(theirs, depth)))
+}
+
+// Whether this goes more than `depth` into or beyond a wall of the room.
+pub fn Footprint.leaves(self, room: Footprint, depth: F64) -> Bool {
+  walls = room.sides()
+
+  // A wall may run just between two triangles, and cut neither, so their centers are tried too.
+  for point in @outline + @triangles.map(triangle => triangle.center()) {
+    if not encloses(walls, point) and walls.all(wall => wall.distance_to(point) > depth) {
+      return true
+    }
+  }
+
+  walls.any(wall => {
+    flat = Triangle(wall.from, wall.from.mix(wall.to, 0.5), wall.to)
+    @triangles.any(triangle => flat.overlaps(triangle, depth))
+  })
+}
+
+type Side { from: Vector, to: Vector }
+
+fn Footprint.sides(self) -> List<Side> {
+  List.filled_by(@outline.size, i => Side {
+    from: @outline[i],
+    to: @outline[(i + 1) % @outline.size],
+  })
+}
+
+fn Side.distance_to(self, point: Vector) -> F64 {
+  along = @to - @from
+  nearest = @from + along * ((point - @from).dot(along) / along.length_squared()).clamp(0, 1)
+  (point - nearest).length()
+}
+
+// A ray from a point inside crosses the walls an odd number of times.
+fn encloses(walls: [Side], point: Vector) -> Bool {
+  crossings = walls.count((Side { from, to }) => {
+    (from.y > point.y) != (to.y > point.y)
+      and point.x < from.x + (to.x - from.x) * (point.y - from.y) / (to.y - from.y)
+  })
+
+  crossings % 2 == 1
+}
