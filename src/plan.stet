@@ -11,7 +11,7 @@ import ./pose { Pose }
 import ./railway { End, Joint, Railway }
 import ./refusal { Refusal }
 
-pub type Plan { pub readonly railway: Railway, anchors: Map<Text, Pose> = Map() }
+pub type Plan { pub readonly railway: Railway, pub readonly anchors: Map<Text, Pose> = Map() }
 pub Plan is store.Row
 
 pub fn Plan.new() -> Plan { Plan { railway: Railway() } }

@@ -4,6 +4,7 @@ import ./plan { Plan }
 import ./pose { Pose, whole_millimeters }
 import ./polygon { Millimeters, Point }
 import ./railway { End, Joint, Railway }
+import ./survey { Hall }
 
 pub fn points(pairs: [(Int, Int)]) -> List<Point> { pairs.map(((x, y)) => Point { x, y }) }
 
@@ -89,3 +90,13 @@ pub fn spot(plan: Plan, id: Str) -> Position? {
   pose = try plan.poses().get(id)
   at(whole_millimeters(pose.at.x), whole_millimeters(pose.at.y), pose.heading)
 }
+
+// Out of a turnout's straight leg, round three curves, and back in at its curved leg. It meets
+// exactly, and reverses.
+pub fn balloon_modules() -> List<Module> {
+  [turnout(), curve(), straight(), curve(), curve(), straight()]
+}
+
+pub const balloon_joints = "0.b-1.a 1.b-2.a 2.b-3.a 3.b-4.a 4.b-5.a 5.b-0.c"
+
+pub fn hall() -> Hall { Hall { walls: rectangle(0, 0, 20_000, 20_000) } }

@@ -1,0 +1,140 @@
+// All that's worked out from a plan: positions, loop closure, polarity, and what's wrong with them.
+import json { Json }
+import ./footprint { Footprint }
+import ./modules { Degrees, Label }
+import ./plan { Plan }
+import ./polygon { Polygon }
+import ./pose { Pose, whole_millimeters }
+import ./railway { End, Joint, Railway }
+import ./wiring { Wiring, has_no_uninsulated_reversing_loop }
+
+// The most that can be pulled shut where a loop closes.
+const max_gap_mm = 5
+const max_angle: Degrees = 0.5
+
+// How far things may press into each other. The first allows for rounded measurements, and the
+// second for the error that a joint may have.
+const touching_mm = 2.0
+const joined_mm = 10.0
+
+// A heap of modules has a great many overlaps and loops, so only the first of each are listed.
+const max_listed = 100
+
+pub type Obstacles = Map<Label, Polygon> where it.size <= 64, "can have at most 64 obstacles"
+pub data Hall is Json { walls: Polygon, obstacles: Obstacles = Map() }
+
+// How nearly a loop meets, at the joint that closes it.
+pub data Closure is Json { from: End, to: End, gap_mm: Int, angle: Degrees, meets: Bool }
+
+// Any one of these keeps a layout from being ready.
+pub type Problem =
+  | empty_hall
+  | separate_sections(Involved)  // one module from each
+  | outside_walls(Involved)
+  | on_obstacle(Obstructed)
+  | overlap(Involved)
+  | loop_does_not_meet(Closure)
+  | reversing_loop(ReversingLoop)
+
+pub Problem is Json { tag = :member("type") }
+
+pub data Involved { modules: List<Text> }
+pub data Obstructed { obstacle: Text, modules: List<Text> }
+pub data ReversingLoop { modules: List<Text>, has_one_gap: Bool }
+
+pub data Survey {
+  poses: Map<Text, Pose>,
+  loops: List<Closure>,
+  wiring: Wiring,
+  problems: List<Problem>,
+}
+
+pub fn Survey.of(plan: Plan, hall: Hall) -> Survey {
+  claim if result.problems.is_empty() { has_no_uninsulated_reversing_loop(plan.railway) }
+
+  poses = plan.poses()
+  loops = plan.closing_joints().map(joint => closure_at(joint, plan.railway, poses))
+  wiring = Wiring.of(plan.railway)
+  standing = poses.map((id, pose) => Standing {
+    id,
+    footprint: Footprint(plan.railway.modules[id].outline, pose),
+  })
+
+  problems = section_problems(plan)
+    + hall_problems(standing, hall)
+    + overlaps(standing, plan.railway.joints)
+    + loops.filter(closure => not closure.meets).map(closure => Problem.loop_does_not_meet(closure))
+    + reversing_loops(wiring)
+
+  Survey { poses, loops, wiring, problems }
+}
+
+type Standing { id: Text, footprint: Footprint }
+
+fn closure_at(joint: Joint, railway: Railway, poses: Map<Text, Pose>) -> Closure {
+  from = poses[joint.from.module].end(railway.position_of(joint.from))
+  to = poses[joint.to.module].end(railway.position_of(joint.to))
+  gap_mm = whole_millimeters(from.distance_to(to))
+  angle = from.angle_to(to.turned(180))
+  Closure {
+    from: joint.from,
+    to: joint.to,
+    gap_mm,
+    angle,
+    meets: gap_mm <= max_gap_mm and angle <= max_angle,
+  }
+}
+
+fn section_problems(plan: Plan) -> List<Problem> {
+  match plan.anchors.size {
+    0 => [:empty_hall]
+    1 => []
+    else => [:separate_sections(Involved { modules: plan.anchors.keys() })]
+  }
+}
+
+fn hall_problems(standing: [Standing], hall: Hall) -> List<Problem> {
+  var problems = List<Problem>()
+  room = Footprint(hall.walls)
+  outside = ids_where(standing, footprint => footprint.leaves(room, touching_mm))
+  if not outside.is_empty() { problems.push(:outside_walls(Involved { modules: outside })) }
+
+  for obstacle, shape in hall.obstacles {
+    blocked = Footprint(shape)
+    modules = ids_where(standing, footprint => footprint.overlaps(blocked, touching_mm))
+    if not modules.is_empty() {
+      problems.push(:on_obstacle(Obstructed { obstacle, modules }))
+    }
+  }
+
+  problems
+}
+
+fn ids_where(standing: [Standing], matches: fn(Footprint) -> Bool) -> List<Text> {
+  standing.filter_map(module => if matches(module.footprint) { some(module.id) } else { none })
+}
+
+fn overlaps(standing: [Standing], joints: [Joint]) -> List<Problem> {
+  joined = Set.of(joints.map(joint => (joint.from.module, joint.to.module)))
+  var problems = List<Problem>()
+  for index, a in standing {
+    for b in standing[index + 1..] {
+      if not a.footprint.overlaps(b.footprint, touching_mm) { continue }
+      are_joined = joined.has((a.id, b.id)) or joined.has((b.id, a.id))
+      if are_joined and not a.footprint.overlaps(b.footprint, joined_mm) { continue }
+      problems.push(:overlap(Involved { modules: [a.id, b.id] }))
+      if problems.size == max_listed { return problems }
+    }
+  }
+
+  problems
+}
+
+fn reversing_loops(wiring: Wiring) -> List<Problem> {
+  wiring.faults.first_items(max_listed).map(link => {
+    Problem.reversing_loop(ReversingLoop {
+      modules: wiring.loop_through(link),
+      has_one_gap: link.insulated,
+    })
+  })
+}
