@@ -66,19 +66,23 @@ pub fn Railway.put(edit self, id: Str, module: Module) {
   @modules[id] = module
 }
 
-pub fn Railway.withdraw(edit self, ids: [Text]) {
-  // Just those modules go.
-  claim every id: Text {
-    @modules.has(id) == ((old @modules).has(id) and not ids.has(id))
+// Just these modules have gone. Every joint between the others is as it was, and there's no new
+// one.
+pub spec fn has_lost_only(after: Railway, before: Railway, ids: [Text]) -> Bool {
+  keeps_modules = every id: Text {
+    after.modules.has(id) == (before.modules.has(id) and not ids.has(id))
   }
 
-  // Every joint between the others stays as it was, and no new one appears.
-  claim every joint: Joint {
-    @joints.has(joint)
-      == ((old @joints).has(joint)
+  keeps_modules and every joint: Joint {
+    after.joints.has(joint)
+      == (before.joints.has(joint)
         and not ids.has(joint.from.module)
         and not ids.has(joint.to.module))
   }
+}
+
+pub fn Railway.withdraw(edit self, ids: [Text]) {
+  claim has_lost_only(self, old self, ids)
 
   @joints.retain(joint => not ids.has(joint.from.module) and not ids.has(joint.to.module))
   @modules.retain((id, _) => not ids.has(id))

@@ -1,0 +1,49 @@
+// What a planner can ask for. An edit says what to do, and not what the whole plan should become,
+// so it can be applied on top of other people's.
+import json { Json }
+import ./modules { Angle, Position }
+import ./plan { Handover, Plan }
+import ./pose { Pose }
+import ./railway { End, Joint }
+
+pub type Edit =
+  | place(Place)
+  | turn(Turn)
+  | lift(Lift)
+  | connect(Joint)
+  | disconnect(Disconnect)
+  | insulate(Insulate)
+  | replace(Replace)
+
+pub Edit is Json { tag = :member("type") }
+
+pub data Place { module: Text, at: Position }
+pub data Turn { module: Text, degrees: Angle }
+pub data Lift { module: Text }
+pub data Disconnect { from: End, to: End }
+pub data Insulate { from: End, to: End, insulated: Bool = true }
+pub data Replace { ends: Handovers }
+
+pub type Handovers = List<Handover> where 1 <= it.size <= 32, "needs 1 to 32 ends"
+
+pub fn Edit.apply_to(self, edit plan: Plan) {
+  match self {
+    :place(Place { module, at }) => plan.place(module, Pose.of(at))
+    :turn(Turn { module, degrees }) => plan.turn(module, degrees)
+    :lift(Lift { module }) => plan.lift(module)
+    :connect(joint) => plan.connect(joint)
+    :disconnect(Disconnect { from, to }) => plan.disconnect(from, to)
+    :insulate(Insulate { from, to, insulated }) => plan.insulate(from, to, insulated)
+    :replace(Replace { ends }) => plan.replace(ends)
+  }
+}
+
+// The modules that the planner means to move from where they last saw them. The edits of a joint
+// have none, since each is refused if its ends are no longer as it expects.
+pub fn Edit.targets(self) -> List<Text> {
+  match self {
+    :place(Place { module, .. }) | :turn(Turn { module, .. }) | :lift(Lift { module }) => [module]
+    :replace(Replace { ends }) => ends.map(handover => handover.from.module)
+    :connect(_) | :disconnect(_) | :insulate(_) => []
+  }
+}

@@ -1,0 +1,114 @@
+// A plan for one hall, which several people edit, and which can be marked ready.
+import server/store
+import ./edits { Edit }
+import ./modules { Module, Title }
+import ./plan { Plan }
+import ./pose { Pose }
+import ./refusal { Refusal }
+import ./survey { Hall, Survey }
+import ./wiring { has_no_uninsulated_reversing_loop }
+import ./railway
+
+pub type Layout {
+  pub readonly name: Title,
+  pub readonly hall: Hall,
+  pub readonly plan: Plan,
+  pub readonly revision: Int = 1,
+  pub readonly is_ready: Bool = false,
+  last_moved: Map<Text, Int> = Map(),  // the revision at which a planner last moved each module
+}
+  // No change leaves a layout ready with an uninsulated reversing loop.
+  claim every pub method {
+    if succeeds and @is_ready { has_no_uninsulated_reversing_loop(@plan.railway) }
+  }
+
+  // Every change makes a new revision, which isn't ready.
+  claim every pub method except [mark_ready] {
+    if succeeds { @revision == old @revision + 1 and not @is_ready }
+  }
+
+  // A change that's refused leaves no trace.
+  claim every pub method {
+    if fails { identical(self, old self) }
+  }
+
+pub Layout is store.Row
+
+pub fn Layout.new(name: Title, hall: Hall) -> Layout {
+  claim not result.is_ready
+
+  Layout { name, hall, plan: Plan() }
+}
+
+pub fn Layout.survey(self) -> Survey { Survey.of(@plan, @hall) }
+
+fn Layout.revise(edit self) {
+  @revision += 1
+  @is_ready = false
+}
+
+pub fn Layout.describe(edit self, name: Title, hall: Hall) {
+  @name = name
+  @hall = hall
+  @revise()
+}
+
+// Adds a module, or gives it new measurements.
+pub fn Layout.put(edit self, id: Str, module: Module) {
+  @plan.put(id, module)
+  @revise()
+}
+
+pub fn Layout.withdraw(edit self, ids: [Text]) {
+  claim railway.has_lost_only(@plan.railway, old @plan.railway, ids)
+
+  @plan.withdraw(ids)
+  @last_moved.retain((id, _) => not ids.has(id))
+  @revise()
+}
+
+pub data EditRefused { index: Size, reason: Refusal }
+
+// Applies all of these edits or none, on top of whatever has happened since the planner saw the
+// revision `seen`.
+pub fn Layout.merge(edit self, edits: [Edit], seen: Int) {
+  if not 1 <= seen <= @revision { fail Refusal.no_such_revision }
+
+  var plan = copy @plan
+  for index, change in edits {
+    if change.targets().any(id => @last_moved.get(id) is some(moved) and moved > seen) {
+      fail EditRefused { index, reason: :moved_since }
+    }
+
+    change.apply_to(edit plan) catch reason { fail EditRefused { index, reason } }
+  }
+
+  moved = moved_between(@plan, plan)
+  @plan = plan
+  @revise()
+  for id in moved { @last_moved[id] = @revision }
+}
+
+fn moved_between(before: Plan, after: Plan) -> List<Text> {
+  (old_poses, new_poses) = (before.poses(), after.poses())
+  after.railway.modules.keys().filter(id => has_moved(old_poses.get(id), new_poses.get(id)))
+}
+
+// A new anchor changes the last bits of every pose, which doesn't count.
+fn has_moved(from: Pose?, to: Pose?) -> Bool {
+  match (from, to) {
+    (some(a), some(b)) => a.heading != b.heading or a.distance_to(b) > 0.001
+    (none, none) => false
+    else => true
+  }
+}
+
+pub fn Layout.mark_ready(edit self, seen: Int) {
+  claim if succeeds {
+    seen == @revision and identical(self, Layout { ..old self, is_ready: true })
+  }
+
+  if seen != @revision { fail Refusal.changed_since }
+  if not @survey().problems.is_empty() { fail Refusal.has_problems }
+  @is_ready = true
+}

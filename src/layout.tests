@@ -1,0 +1,67 @@
+import ./edits { Disconnect, Insulate, Lift, Place, Turn }
+import ./samples { at, balloon_joints, balloon_modules, hall, joint, spot, straight }
+
+fn place(module: Str, x: Int) -> Edit { :place(Place { module, at: at(x, 5000, 0) }) }
+fn turn(module: Str) -> Edit { :turn(Turn { module, degrees: 90 }) }
+fn connect(text: Str) -> Edit { :connect(joint(text)) }
+
+fn insulate(text: Str) -> Edit {
+  :insulate(Insulate { from: joint(text).from, to: joint(text).to })
+}
+
+fn layout_of(modules: [Module], joints: Str) -> Layout {
+  var layout = Layout("Spring show", hall())
+  for index, module in modules { layout.put("{index}", module) }
+  layout.merge(joints.words().map(text => connect(text)) + [place("0", 5000)], layout.revision)
+  layout
+}
+
+test "a balloon loop can't be ready until it has two gaps" {
+  var layout = layout_of(balloon_modules(), balloon_joints)
+  for gap in ["0.b-1.a", "5.b-0.c"] {
+    expect layout.mark_ready(layout.revision) fails :has_problems
+    layout.merge([insulate(gap)], layout.revision)
+  }
+
+  layout.mark_ready(layout.revision)
+  expect layout.is_ready
+}
+
+test "a correction takes the mark away, and the old revision can't get it back" {
+  var layout = layout_of([straight()], "")
+  seen = layout.revision
+  layout.mark_ready(seen)
+  layout.put("0", straight(1001))
+  expect not layout.is_ready
+  expect layout.mark_ready(seen) fails :changed_since
+}
+
+test "a correction, a turn and two connections from the same revision all merge" {
+  var layout = layout_of(List.filled(3, straight()), "")
+  seen = layout.revision
+  layout.put("0", straight(1200))
+  for change in [connect("1.a-0.b"), turn("0"), connect("2.b-0.a")] { layout.merge([change], seen) }
+  expect spot(layout.plan, "1") == at(5000, 6200, 90)
+    and spot(layout.plan, "2") == at(5000, 4000, 90)
+}
+
+test "the second planner to move a section has to look again" {
+  var layout = layout_of([straight(), straight()], "0.b-1.a")
+  seen = layout.revision
+  layout.merge([turn("0")], seen)
+  second = each(turn("0"), place("1", 9000), Edit.lift(Lift { module: "1" }))
+  expect layout.merge([second], seen) fails EditRefused { index: 0, reason: :moved_since }
+  expect layout.merge([second], layout.revision + 1) fails Refusal.no_such_revision
+  layout.merge([second], layout.revision)
+}
+
+test "a batch with one bad edit changes nothing" {
+  before = layout_of(List.filled(3, straight()), "")
+  var layout = copy before
+  expect layout.merge([connect("1.a-0.b"), connect("2.a-0.b")], layout.revision) fails EditRefused {
+    index: 1,
+    reason: :end_in_use,
+  }
+
+  expect layout == before
+}
