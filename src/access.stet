@@ -41,3 +41,51 @@ pub fn State.delete_module(edit self, tx: Tx, id: Str) {
   _ = @module_owned_by(tx.user_id, id)
   @modules.remove(id)
 }
+
+// ## Layouts
+
+type Action = take_part | plan | organize
+
+table may(role: Role, action: Action) -> Bool {
+  :organizer | _          => true
+  :planner   | :plan      => true
+  _          | :take_part => true
+  _          | _          => false
+}
+
+// To someone with no role in it, a layout doesn't exist.
+fn State.permit(self, member: Str, id: Str, action: Action) {
+  if not may(error.found(@roles.get((id, member))), action) {
+    fail error.forbidden("Your role in this layout doesn't allow that.", code: "not_allowed")
+  }
+}
+
+fn State.stored_layout(self, id: Str) -> Layout {
+  @layouts.get(id) else panic("a layout's roles and index keys are removed with it")
+}
+
+pub fn State.add_layout(edit self, edit tx: Tx, take layout: Layout) -> Text {
+  id = tx.new_id()
+  @layouts.insert(id, layout)
+  @roles.insert((id, tx.user_id), :organizer)
+  id
+}
+
+pub fn State.layout(self, caller: SignedIn<Text>, id: Str) -> Layout {
+  @permit(caller.id, id, :take_part)
+  @stored_layout(id)
+}
+
+pub data Listing { id: Text, name: Text, role: Role, ready: Bool }
+
+pub fn State.listings(self, caller: SignedIn<Text>, cursor: Str) -> store.Page<Listing> {
+  @roles.all_with_key(it => it.member, caller.id).page(cursor, 100, ((id, _), role) => {
+    @layouts.read(id, layout => Listing { id, name: layout.name, role, ready: layout.is_ready })
+  })
+}
+
+pub fn State.delete_layout(edit self, tx: Tx, id: Str) {
+  @permit(tx.user_id, id, :organize)
+  @layouts.remove(id)
+  _ = @roles.remove_range(:under(id))
+}

@@ -9,12 +9,14 @@ import server/http
 import server/members
 import server/saved_state
 import ./accounts
+import ./layout_routes
 import ./module_routes
 import ./state { database }
 
 fn add_routes(edit router: http.Router<Text>) {
   accounts.add_routes(edit router)
   module_routes.add_routes(edit router)
+  layout_routes.add_routes(edit router)
   router.health("/healthz", () => true)
 }
 

@@ -3,7 +3,7 @@ import json
 import tasks
 import server/scenarios { TestClient, anonymous, as_user }
 import ./modules { Module }
-import ./samples { straight }
+import ./samples { hall, straight }
 
 fn with_server(scenario: fn()) { scenarios.run(main, scenario) }
 
@@ -13,6 +13,12 @@ fn sign_up(name: Str) -> TestClient {
 
 fn register(owner: TestClient, module: Module) -> Text {
   owner.post("/modules", json.encode(module)).text_at("id")
+}
+
+// Returns the new layout's path.
+fn start_layout(organizer: TestClient) -> Text {
+  body = json.object().put("name", "{organizer.name}'s show").put("hall", hall()).finish()
+  "/layouts/{organizer.post("/layouts", body).text_at("id")}"
 }
 
 test "a member registers a module, if its measurements make sense" with scenarios {
@@ -48,5 +54,17 @@ test "two corrections at once are both kept" with scenarios {
     patches = [`{"ends":{"b":{"x":1003}}}`, `{"ends":{"b":{"y":-2}}}`]
     _ = simulate(only: [], () => tasks.map_index(2, i => ann.patch(path, patches[i])))
     expect ann.get(path).json_at("module.ends.b") == `{"x":1003,"y":-2,"heading":0.000}`
+  })
+}
+
+test "a new layout is empty, and hidden from other members" with scenarios {
+  with_server(() => {
+    (ann, bo) = (sign_up("ann"), sign_up("bo"))
+    path = start_layout(ann)
+    expect ann.get(path).json_at("problems") == `[{"type":"empty_hall"}]`
+    expect ann.get("/layouts").text_at("layouts.0.role") == "organizer"
+    expect bo.get("/layouts").int_at("layouts.size") == 0
+    expect bo.get(path).status() == 404 and bo.delete(path).status() == 404
+    expect ann.delete(path).status() == 204 and ann.get(path).status() == 404
   })
 }

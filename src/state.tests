@@ -1,15 +1,18 @@
 // These tests break each rule in `State.rules` on purpose. The routes never do, so nothing else
 // would notice if a rule were weakened.
-import ./samples { straight }
+import ./samples { hall, straight }
 
 fn put_module(edit state: State, id: Str, owner: Str) {
   state.modules.put(id, OwnedModule { owner, module: straight() })
 }
 
-// Whether the rules let this member make this edit, to a State in which Ann owns the module "m".
+// Whether the rules let this member make this edit, to a State in which Ann owns the module "m" and
+// organizes the layout "show".
 fn is_allowed(member: Str, make_edit: fn(edit State)) -> Bool {
   var before = State {}
   put_module(edit before, "m", "ann")
+  before.layouts.put("show", Layout("Show", hall()))
+  before.roles.put(("show", "ann"), :organizer)
   var after = copy before, tx = saved_state.fake_tx(member, Moment.epoch())
   make_edit(edit after)
   saved_state.run_rules(before, after, edit tx)
@@ -26,4 +29,22 @@ test "only its owner changes a module" {
 test "a member has at most 1,000 modules" {
   expect is_allowed("bo", state => for i in 0..1_000 { put_module(edit state, "{i}", "bo") })
   expect not is_allowed("bo", state => for i in 0..1_001 { put_module(edit state, "{i}", "bo") })
+}
+
+test "only those who take part change a layout" {
+  expect is_allowed("ann", state => state.layouts.remove("show"))
+  expect not is_allowed("bo", state => state.layouts.remove("show"))
+}
+
+test "only its organizer says who takes part in a layout" {
+  expect is_allowed("ann", state => state.roles.put(("show", "bo"), :planner))
+  expect not is_allowed("bo", state => state.roles.put(("show", "bo"), :planner))
+  expect not is_allowed("bo", state => state.roles.remove(("show", "ann")))
+}
+
+test "a member organizes at most 100 layouts" {
+  count = each(100, 101)
+  allowed =
+    is_allowed("bo", state => for i in 0..count { state.roles.put(("{i}", "bo"), :organizer) })
+  expect allowed == (count == 100)
 }
