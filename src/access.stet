@@ -89,3 +89,29 @@ pub fn State.delete_layout(edit self, tx: Tx, id: Str) {
   @layouts.remove(id)
   _ = @roles.remove_range(:under(id))
 }
+
+// ## Who takes part
+
+// Each member's id and role.
+pub fn State.roster(self, caller: SignedIn<Text>, id: Str) -> List<(Text, Role)> {
+  @permit(caller.id, id, :take_part)
+  @roles.all().under(id).to_list().map((((_, member), role)) => (member, role))
+}
+
+pub fn State.set_role(edit self, tx: Tx, id: Str, name: Str, role: Role) {
+  @permit(tx.user_id, id, :organize)
+  member = error.found(tx.members.by_name(name)).id
+  if role is :organizer or member == tx.user_id { fail organizer_stays() }
+  @roles.put((id, member), role)
+}
+
+// Anyone but the organizer may leave, and the organizer may remove them.
+pub fn State.dismiss(edit self, tx: Tx, id: Str, member: Str) {
+  @permit(tx.user_id, id, if member == tx.user_id { :take_part } else { :organize })
+  if error.found(@roles.get((id, member))) is :organizer { fail organizer_stays() }
+  @roles.remove((id, member))
+}
+
+fn organizer_stays() -> error.Error {
+  error.conflict("A layout keeps the organizer who started it.", code: "organizer_stays")
+}

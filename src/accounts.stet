@@ -26,3 +26,7 @@ fn log_in(_: Anyone<NoLimit>, request: Request) -> Response {
 fn log_out(caller: SignedIn<Text>, request: Request) -> Response {
   members.log_out(request, caller, database)
 }
+
+pub fn name_of(member: Str) -> Text {
+  database.members().get(member)?.name else panic("accounts are never removed")
+}

@@ -11,12 +11,14 @@ import server/saved_state
 import ./accounts
 import ./layout_routes
 import ./module_routes
+import ./roster_routes
 import ./state { database }
 
 fn add_routes(edit router: http.Router<Text>) {
   accounts.add_routes(edit router)
   module_routes.add_routes(edit router)
   layout_routes.add_routes(edit router)
+  roster_routes.add_routes(edit router)
   router.health("/healthz", () => true)
 }
 

@@ -1,7 +1,7 @@
 // These tests run the real server on a simulated network, disk and clock.
 import json
 import tasks
-import server/scenarios { TestClient, anonymous, as_user }
+import server/scenarios { Reply, TestClient, anonymous, as_user }
 import ./modules { Module }
 import ./samples { hall, straight }
 
@@ -19,6 +19,10 @@ fn register(owner: TestClient, module: Module) -> Text {
 fn start_layout(organizer: TestClient) -> Text {
   body = json.object().put("name", "{organizer.name}'s show").put("hall", hall()).finish()
   "/layouts/{organizer.post("/layouts", body).text_at("id")}"
+}
+
+fn give_role(organizer: TestClient, path: Str, name: Str, role: Str) -> Reply {
+  organizer.post("{path}/members", json.object().put("name", name).put("role", role).finish())
 }
 
 test "a member registers a module, if its measurements make sense" with scenarios {
@@ -66,5 +70,26 @@ test "a new layout is empty, and hidden from other members" with scenarios {
     expect bo.get("/layouts").int_at("layouts.size") == 0
     expect bo.get(path).status() == 404 and bo.delete(path).status() == 404
     expect ann.delete(path).status() == 204 and ann.get(path).status() == 404
+  })
+}
+
+test "the organizer says who takes part, and anyone else may leave" with scenarios {
+  with_server(() => {
+    (ann, bo) = (sign_up("ann"), sign_up("bo"))
+    path = start_layout(ann)
+    expect give_role(ann, path, "nobody", "planner").status() == 404
+    expect give_role(ann, path, "ann", "planner").status() == 409
+    expect give_role(ann, path, "bo", "organizer").status() == 409
+    expect give_role(ann, path, "bo", "planner").status() == 204
+    expect give_role(bo, path, "ann", "exhibitor").status() == 403
+      and bo.delete(path).status() == 403
+
+    roster = bo.get("{path}/members")
+    expect roster.text_at("members.1.name") == "bo"
+      and roster.text_at("members.1.role") == "planner"
+    anns_place = "{path}/members/{roster.text_at("members.0.id")}"
+    expect bo.delete(anns_place).status() == 403 and ann.delete(anns_place).status() == 409
+    expect bo.delete("{path}/members/{roster.text_at("members.1.id")}").status() == 204
+    expect bo.get(path).status() == 404
   })
 }
