@@ -32,13 +32,18 @@ pub fn State.correct_module(
   id: Str,
   corrected: fn(Module) -> Module fails error.Error,
 ) -> Module {
-  module = corrected(@module_owned_by(tx.user_id, id))
+  current = @module_owned_by(tx.user_id, id)
+  module = corrected(current)
+  if module == current { return module }  // Its layouts stay ready.
+
   @modules.put(id, OwnedModule { owner: tx.user_id, module })
+  for layout_id in @layouts_with(id) { @change_layout(layout_id, layout => layout.put(id, module)) }
   module
 }
 
 pub fn State.delete_module(edit self, tx: Tx, id: Str) {
   _ = @module_owned_by(tx.user_id, id)
+  for layout_id in @layouts_with(id) { @change_layout(layout_id, layout => layout.withdraw([id])) }
   @modules.remove(id)
 }
 
@@ -62,6 +67,12 @@ fn State.permit(self, member: Str, id: Str, action: Action) {
 
 fn State.stored_layout(self, id: Str) -> Layout {
   @layouts.get(id) else panic("a layout's roles and index keys are removed with it")
+}
+
+fn State.change_layout(edit self, id: Str, change: fn(edit Layout) fails Refusal | error.Error) {
+  var layout = @stored_layout(id)
+  change(edit layout) catch Refusal(reason) { fail reason.to_error() }
+  @layouts.put(id, layout)
 }
 
 pub fn State.add_layout(edit self, edit tx: Tx, take layout: Layout) -> Text {
@@ -90,6 +101,36 @@ pub fn State.delete_layout(edit self, tx: Tx, id: Str) {
   _ = @roles.remove_range(:under(id))
 }
 
+// ## Bringing modules
+
+// A correction rewrites all of a module's layouts in one change.
+const max_layouts_per_module = 20
+
+// Bringing a module that's already there changes nothing.
+pub fn State.bring(edit self, tx: Tx, id: Str, module_id: Str) {
+  @permit(tx.user_id, id, :take_part)
+  module = @module_owned_by(tx.user_id, module_id)
+  present_in = @layouts_with(module_id)
+  if present_in.has(id) { return }
+  if present_in.size >= max_layouts_per_module {
+    fail error.conflict("The module is in too many layouts.", code: "too_many_layouts")
+  }
+
+  @change_layout(id, layout => layout.put(module_id, module))
+}
+
+// A module's owner may withdraw it, and so may a planner.
+pub fn State.withdraw(edit self, tx: Tx, id: Str, module_id: Str) {
+  @permit(tx.user_id, id, :take_part)
+  if not @layouts_with(module_id).has(id) { fail error.not_found() }
+  if @owner_of(module_id) != tx.user_id { @permit(tx.user_id, id, :plan) }
+  @change_layout(id, layout => layout.withdraw([module_id]))
+}
+
+fn State.owner_of(self, module_id: Str) -> Text {
+  @modules.read(module_id, row => copy row.owner) else panic("a deleted module leaves its layouts")
+}
+
 // ## Who takes part
 
 // Each member's id and role.
@@ -105,11 +146,15 @@ pub fn State.set_role(edit self, tx: Tx, id: Str, name: Str, role: Role) {
   @roles.put((id, member), role)
 }
 
-// Anyone but the organizer may leave, and the organizer may remove them.
+// Anyone but the organizer may leave, and the organizer may remove them. Their modules go too.
 pub fn State.dismiss(edit self, tx: Tx, id: Str, member: Str) {
   @permit(tx.user_id, id, if member == tx.user_id { :take_part } else { :organize })
   if error.found(@roles.get((id, member))) is :organizer { fail organizer_stays() }
   @roles.remove((id, member))
+
+  theirs =
+    @stored_layout(id).plan.railway.modules.keys().filter(module => @owner_of(module) == member)
+  if not theirs.is_empty() { @change_layout(id, layout => layout.withdraw(theirs)) }
 }
 
 fn organizer_stays() -> error.Error {

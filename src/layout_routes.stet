@@ -13,6 +13,8 @@ pub fn add_routes(edit router: http.Router<Text>) {
   router.read("GET /layouts", list)
   router.read("GET /layouts/:id", show)
   router.write("DELETE /layouts/:id", delete)
+  router.write("PUT /layouts/:id/modules/:module", bring)
+  router.write("DELETE /layouts/:id/modules/:module", withdraw)
 }
 
 data Description is Json { name: Title, hall: Hall }
@@ -41,6 +43,20 @@ fn show(caller: SignedIn<Text>, request: Request, id: Str) -> LayoutView {
 fn delete(caller: SignedIn<Text>, request: Request, id: Str) -> Response {
   database.write(request, caller, (state, tx) => {
     state.delete_layout(tx, id)
+    http.empty(204)
+  })
+}
+
+fn bring(caller: SignedIn<Text>, request: Request, id: Str, module: Str) -> Response {
+  database.write(request, caller, (state, tx) => {
+    state.bring(tx, id, module)
+    http.empty(204)
+  })
+}
+
+fn withdraw(caller: SignedIn<Text>, request: Request, id: Str, module: Str) -> Response {
+  database.write(request, caller, (state, tx) => {
+    state.withdraw(tx, id, module)
     http.empty(204)
   })
 }

@@ -25,6 +25,24 @@ fn give_role(organizer: TestClient, path: Str, name: Str, role: Str) -> Reply {
   organizer.post("{path}/members", json.object().put("name", name).put("role", role).finish())
 }
 
+// Returns the module's id.
+fn bring(owner: TestClient, path: Str, module: Module) -> Text {
+  id = register(owner, module)
+  expect owner.put("{path}/modules/{id}", "").status() == 204
+  id
+}
+
+// Ann organizes the layout, Bo plans it, and Cy has brought its modules.
+data Show { ann: TestClient, bo: TestClient, cy: TestClient, path: Text, ids: List<Text> }
+
+fn Show.new(modules: [Module]) -> Show {
+  (ann, bo, cy) = (sign_up("ann"), sign_up("bo"), sign_up("cy"))
+  path = start_layout(ann)
+  expect give_role(ann, path, "bo", "planner").status() == 204
+  expect give_role(ann, path, "cy", "exhibitor").status() == 204
+  Show { ann, bo, cy, path, ids: modules.map(module => bring(cy, path, module)) }
+}
+
 test "a member registers a module, if its measurements make sense" with scenarios {
   with_server(() => {
     (ann, body) = (sign_up("ann"), json.encode(straight()))
@@ -91,5 +109,42 @@ test "the organizer says who takes part, and anyone else may leave" with scenari
     expect bo.delete(anns_place).status() == 403 and ann.delete(anns_place).status() == 409
     expect bo.delete("{path}/members/{roster.text_at("members.1.id")}").status() == 204
     expect bo.get(path).status() == 404
+  })
+}
+
+test "only its owner brings a module, and bringing it twice adds it once" with scenarios {
+  with_server(() => {
+    Show { ann, cy, path, ids, .. } = Show([straight()])
+    before = ann.get(path).body
+    expect cy.put("{path}/modules/{ids[0]}", "").status() == 204
+    expect ann.put("{path}/modules/{register(cy, straight())}", "").status() == 404
+    expect ann.get(path).body == before
+  })
+}
+
+test "a correction reaches every layout, and so does a deletion" with scenarios {
+  with_server(() => {
+    Show { cy, path, ids, .. } = Show([straight()])
+    other = start_layout(cy)
+    expect cy.put("{other}/modules/{ids[0]}", "").status() == 204
+    expect cy.patch("/modules/{ids[0]}", `{"ends":{"b":{"x":1003}}}`).status() == 200
+    expect [path, other].all(layout => cy.get(layout).int_at("modules.0.module.ends.b.x") == 1003)
+    expect cy.delete("/modules/{ids[0]}").status() == 204
+    expect [path, other].all(layout => cy.get(layout).int_at("modules.size") == 0)
+  })
+}
+
+test "a module is withdrawn by its owner or a planner, or when its owner leaves" with scenarios {
+  with_server(() => {
+    Show { ann, bo, cy, path, ids } = Show(List.filled(3, straight()))
+    anns = bring(ann, path, straight())
+    expect cy.delete("{path}/modules/{anns}").status() == 403
+    expect cy.delete("{path}/modules/{ids[0]}").status() == 204
+    expect bo.delete("{path}/modules/{ids[1]}").status() == 204
+    expect bo.delete("{path}/modules/{ids[1]}").status() == 404
+    expect ann.delete("{path}/members/{ann.get("{path}/members").text_at("members.2.id")}").status()
+      == 204
+    expect ann.get(path).int_at("modules.size") == 1
+      and cy.get("/modules").int_at("modules.size") == 3
   })
 }

@@ -1,4 +1,6 @@
 // Why a change to a layout can't be made. A case's name is the code that the client gets.
+import error
+
 pub table Refusal  | message: Literal {
   layout_full      | "The layout has no room for another module."
   no_such_module   | "The layout has no such module."
@@ -13,3 +15,5 @@ pub table Refusal  | message: Literal {
   changed_since    | "That isn't the layout's latest revision."
   has_problems     | "The layout still has problems."
 }
+
+pub fn Refusal.to_error(self) -> error.Error { error.conflict("{@message}", code: "{self}") }

@@ -7,12 +7,21 @@ import server/saved_state { Tx }
 import server/store
 import ./layout { Layout }
 import ./modules { Module }
+import ./refusal { Refusal }
 
 data OwnedModule { owner: Text, module: Module }
 data ModuleIndexes { owner: store.Index<Text> }
 
 ModuleIndexes is store.Indexes<Text, OwnedModule> {
   fn add_keys(edit self, _id: Text, row: OwnedModule) { @owner.add(row.owner) }
+}
+
+data LayoutIndexes { module: store.Index<Text> }
+
+LayoutIndexes is store.Indexes<Text, Layout> {
+  fn add_keys(edit self, _id: Text, layout: Layout) {
+    for id, _ in layout.plan.railway.modules { @module.add(id) }
+  }
 }
 
 // A layout has one organizer, who made it.
@@ -30,12 +39,16 @@ RoleIndexes is store.Indexes<(Text, Text), Role> {
 // The tables are private, so routes reach rows only through access.stet.
 pub type State {
   modules: store.Table<Text, OwnedModule, store.InMemory, ModuleIndexes> = store.Table(),
-  layouts: store.Table<Text, Layout> = store.Table(),
+  layouts: store.Table<Text, Layout, store.InMemory, LayoutIndexes> = store.Table(),
   // by layout and member
   roles: store.Table<(Text, Text), Role, store.InMemory, RoleIndexes> = store.Table(),
 }
 
 pub State is store.Tables
+
+fn State.layouts_with(self, module_id: Str) -> List<Text> {
+  @layouts.all_with_key(it => it.module, module_id).keys()
+}
 
 pub const database = saved_state.Database<State>.new()
 
@@ -48,6 +61,25 @@ pub State is saved_state.Stored {
     only_owner = modules.all_old_rows(before.modules, row => row.owner == tx.user_id)
       and modules.all_new_values(before.modules, row => row.owner, owner => owner == tx.user_id)
     tx.guard_rule("only its owner changes a module", only_owner)
+
+    // A layout keeps its own copy of the measurements, so that its claims can be about them.
+    layouts_are_current = layouts.all_changes(before.layouts, (_, _, changed) => {
+      layout = changed else return true
+      layout.plan.railway.modules.all(
+        (id, module) => modules.read(id, row => row.module == module) == true
+      )
+    })
+
+    corrections_arrive = modules.all_changes(before.modules, (id, _, row) => {
+      after.layouts_with(id).all(key => {
+        layouts.read(key, layout => layout.plan.railway.modules.get(id) == row?.module) == true
+      })
+    })
+
+    tx.guard_rule(
+      "every layout has the latest measurements",
+      layouts_are_current and corrections_arrive,
+    )
 
     only_participants = layouts.all_changes(before.layouts, (id, old_layout, _) => {
       old_layout is none or before.roles.has((id, tx.user_id))

@@ -7,11 +7,14 @@ fn put_module(edit state: State, id: Str, owner: Str) {
 }
 
 // Whether the rules let this member make this edit, to a State in which Ann owns the module "m" and
-// organizes the layout "show".
-fn is_allowed(member: Str, make_edit: fn(edit State)) -> Bool {
+// organizes the layout "show", which has her other module, "shown".
+fn is_allowed(member: Str, make_edit: fn(edit State) fails Refusal) -> Bool {
   var before = State {}
   put_module(edit before, "m", "ann")
-  before.layouts.put("show", Layout("Show", hall()))
+  put_module(edit before, "shown", "ann")
+  var show = Layout("Show", hall())
+  show.put("shown", straight())
+  before.layouts.put("show", show)
   before.roles.put(("show", "ann"), :organizer)
   var after = copy before, tx = saved_state.fake_tx(member, Moment.epoch())
   make_edit(edit after)
@@ -47,4 +50,20 @@ test "a member organizes at most 100 layouts" {
   allowed =
     is_allowed("bo", state => for i in 0..count { state.roles.put(("{i}", "bo"), :organizer) })
   expect allowed == (count == 100)
+}
+
+test "every layout has the latest measurements" {
+  expect is_allowed(
+    "ann",
+    state => _ = state.layouts.update("show", layout => layout.put("m", straight())),
+  )
+  expect not is_allowed(
+    "ann",
+    state => _ = state.layouts.update("show", layout => layout.put("m", straight(900))),
+  )
+  expect not is_allowed(
+    "ann",
+    state => _ = state.modules.update("shown", row => row.module = straight(900)),
+  )
+  expect not is_allowed("ann", state => state.modules.remove("shown"))
 }
