@@ -95,6 +95,18 @@ pub fn State.listings(self, caller: SignedIn<Text>, cursor: Str) -> store.Page<L
   })
 }
 
+// Makes a planner's change, and returns the layout as it then is.
+pub fn State.plan(
+  edit self,
+  tx: Tx,
+  id: Str,
+  change: fn(edit Layout) fails Refusal | error.Error,
+) -> Layout {
+  @permit(tx.user_id, id, :plan)
+  @change_layout(id, change)
+  @stored_layout(id)
+}
+
 pub fn State.delete_layout(edit self, tx: Tx, id: Str) {
   @permit(tx.user_id, id, :organize)
   @layouts.remove(id)

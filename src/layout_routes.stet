@@ -1,8 +1,10 @@
 // The routes by which layouts are started, planned and read.
+import error
 import json { Json }
 import server/http { Created, Reply, Request, Response, SignedIn }
 import server/verbs { Verbs }
-import ./layout { Layout }
+import ./edits { Edit }
+import ./layout { EditRefused, Layout }
 import ./modules { Title }
 import ./state { Listing, database }
 import ./survey { Hall }
@@ -12,9 +14,12 @@ pub fn add_routes(edit router: http.Router<Text>) {
   router.write("POST /layouts", create)
   router.read("GET /layouts", list)
   router.read("GET /layouts/:id", show)
+  router.write("PATCH /layouts/:id", describe)
   router.write("DELETE /layouts/:id", delete)
   router.write("PUT /layouts/:id/modules/:module", bring)
   router.write("DELETE /layouts/:id/modules/:module", withdraw)
+  router.write("POST /layouts/:id/edits", merge)
+  router.write("POST /layouts/:id/ready", mark_ready)
 }
 
 data Description is Json { name: Title, hall: Hall }
@@ -58,5 +63,43 @@ fn withdraw(caller: SignedIn<Text>, request: Request, id: Str, module: Str) -> R
   database.write(request, caller, (state, tx) => {
     state.withdraw(tx, id, module)
     http.empty(204)
+  })
+}
+
+data NewDescription is Json { name: Title?, hall: Hall? }
+
+fn describe(caller: SignedIn<Text>, request: Request, id: Str, new: NewDescription) -> Response {
+  database.write(request, caller, (state, tx) => {
+    changed = state.plan(
+      tx,
+      id,
+      layout => layout.describe(new.name else layout.name, new.hall else layout.hall),
+    )
+    http.json_of(200, LayoutView.of(id, changed))
+  })
+}
+
+type Edits = List<Edit> where 1 <= it.size <= 100, "needs 1 to 100 edits"
+
+// `revision` is the one that the planner last saw.
+data Batch is Json { revision: Int, edits: Edits }
+data Approval is Json { revision: Int }
+
+fn merge(caller: SignedIn<Text>, request: Request, id: Str, batch: Batch) -> Response {
+  database.write(request, caller, (state, tx) => {
+    changed = state.plan(tx, id, layout => {
+      layout.merge(batch.edits, batch.revision) catch EditRefused { index, reason } {
+        fail error.with_field(reason.to_error(), "edits[{index}]")
+      }
+    })
+
+    http.json_of(200, LayoutView.of(id, changed))
+  })
+}
+
+fn mark_ready(caller: SignedIn<Text>, request: Request, id: Str, approval: Approval) -> Response {
+  database.write(request, caller, (state, tx) => {
+    changed = state.plan(tx, id, layout => layout.mark_ready(approval.revision))
+    http.json_of(200, LayoutView.of(id, changed))
   })
 }

@@ -2,8 +2,10 @@
 import json
 import tasks
 import server/scenarios { Reply, TestClient, anonymous, as_user }
+import ./edits { Edit, Insulate, Place }
 import ./modules { Module }
-import ./samples { hall, straight }
+import ./railway { Joint }
+import ./samples { at, balloon_joints, balloon_modules, hall, joint, straight }
 
 fn with_server(scenario: fn()) { scenarios.run(main, scenario) }
 
@@ -41,6 +43,33 @@ fn Show.new(modules: [Module]) -> Show {
   expect give_role(ann, path, "bo", "planner").status() == 204
   expect give_role(ann, path, "cy", "exhibitor").status() == 204
   Show { ann, bo, cy, path, ids: modules.map(module => bring(cy, path, module)) }
+}
+
+// Reads a joint such as "0.b-1.a", whose numbers are positions in `ids`.
+fn Show.joint(self, text: Str) -> Joint {
+  var made = joint(text)
+  made.from.module = @ids[made.from.module.to_int() else panic("not a position")]
+  made.to.module = @ids[made.to.module.to_int() else panic("not a position")]
+  made
+}
+
+fn Show.revision(self) -> Int { @bo.get(@path).int_at("revision") }
+
+fn Show.send(self, planner: TestClient, revision: Int, edits: List<Edit>) -> Reply {
+  planner.post(
+    "{@path}/edits",
+    json.object().put("revision", revision).put("edits", edits).finish(),
+  )
+}
+
+// Stands the first module in the hall, and makes these joints.
+fn Show.assemble(self, joints: Str) -> Reply {
+  place = Edit.place(Place { module: @ids[0], at: at(5000, 5000, 0) })
+  @send(@bo, @revision(), [place] + joints.words().map(text => Edit.connect(@joint(text))))
+}
+
+fn Show.mark_ready(self, planner: TestClient, revision: Int) -> Reply {
+  planner.post("{@path}/ready", json.object().put("revision", revision).finish())
 }
 
 test "a member registers a module, if its measurements make sense" with scenarios {
@@ -146,5 +175,75 @@ test "a module is withdrawn by its owner or a planner, or when its owner leaves"
       == 204
     expect ann.get(path).int_at("modules.size") == 1
       and cy.get("/modules").int_at("modules.size") == 3
+  })
+}
+
+test "a balloon loop is insulated and marked ready, until the hall shrinks" with scenarios {
+  with_server(() => {
+    show = Show(balloon_modules())
+    var layout = show.assemble(balloon_joints)
+    expect layout.json_at("modules.3.at") == `{"x":8000,"y":7000,"heading":90.000}`
+    for gaps, text in ["0.b-1.a", "5.b-0.c"] {
+      expect layout.json_at("problems.0.has_one_gap") == "{gaps == 1}"
+      expect show.mark_ready(show.bo, show.revision()).text_at("error") == "has_problems"
+      Joint { from, to, .. } = show.joint(text)
+      layout = show.send(show.bo, show.revision(), [:insulate(Insulate { from, to })])
+    }
+
+    expect show.mark_ready(show.cy, show.revision()).status() == 403
+    expect show.mark_ready(show.bo, show.revision()).json_at("ready") == "true"
+    smaller = json.object().put("hall", hall()).finish().replace("20000", "8000")
+    layout = show.bo.patch(show.path, smaller)
+    expect layout.json_at("ready") == "false"
+      and layout.text_at("problems.0.type") == "outside_walls"
+  })
+}
+
+test "of two planners who want the same end, one gets it, and a correction merges" with scenarios {
+  with_server(() => {
+    show = Show(List.filled(3, straight()))
+    seen = show.assemble("").int_at("revision")
+    (anns, bos, _) = simulate(
+      only: [],
+      () => tasks.all(
+        () => show.send(show.ann, seen, [:connect(show.joint("1.a-0.b"))]),
+        () => show.send(show.bo, seen, [:connect(show.joint("2.a-0.b"))]),
+        () => show.cy.put("/modules/{show.ids[0]}", json.encode(straight(1200))),
+      ),
+    )
+
+    (winner, refused) = if anns.status() == 200 { (1, bos) } else { (2, anns) }
+    expect refused.text_at("error") == "end_in_use" and refused.text_at("field") == "edits[0]"
+    layout = show.cy.get(show.path)
+    expect layout.int_at("joints.size") == 1 and layout.int_at("modules.{winner}.at.x") == 6200
+  })
+}
+
+test "a correction that adds a reversing loop wins a race with the ready mark" with scenarios {
+  with_server(() => {
+    show = Show([straight()])
+    seen = show.assemble("").int_at("revision")
+    balloon = `{"tracks":[{"from":"a","to":"b"},{"from":"a","to":"a"}]}`
+    _ = simulate(
+      only: [],
+      () => tasks.all(
+        () => show.mark_ready(show.bo, seen),
+        () => show.cy.patch("/modules/{show.ids[0]}", balloon),
+      ),
+    )
+
+    layout = show.ann.get(show.path)
+    expect layout.json_at("ready") == "false"
+      and layout.text_at("problems.0.type") == "reversing_loop"
+  })
+}
+
+test "a correction that one layout refuses is made nowhere" with scenarios {
+  with_server(() => {
+    show = Show([straight(), straight()])
+    (before, path) = (show.assemble("0.b-1.a").body, "/modules/{show.ids[0]}")
+    renamed = json.encode(straight()).replace(`"b"`, `"east"`)
+    expect show.cy.put(path, renamed).text_at("error") == "end_in_use"
+    expect show.cy.get(show.path).body == before and not show.cy.get(path).contains("east")
   })
 }
