@@ -139,6 +139,11 @@ pub fn State.withdraw(edit self, tx: Tx, id: Str, module_id: Str) {
   @change_layout(id, layout => layout.withdraw([module_id]))
 }
 
+// The id of each module's owner.
+pub fn State.owners(self, caller: SignedIn<Text>, id: Str) -> List<(Text, Text)> {
+  @layout(caller, id).plan.railway.modules.map((module_id, _) => (module_id, @owner_of(module_id)))
+}
+
 fn State.owner_of(self, module_id: Str) -> Text {
   @modules.read(module_id, row => copy row.owner) else panic("a deleted module leaves its layouts")
 }

@@ -1,5 +1,5 @@
-import ./edits { Disconnect, Insulate, Lift, Place, Turn }
-import ./samples { at, balloon_joints, balloon_modules, hall, joint, spot, straight }
+import ./edits { Insulate, Lift, Place, Turn }
+import ./samples { at, balloon_joints, balloon_modules, joint, layout_of, spot, straight }
 
 fn place(module: Str, x: Int) -> Edit { :place(Place { module, at: at(x, 5000, 0) }) }
 fn turn(module: Str) -> Edit { :turn(Turn { module, degrees: 90 }) }
@@ -7,13 +7,6 @@ fn connect(text: Str) -> Edit { :connect(joint(text)) }
 
 fn insulate(text: Str) -> Edit {
   :insulate(Insulate { from: joint(text).from, to: joint(text).to })
-}
-
-fn layout_of(modules: [Module], joints: Str) -> Layout {
-  var layout = Layout("Spring show", hall())
-  for index, module in modules { layout.put("{index}", module) }
-  layout.merge(joints.words().map(text => connect(text)) + [place("0", 5000)], layout.revision)
-  layout
 }
 
 test "a balloon loop can't be ready until it has two gaps" {

@@ -3,6 +3,8 @@ import error
 import json { Json }
 import server/http { Created, Reply, Request, Response, SignedIn }
 import server/verbs { Verbs }
+import ./accounts
+import ./assembly { Assembly }
 import ./edits { Edit }
 import ./layout { EditRefused, Layout }
 import ./modules { Title }
@@ -20,6 +22,7 @@ pub fn add_routes(edit router: http.Router<Text>) {
   router.write("DELETE /layouts/:id/modules/:module", withdraw)
   router.write("POST /layouts/:id/edits", merge)
   router.write("POST /layouts/:id/ready", mark_ready)
+  router.read("GET /layouts/:id/assembly", show_assembly)
 }
 
 data Description is Json { name: Title, hall: Hall }
@@ -102,4 +105,11 @@ fn mark_ready(caller: SignedIn<Text>, request: Request, id: Str, approval: Appro
     changed = state.plan(tx, id, layout => layout.mark_ready(approval.revision))
     http.json_of(200, LayoutView.of(id, changed))
   })
+}
+
+fn show_assembly(caller: SignedIn<Text>, request: Request, id: Str) -> Assembly {
+  (layout, owners) =
+    database.read(request, state => (state.layout(caller, id), state.owners(caller, id)))
+  names = Map.of(owners, ((module, owner)) => (module, accounts.name_of(owner)))
+  request.compute(() => Assembly.of(layout, names))
 }

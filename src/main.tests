@@ -247,3 +247,21 @@ test "a correction that one layout refuses is made nowhere" with scenarios {
     expect show.cy.get(show.path).body == before and not show.cy.get(path).contains("east")
   })
 }
+
+test "the assembly list keeps both halves of a line whose middle is withdrawn" with scenarios {
+  with_server(() => {
+    show = Show(List.filled(5, straight()))
+    seen = show.assemble("0.b|1.a 1.b-2.a 2.b-3.a 3.b-4.a").int_at("revision")
+    expect show.mark_ready(show.bo, seen).status() == 200
+    expect show.cy.put("/modules/{show.ids[2]}", json.encode(straight())).status() == 200
+    expect show.cy.get("{show.path}/assembly").json_at("ready") == "true"
+    expect show.cy.delete("{show.path}/modules/{show.ids[2]}").status() == 204
+
+    assembly = show.ann.get("{show.path}/assembly")
+    expect assembly.json_at("ready") == "false"
+    expect assembly.text_at("problems.0.type") == "separate_sections"
+    expect assembly.json_at("steps.1.joints.0") == json.encode(show.joint("1.a|0.b"))
+    expect assembly.json_at("steps.3.joints.0") == json.encode(show.joint("4.a-3.b"))
+    expect assembly.text_at("steps.3.owner") == "cy" and assembly.int_at("steps.3.at.x") == 9000
+  })
+}

@@ -1,4 +1,6 @@
 // Shapes and modules that the tests share.
+import ./edits { Edit, Place }
+import ./layout { Layout }
 import ./modules { Angle, Label, Module, Position, Track }
 import ./plan { Plan }
 import ./pose { Pose, whole_millimeters }
@@ -100,3 +102,12 @@ pub fn balloon_modules() -> List<Module> {
 pub const balloon_joints = "0.b-1.a 1.b-2.a 2.b-3.a 3.b-4.a 4.b-5.a 5.b-0.c"
 
 pub fn hall() -> Hall { Hall { walls: rectangle(0, 0, 20_000, 20_000) } }
+
+// A layout that has the plan of `plan_of`.
+pub fn layout_of(modules: [Module], joints: Str) -> Layout {
+  var layout = Layout("Spring show", hall())
+  for index, module in modules { layout.put("{index}", module) }
+  place = Edit.place(Place { module: "0", at: at(5000, 5000, 0) })
+  layout.merge([place] + joints.words().map(text => Edit.connect(joint(text))), layout.revision)
+  layout
+}

@@ -1,0 +1,90 @@
+// The list that the club builds from on the day.
+import json { Json }
+import ./layout { Layout }
+import ./railway { End, Joint }
+import ./survey { Problem }
+import ./views { PoseView }
+import ./wiring { Feed }
+
+pub data Assembly is Json {
+  name: Text,
+  revision: Int,
+  ready: Bool,
+  problems: List<Problem>,
+  steps: List<Step>,
+  reversing_districts: List<Int>,  // Each has to be fed through a polarity reverser.
+  open_ends: List<End>,            // Trains could run off these.
+  spare_modules: List<Text>,
+}
+
+// Stand this module here, join it to those that are already up, and wire each of its ends.
+pub data Step {
+  module: Text,
+  name: Text,
+  owner: Text,
+  at: PoseView,
+  joints: List<Joint>,
+  feeds: Map<Text, Feed>,
+}
+
+// `owners` has the name of each module's owner.
+pub fn Assembly.of(layout: Layout, owners: Map<Text, Text>) -> Assembly {
+  railway = layout.plan.railway
+  survey = layout.survey()
+  var steps = Map<Text, Step>(), open_ends = List<End>()
+  for id, pose in survey.poses {
+    module = railway.modules[id]
+    var joints = List<Joint>(), feeds = Map<Text, Feed>()
+    for label, _ in module.ends {
+      end = End { module: id, end: label }
+      feeds[label] = survey.wiring.feeds[end]
+      if railway.joint_at(end) is some(joint) {
+        partner = joint.partner_of(end)
+        if partner.module == id and joint.to == end { continue }  // It's listed at its other end.
+        if partner.module == id or steps.has(partner.module) {
+          joints.push(Joint { from: end, to: partner, insulated: joint.insulated })
+        }
+      } else {
+        open_ends.push(end)
+      }
+    }
+
+    steps[id] = Step {
+      module: id,
+      name: module.name,
+      owner: owners[id],
+      at: PoseView.of(pose),
+      joints,
+      feeds,
+    }
+  }
+
+  in_hall = railway.joints.filter(joint => steps.has(joint.from.module))
+  Assembly {
+    name: layout.name,
+    revision: layout.revision,
+    ready: layout.is_ready,
+    problems: survey.problems,
+    steps: steps.values(),
+    reversing_districts: reversing_districts(in_hall, survey.wiring.feeds),
+    open_ends,
+    spare_modules: railway.modules.keys().filter(id => not steps.has(id)),
+  }
+}
+
+// Where opposite rails face each other across a gap, one side needs a reverser. It goes to the
+// district with fewer ends, which is usually the loop and not the main line.
+fn reversing_districts(joints: [Joint], feeds: Map<End, Feed>) -> List<Int> {
+  var sizes = Map<Int, Int>(), chosen = Set<Int>()
+  for _, feed in feeds { sizes.increment(feed.district) }
+  for joint in joints {
+    (from, to) = (feeds[joint.from], feeds[joint.to])
+
+    // The two ends face each other, so one's left rail meets the other's right.
+    if from.left_rail_positive != to.left_rail_positive { continue }
+    if chosen.has(from.district) or chosen.has(to.district) { continue }
+    chosen.add(if sizes[from.district] < sizes[to.district] { from.district } else { to.district })
+  }
+
+  chosen.keys()
+}
