@@ -158,7 +158,9 @@ pub fn State.roster(self, caller: SignedIn<Text>, id: Str) -> List<(Text, Role)>
 
 pub fn State.set_role(edit self, tx: Tx, id: Str, name: Str, role: Role) {
   @permit(tx.user_id, id, :organize)
-  member = error.found(tx.members.by_name(name)).id
+
+  // No name is verified here, so one that looks like an e-mail address is as good as any other.
+  member = error.found(tx.members.any_by_name(name)).id
   if role is :organizer or member == tx.user_id { fail organizer_stays() }
   @roles.put((id, member), role)
 }

@@ -141,6 +141,15 @@ test "the organizer says who takes part, and anyone else may leave" with scenari
   })
 }
 
+test "a member whose name has an @ can take part" with scenarios {
+  with_server(() => {
+    (ann, bo) = (sign_up("ann"), sign_up("bo@example.com"))
+    path = start_layout(ann)
+    expect give_role(ann, path, bo.name, "exhibitor").status() == 204
+    expect bo.get(path).status() == 200
+  })
+}
+
 test "only its owner brings a module, and bringing it twice adds it once" with scenarios {
   with_server(() => {
     Show { ann, cy, path, ids, .. } = Show([straight()])
