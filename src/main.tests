@@ -1,9 +1,12 @@
 // These tests run the real server on a simulated network, disk and clock.
 import json
 import tasks
-import server/scenarios { Reply, TestClient, anonymous, as_user }
-import ./edits { Edit, Insulate, Place }
+import server/access_test { Customer }
+import server/request_search
+import server/scenarios { Reply, TestClient, anonymous, as_user, power_loss, start }
+import ./edits { Disconnect, Edit, Insulate, Lift, Place, Replace, Turn }
 import ./modules { Module }
+import ./plan { Handover }
 import ./railway { Joint }
 import ./samples { at, balloon_joints, balloon_modules, hall, joint, straight }
 
@@ -273,4 +276,72 @@ test "the assembly list keeps both halves of a line whose middle is withdrawn" w
     expect assembly.json_at("steps.3.joints.0") == json.encode(show.joint("4.a-3.b"))
     expect assembly.text_at("steps.3.owner") == "cy" and assembly.int_at("steps.3.at.x") == 9000
   })
+}
+
+test "whatever fails, an accepted edit is kept, and a retry doesn't turn twice" with scenarios {
+  set_time_limit(120s)
+  with_server(() => {
+    show = Show([straight(), straight()])
+    seen = show.assemble("0.b-1.a").int_at("revision")
+    (bo, cy) = (show.bo.with_header("idempotency-key", "k"), show.cy)
+    turn = Edit.turn(Turn { module: show.ids[0], degrees: 90 })
+    (module, longer) = ("/modules/{show.ids[0]}", json.encode(straight(1200)))
+    (turned, corrected) =
+      simulate(() => tasks.all(() => show.send(bo, seen, [turn]), () => cy.put(module, longer)))
+
+    layout = cy.get(show.path)
+    if turned.end is :status(200) { expect layout.json_at("modules.1.at.heading") == "90.000" }
+    if corrected.end is :status(200) { expect layout.json_at("modules.0.module") == longer }
+    expect layout.json_at("modules.0.module") == cy.get(module).json_at("module")
+
+    expect show.send(bo, seen, [turn]).status() == 200 and cy.put(module, longer).status() == 200
+    power_loss()
+    start([])
+    expect cy.get(show.path).json_at("modules.1.at") == `{"x":5000,"y":6200,"heading":90.000}`
+  })
+}
+
+// An organizer and an exhibitor. Their layout goes through each kind of edit, so that the next two
+// tests have working requests to vary.
+fn set_up_team(name: Str) -> Customer {
+  (organizer, exhibitor) = (sign_up(name), sign_up("{name}2"))
+  path = start_layout(organizer)
+  expect give_role(organizer, path, exhibitor.name, "exhibitor").status() == 204
+  module = Module { ..straight(), name: "{name}'s yard" }
+  ids = [organizer, organizer, exhibitor].map(owner => bring(owner, path, module))
+  show = Show { ann: organizer, bo: organizer, cy: exhibitor, path, ids }
+  expect organizer.put("/modules/{ids[0]}", json.encode(module)).status() == 200
+  expect organizer.patch("/modules/{ids[0]}", json.encode(module)).status() == 200
+  expect organizer.patch(path, json.object().put("hall", hall()).finish()).status() == 200
+  seen = show.assemble("").int_at("revision")
+
+  // These end where they began, so they can be sent again.
+  Joint { from, to, .. } = show.joint("0.b-2.a")
+  edits: List<Edit> = [
+    :connect(show.joint("0.b-1.a")),
+    :replace(Replace { ends: [Handover { from: show.joint("0.b-1.a").to, to }] }),
+    :insulate(Insulate { from, to }),
+    :disconnect(Disconnect { from, to }),
+    :turn(Turn { module: ids[2], degrees: 90 }),
+    :lift(Lift { module: ids[2] }),
+  ]
+
+  expect show.send(organizer, seen, edits).status() == 200
+  expect show.mark_ready(organizer, seen + 1).status() == 200
+  Customer {
+    people: [organizer, exhibitor],
+    refused: [(exhibitor, "POST /layouts/:id/*"), (exhibitor, "PATCH DELETE /layouts/:id")],
+  }
+}
+
+test "no route shows or changes another team's modules or layouts" with scenarios {
+  set_time_limit(5m)
+
+  // Everyone is in one society, so an organizer may add any member by name.
+  access_test.run(with_server, set_up_team, [:shared_input("POST /layouts/:id/members", "name")])
+}
+
+test "no sequence of requests breaks a rule or panics" (seed: request_search.Seed) with scenarios {
+  set_time_limit(5m)
+  request_search.run(with_server, seed, set_up_team)
 }
