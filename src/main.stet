@@ -16,9 +16,14 @@ import ./state { database }
 
 fn add_routes(edit router: http.Router<Text>) {
   accounts.add_routes(edit router)
-  module_routes.add_routes(edit router)
-  layout_routes.add_routes(edit router)
-  roster_routes.add_routes(edit router)
+
+  // The largest layouts take a good part of a second to edit and survey.
+  router.with(http.Options { cpu: 1s, max_body: 1 << 20 }, group => {
+    module_routes.add_routes(edit group)
+    layout_routes.add_routes(edit group)
+    roster_routes.add_routes(edit group)
+  })
+
   router.health("/healthz", () => true)
 }
 
