@@ -21,8 +21,8 @@ pub fn Joint.partner_of(self, end: End) -> End {
 }
 
 pub type Railway {
-  pub readonly modules: Map<Text, Module> = Map(),  // by id, so none can appear twice
-  pub readonly joints: List<Joint> = [],            // oldest first
+  pub readonly modules: Map<Text, Frozen<Module>> = Map(),  // by id, so none can appear twice
+  pub readonly joints: List<Joint> = [],                    // oldest first
 }
   // Each joint is between two different ends that really exist.
   claim every joint in @joints {
@@ -41,7 +41,7 @@ spec fn share_an_end(a: Joint, b: Joint) -> Bool {
   a.from == b.from or a.from == b.to or a.to == b.from or a.to == b.to
 }
 
-fn has_end(modules: Map<Text, Module>, end: End) -> Bool {
+fn has_end(modules: Map<Text, Frozen<Module>>, end: End) -> Bool {
   modules.get(end.module) is some(module) and module.ends.has(end.end)
 }
 
@@ -63,7 +63,7 @@ pub fn Railway.put(edit self, id: Str, module: Module) {
   })
 
   if loses_a_joint { fail Refusal.end_in_use }
-  @modules[id] = module
+  @modules[id] = Frozen.of(module)
 }
 
 // Just these modules have gone. Every joint between the others is as it was, and there's no new

@@ -66,13 +66,14 @@ pub State is saved_state.Stored {
     layouts_are_current = layouts.all_changes(before.layouts, (_, _, changed) => {
       layout = changed else return true
       layout.plan.railway.modules.all(
-        (id, module) => modules.read(id, row => row.module == module) == true
+        (id, module) => modules.read(id, row => row.module == module.value) == true
       )
     })
 
     corrections_arrive = modules.all_changes(before.modules, (id, _, row) => {
       after.layouts_with(id).all(key => {
-        layouts.read(key, layout => layout.plan.railway.modules.get(id) == row?.module) == true
+        layouts.read(key, layout => layout.plan.railway.modules.get(id)?.value == row?.module)
+          == true
       })
     })
 
