@@ -10,29 +10,38 @@ type Vector = Vec2<F64>
 fn vector_of(point: Point) -> Vector { vec2(F64(point.x), F64(point.y)) }
 
 // The corners run counterclockwise, and `outward[i]` is the unit normal of the side after corner i.
-type Triangle { corners: [Vector; 3], outward: [Vector; 3] }
+type Convex<n> { corners: [Vector; n], outward: [Vector; n] }
 
-fn Triangle.new(a: Vector, b: Vector, c: Vector) -> Triangle {
-  outward = arrays.map([a - b, b - c, c - a], side => side.perpendicular() / side.length())
-  Triangle { corners: [a, b, c], outward }
+fn convex<n>(corners: [Vector; n]) -> Convex<n> {
+  var outward = corners
+  for i in 0..n {
+    side = corners[i] - corners[(i + 1) % n]
+    outward[i] = side.perpendicular() / side.length()
+  }
+
+  Convex { corners, outward }
 }
 
-// Whether `other` reaches more than `depth` past each of this triangle's sides.
-fn Triangle.is_entered_by(self, other: Triangle, depth: F64) -> Bool {
-  every i in 0..3 {
+// Whether `other` reaches more than `depth` past each of this shape's sides.
+fn Convex.is_entered_by(self, other: Convex<n>, depth: F64) -> Bool {
+  every i in 0..n {
     other.corners.any(corner => (@corners[i] - corner).dot(@outward[i]) > depth)
   }
 }
 
 // Whether one would have to move more than `depth` to clear the other.
-fn Triangle.overlaps(self, other: Triangle, depth: F64) -> Bool {
+fn Convex.overlaps(self, other: Convex<n>, depth: F64) -> Bool {
   @is_entered_by(other, depth) and other.is_entered_by(self, depth)
 }
 
-fn Triangle.center(self) -> Vector { (@corners[0] + @corners[1] + @corners[2]) / 3 }
+fn center(triangle: Convex<3>) -> Vector {
+  [a, b, c] = triangle.corners
+  (a + b + c) / 3
+}
 
-// `low` and `high` are the corners of its bounding box.
-pub type Footprint { outline: List<Vector>, triangles: List<Triangle>, low: Vector, high: Vector }
+// The bounding box turns with the shape, so it also tells apart lines that run side by side at an
+// angle.
+pub type Footprint { outline: List<Vector>, triangles: List<Convex<3>>, bounds: Convex<4> }
 
 // With no pose, the shape is already in the hall's coordinates.
 pub fn Footprint.new(
@@ -40,25 +49,16 @@ pub fn Footprint.new(
   pose: Pose = Pose { at: Vec2.zero(), heading: 0 },
 ) -> Footprint {
   outline = shape.map(corner => pose.point(vector_of(corner)))
-  triangles = polygon.triangles(shape).map(corners => {
-    [a, b, c] = arrays.map(corners, corner => pose.point(vector_of(corner)))
-    Triangle(a, b, c)
-  })
+  triangles = polygon.triangles(shape).map(corners => placed(corners, pose))
+  Footprint { outline, triangles, bounds: placed(polygon.bounding_box(shape), pose) }
+}
 
-  var low = outline[0], high = outline[0]
-  for corner in outline {
-    low = low.min(corner)
-    high = high.max(corner)
-  }
-
-  Footprint { outline, triangles, low, high }
+fn placed<n>(corners: [Point; n], pose: Pose) -> Convex<n> {
+  convex(arrays.map(corners, corner => pose.point(vector_of(corner))))
 }
 
 pub fn Footprint.overlaps(self, other: Footprint, depth: F64) -> Bool {
-  @low.x < other.high.x
-    and other.low.x < @high.x
-    and @low.y < other.high.y
-    and other.low.y < @high.y
+  @bounds.overlaps(other.bounds, depth)
     and @triangles.any(mine => other.triangles.any(theirs => mine.overlaps(theirs, depth)))
 }
 
@@ -67,14 +67,14 @@ pub fn Footprint.leaves(self, room: Footprint, depth: F64) -> Bool {
   walls = room.sides()
 
   // A wall may run just between two triangles, and cut neither, so their centers are tried too.
-  for point in @outline + @triangles.map(triangle => triangle.center()) {
+  for point in @outline + @triangles.map(center) {
     if not encloses(walls, point) and walls.all(wall => wall.distance_to(point) > depth) {
       return true
     }
   }
 
   walls.any(wall => {
-    flat = Triangle(wall.from, wall.from.mix(wall.to, 0.5), wall.to)
+    flat = convex([wall.from, wall.from.mix(wall.to, 0.5), wall.to])
     @triangles.any(triangle => flat.overlaps(triangle, depth))
   })
 }

@@ -40,6 +40,17 @@ fn is_simple(corners: [Point]) -> Bool {
   true
 }
 
+// Its corners run counterclockwise.
+pub fn bounding_box(polygon: Polygon) -> [Point; 4] {
+  var low = polygon[0], high = polygon[0]
+  for Point { x, y } in polygon {
+    low = Point { x: min(low.x, x), y: min(low.y, y) }
+    high = Point { x: max(high.x, x), y: max(high.y, y) }
+  }
+
+  [low, Point { x: high.x, y: low.y }, high, Point { x: low.x, y: high.y }]
+}
+
 // Cuts a polygon into triangles, whose corners run counterclockwise, by clipping one ear at a time.
 pub fn triangles(polygon: Polygon) -> List<[Point; 3]> {
   var corners: List<Point> = if double_area(polygon) > 0 {
