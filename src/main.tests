@@ -163,6 +163,18 @@ test "only its owner brings a module, and bringing it twice adds it once" with s
   })
 }
 
+test "a module can be in 20 layouts" with scenarios {
+  with_server(() => {
+    ann = sign_up("ann")
+    id = register(ann, straight())
+    for _ in 0..20 {
+      expect ann.put("{start_layout(ann)}/modules/{id}", "").status() == 204
+    }
+
+    expect ann.put("{start_layout(ann)}/modules/{id}", "").text_at("error") == "too_many_layouts"
+  })
+}
+
 test "a correction reaches every layout, and so does a deletion" with scenarios {
   with_server(() => {
     Show { cy, path, ids, .. } = Show([straight()])
@@ -307,17 +319,21 @@ fn set_up_team(name: Str) -> Customer {
   (organizer, exhibitor) = (sign_up(name), sign_up("{name}2"))
   path = start_layout(organizer)
   expect give_role(organizer, path, exhibitor.name, "exhibitor").status() == 204
-  module = Module { ..straight(), name: "{name}'s yard" }
+  module = Module { ..straight(), name: "{name}'s yard", buffers: ["shed", "dock"] }
   ids = [organizer, organizer, exhibitor].map(owner => bring(owner, path, module))
   show = Show { ann: organizer, bo: organizer, cy: exhibitor, path, ids }
   expect organizer.put("/modules/{ids[0]}", json.encode(module)).status() == 200
   expect organizer.patch("/modules/{ids[0]}", json.encode(module)).status() == 200
-  expect organizer.patch(path, json.object().put("hall", hall()).finish()).status() == 200
+  expect organizer.patch(
+    path,
+    json.object().put("name", "{name}'s fair").put("hall", hall()).finish(),
+  ).status() == 200
   seen = show.assemble("").int_at("revision")
 
   // These end where they began, so they can be sent again.
   Joint { from, to, .. } = show.joint("0.b-2.a")
   edits: List<Edit> = [
+    :place(Place { module: ids[0], at: at(5000, 5000, 0) }),
     :connect(show.joint("0.b-1.a")),
     :replace(Replace { ends: [Handover { from: show.joint("0.b-1.a").to, to }] }),
     :insulate(Insulate { from, to }),

@@ -1,4 +1,4 @@
-import ./samples { at, circle, curve, end, joint, plan_of, spot, straight }
+import ./samples { at, circle, curve, end, joint, plan_of, spot, straight, turnout }
 
 fn five_straights(joints: Str) -> Plan { plan_of(List.filled(5, straight()), joints) }
 
@@ -70,4 +70,49 @@ test "a section of a loop has to be cut out at both ends" {
   var plan = circle()
   plan.put("4", curve())
   expect plan.replace(handovers("1.a-4.a")) fails :still_attached
+}
+
+type Move = place | turn | lift | connect | disconnect | replace | withdraw
+
+// The numbers choose among the ends of five turnouts.
+fn Plan.make(edit self, move: Move, a: u8, b: u8) {
+  labels = ["a", "b", "c"]
+  (from, to) = (end("{a % 5}.{labels[a % 3]}"), end("{b % 5}.{labels[b % 3]}"))
+  match move {
+    :place => @place(from.module, Pose.of(at(a, b, 17.5)))
+    :turn => @turn(from.module, -41.125)
+    :lift => @lift(from.module)
+    :connect => @connect(Joint { from, to })
+    :disconnect => if @railway.joint_at(from) is some(made) { @disconnect(made.to, made.from) }
+    :replace => @replace([Handover { from, to }])
+    :withdraw => {
+      @withdraw([from.module])
+      @put(from.module, turnout())
+    }
+  }
+}
+
+test "after any edits, a section has one anchor, and only a loop's closing joint can gape" (
+  joints: List<(u8, u8)>,
+  moves: List<(Move, u8, u8)>,
+) {
+  var plan = plan_of(List.filled(5, turnout()), "")
+  for (move, a, b) in joints.map(((a, b)) => (Move.connect, a, b)) + moves {
+    var draft = copy plan
+    draft.make(move, a, b) catch _ { continue }
+    plan = draft
+
+    (poses, closing, railway) = (plan.poses(), plan.closing_joints(), plan.railway)
+    var tight = 0
+    for made in railway.joints {
+      expect poses.has(made.from.module) == poses.has(made.to.module)
+      if not poses.has(made.from.module) or closing.has(made) { continue }
+      from = poses[made.from.module].end(railway.position_of(made.from))
+      to = poses[made.to.module].end(railway.position_of(made.to))
+      expect from.distance_to(to) < 0.000001 and from.angle_to(to) == 180
+      tight += 1
+    }
+
+    expect poses.size == plan.anchors.size + tight
+  }
 }

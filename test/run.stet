@@ -55,8 +55,9 @@ fn largest_module() -> Module {
 }
 
 fn largest_hall() -> Hall {
-  // allow(slow-guard): it has 32 corners, and is made once.
   var hall = Hall { walls: saw_blade(-10, -100).map(p => Point { x: p.x * 600, y: p.y * 100 }) }
+
+  // allow(slow-guard): each pillar has only 32 corners.
   for i in 0..64 {
     hall.obstacles[label("pillar", i)] = saw_blade(i * 10_000, 440)
   }
