@@ -16,3 +16,26 @@
 5. "Ready" is about the plan that the planner saw: any later change takes the mark away.
 6. Only its owner changes a module's measurements, and every layout uses the latest ones.
 7. Edits that were accepted aren't lost, and edits that were refused change nothing.
+
+## Other rules
+- A ready layout is one railway, so the hall holds exactly one section. Open ends and spare modules are
+  allowed, but an uninsulated reversing loop in a spare section isn't.
+- A loop's whole error shows at its newest joint, with the gap rounded to a millimeter.
+- A module may press 2 mm into a wall, an obstacle or another module, or 10 mm into one that it's
+  joined to. The plan is flat, so a bridge has to be a single module.
+- After a withdrawal or a disconnection, the sections stay where they stood. If that opens a loop that
+  didn't meet, its gap closes instead.
+- After a correction, one module of the section stays still, usually the one last placed or turned.
+  After a replacement, the neighbor at the first joint does.
+- A correction can't remove an end that's joined in any layout. Saving the same measurements again
+  leaves layouts ready.
+- The hall is replaced whole, and the last planner to send one wins.
+- Power passes through every joint that isn't insulated, and every track, however the turnouts are set.
+  Each district needs its own feed. An end's left rail is the one on the left, looking out of the module.
+- Only the first 100 overlaps and the first 100 reversing loops are listed.
+- Names aren't verified, even if they look like e-mail addresses. Accounts can't be deleted, and a
+  layout's organizer can't leave it.
+- A member has up to 1,000 modules and organizes up to 100 layouts. A layout has up to 500 modules and
+  64 obstacles. A module has up to 8 ends, 8 buffer stops and 32 tracks, and is in up to 20 layouts. An
+  outline has up to 32 corners, within a kilometer of its origin each way. A request has up to 100
+  edits, and a replacement up to 32 ends.

@@ -1,3 +1,110 @@
 # Modular Railway Hall Plan
 
-An HTTP service in which a model railway society plans a layout from its members' modules.
+An HTTP service in which a model railway society plans a layout from its members' modules. Owners
+measure their modules, and planners connect, turn and replace whole sections. After each edit, the
+service derives every position from the joints, and checks walls, overlaps, loop closure and track
+polarity. It then gives an assembly list.
+
+    stet build
+    tmp/main
+
+It listens on `HOST` (127.0.0.1) and `PORT` (8080), and keeps its data in the folder `DATA` (data/).
+
+## A first layout
+
+Lengths are whole millimeters. Headings are degrees counterclockwise from the x axis, to three
+places, and an end's heading points out of its module.
+
+```sh
+field() { python3 -c "import json, sys; print(json.load(sys.stdin)['$1'])"; }
+api() { curl -s -X "$1" "127.0.0.1:8080$2" -H "Authorization: Bearer $token" ${3:+--json "$3"}; }
+token=$(curl -s 127.0.0.1:8080/join --json '{"name":"ann","password":"a long password"}' | field token)
+
+straight='{"name":"Halt",
+  "outline":[{"x":0,"y":-200},{"x":1000,"y":-200},{"x":1000,"y":200},{"x":0,"y":200}],
+  "ends":{"west":{"x":0,"y":0,"heading":180},"east":{"x":1000,"y":0,"heading":0}},
+  "tracks":[{"from":"west","to":"east"}]}'
+a=$(api POST /modules "$straight" | field id)
+b=$(api POST /modules "$straight" | field id)
+
+show=/layouts/$(api POST /layouts '{"name":"Spring show","hall":{"walls":
+  [{"x":0,"y":0},{"x":9000,"y":0},{"x":9000,"y":6000},{"x":0,"y":6000}]}}' | field id)
+api PUT $show/modules/$a
+api PUT $show/modules/$b
+api POST $show/edits '{"revision":3,"edits":[
+  {"type":"place","module":"'$a'","at":{"x":1000,"y":1000,"heading":30}},
+  {"type":"connect","from":{"module":"'$b'","end":"west"},"to":{"module":"'$a'","end":"east"}}]}'
+api POST $show/ready '{"revision":4}'
+api GET $show/assembly
+```
+
+A module's `tracks` are the ways that a train can run, between its ends or the buffer stops that it
+names in `buffers`. A turnout is two tracks from one end. A track with `"has_reverser":true` is cut off
+at both ends, and switches its own polarity. A hall may also have `obstacles`, which are outlines by name.
+
+## Routes
+
+| Route | Who | What |
+|-|-|-|
+| `POST /join`, `/login`, `/logout` | anyone | Accounts. Every other route but `GET /healthz` needs the token |
+| `POST`, `GET /modules` | a member | Register a module, or list your own |
+| `GET`, `PUT`, `PATCH`, `DELETE /modules/:id` | its owner | Changes reach every layout. A patch such as `{"ends":{"east":{"x":1003}}}` keeps the other measurements |
+| `POST`, `GET /layouts` | a member | Start a layout as its organizer, or list yours. Pass `next` as `?from=` for more |
+| `GET /layouts/:id` | any role | Its `revision`, `ready`, `problems`, `loops`, `joints`, and where its `modules` are |
+| `GET /layouts/:id/assembly` | any role | The `steps` in building order, with owners, joints and power feeds, and the `reversing_districts`, `open_ends` and `spare_modules` |
+| `GET /layouts/:id/members` | any role | Who takes part |
+| `PUT /layouts/:id/modules/:module` | its owner, in any role | Bring a module. It's spare until it's placed, or connected to one in the hall |
+| `DELETE /layouts/:id/modules/:module` | its owner, or a planner | Withdraw it |
+| `POST /layouts/:id/edits` | a planner | Apply all of the `edits` or none, and get the recalculated layout |
+| `POST /layouts/:id/ready` | a planner | Mark the latest `revision` ready, if it has no problems |
+| `PATCH /layouts/:id` | a planner | Replace the `name` or the `hall` |
+| `POST /layouts/:id/members` | the organizer | Give a member, by `name`, the `role` of `planner` or `exhibitor` |
+| `DELETE /layouts/:id/members/:member` | the organizer, or that member | Remove them, by id, along with their modules |
+| `DELETE /layouts/:id` | the organizer | Delete it |
+
+The organizer is also a planner. A change that the layout refuses gets 409, with a code in `error`, and
+for an edit its position in `field`.
+
+The problems are `empty_hall`, `separate_sections`, `outside_walls`, `on_obstacle`, `overlap`,
+`loop_does_not_meet` and `reversing_loop`. To cure a reversing loop, insulate two joints on it.
+
+## Edits
+
+A section is a group of joined modules. Below, `from` and `to` are ends, as in the example.
+
+| `type` | Fields | What it does |
+|-|-|-|
+| `place` | `module`, `at` | Stands the module there, and its section with it |
+| `turn` | `module`, `degrees` | Turns its section counterclockwise about the module's origin |
+| `lift` | `module` | Takes its section out of the hall, still joined |
+| `connect` | `from`, `to`, optionally `insulated` | Joins two free ends. The section of `from` moves, unless only it is in the hall |
+| `disconnect` | `from`, `to` | Undoes that joint |
+| `insulate` | `from`, `to`, optionally `insulated` | Insulates that joint, or with `false` bridges it again |
+| `replace` | `ends`, a list of `from` and `to` | Cuts a section out at each `from`, and gives those joints to each `to`. Swapping a section's own ends turns it end for end |
+
+Edits are merged into the layout as it is now, even if their `revision` is an old one. They're refused
+if an end or a joint is no longer as they expect, or if they'd place, turn, lift or replace a module
+that a planner has moved since (`moved_since`).
+
+## What's proved, and what's tested
+
+Proved:
+- No end has two partners, and every joint is between two different ends that the layout has. Modules
+  are kept by id, so none can appear twice.
+- No change leaves a layout ready with a reversing loop that has fewer than two insulated joints, going
+  by the tracks and reversers that owners declare. The proof takes a reversing loop to be one with an odd
+  number of tracks and joints (src/wiring.stet says why). That this is just when the rails short is
+  tested, against a model of single rails.
+- Withdrawing modules removes just those modules and their joints. Every other joint stays as it was.
+- Only the latest revision can be marked ready, and any other change to a layout's name, hall, modules
+  or joints makes a new revision that isn't.
+- A change that a layout refuses leaves it as it was.
+
+Checked before every save: only its owner changes a module, every layout has the latest measurements,
+only those who take part change a layout, and only its organizer gives out roles.
+
+Only tested: all geometry (positions, loop closure, walls and overlaps), what each edit moves, how edits
+merge, the assembly list and its choice of reversing districts, what each role may see and do, and that
+accepted changes survive crashes and power cuts.
+
+NOTES.md has the tolerances, the limits and the open questions.
