@@ -79,6 +79,7 @@ fn reversing_districts(joints: [Joint], feeds: Map<End, Feed>) -> List<Int> {
   for _, feed in feeds { sizes.increment(feed.district) }
   for joint in joints {
     (from, to) = (feeds[joint.from], feeds[joint.to])
+    if from.district == to.district { continue }  // A reverser would swap both sides at once.
 
     // The two ends face each other, so one's left rail meets the other's right.
     if from.left_rail_positive != to.left_rail_positive { continue }

@@ -25,3 +25,8 @@ test "the reverser goes on the short stretch between a balloon's gaps" {
   expect reversed.map(step => step.module) == ["2", "3"]
   expect assembly.open_ends == [end("0.a")]
 }
+
+test "no reverser is offered for a loop that still lacks a gap" {
+  joints = balloon_joints.replace("-2.a", each("-2.a", "|2.a"))
+  expect assembly_of(layout_of(balloon_modules(), joints)).reversing_districts.is_empty()
+}
