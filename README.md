@@ -96,8 +96,8 @@ Proved:
   number of tracks and joints (src/wiring.stet says why). That this is just when the rails short is
   tested, against a model of single rails.
 - Withdrawing modules removes just those modules and their joints. Every other joint stays as it was.
-- Only the latest revision can be marked ready, and any other change to a layout's name, hall, modules
-  or joints makes a new revision that isn't.
+- A layout can be marked ready just when the planner names its latest revision, and no problem is found
+  in it. Any change to its name, hall, modules or joints makes a new revision that isn't ready.
 - A change that a layout refuses leaves it as it was.
 
 Checked before every save: only its owner changes a module, every layout has the latest measurements,

@@ -104,9 +104,8 @@ fn has_moved(from: Pose?, to: Pose?) -> Bool {
 }
 
 pub fn Layout.mark_ready(edit self, seen: Int) {
-  claim if succeeds {
-    seen == @revision and identical(self, Layout { ..old self, is_ready: true })
-  }
+  claim succeeds == (seen == @revision and Survey.of(@plan, @hall).problems.is_empty())
+  claim if succeeds { identical(self, Layout { ..old self, is_ready: true }) }
 
   if seen != @revision { fail Refusal.changed_since }
   if not @survey().problems.is_empty() { fail Refusal.has_problems }
