@@ -1,6 +1,5 @@
 // The floor that something covers. Joined modules touch, and measurements are rounded, so what
 // matters isn't whether two things meet, but how far one presses into the other.
-import arrays
 import vectors { Vec2, vec2 }
 import ./polygon { Point, Polygon }
 import ./pose { Pose }
@@ -54,7 +53,9 @@ pub fn Footprint.new(
 }
 
 fn placed<n>(corners: [Point; n], pose: Pose) -> Convex<n> {
-  convex(arrays.map(corners, corner => pose.point(vector_of(corner))))
+  var in_hall = [pose.at; n]
+  for i, corner in corners { in_hall[i] = pose.point(vector_of(corner)) }
+  convex(in_hall)
 }
 
 pub fn Footprint.overlaps(self, other: Footprint, depth: F64) -> Bool {
