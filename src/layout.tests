@@ -58,3 +58,27 @@ test "a batch with one bad edit changes nothing" {
 
   expect layout == before
 }
+
+// Modules 0, 1 and 2 are a line that starts at (1000, 1000), and 3 and 4 are spare.
+fn line() -> Layout {
+  var layout = layout_of(List.filled(5, straight()), "1.a-0.b 2.a-1.b")
+  layout.merge([:place(Place { module: "0", at: at(1000, 1000, 0) })], layout.revision)
+  layout
+}
+
+test "joining a spare module to a line doesn't count as moving the line" {
+  var layout = line()
+  seen = layout.revision
+  layout.merge([connect("2.b-3.a")], seen)
+  layout.merge([turn("0")], seen)
+  expect spot(layout.plan, "0") == at(1000, 1000, 90)
+    and spot(layout.plan, "3") == at(1000, 4000, 90)
+}
+
+test "one request can join two sections and turn them" {
+  var layout = line()
+  layout.merge([place("3", 5000)], layout.revision)
+  layout.merge([connect("2.b-3.a"), turn("3")], layout.revision)
+  expect spot(layout.plan, "3") == at(5000, 5000, 90)
+    and spot(layout.plan, "0") == at(5000, 2000, 90)
+}

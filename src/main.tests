@@ -243,6 +243,42 @@ test "of two planners who want the same end, one gets it, and a correction merge
   })
 }
 
+test "a planner who saw a module alone can't move the line that was joined to it" with scenarios {
+  with_server(() => {
+    show = Show(List.filled(4, straight()))
+    (line, lone) = (show.ids[0], show.ids[3])
+    setup: List<Edit> = [
+      :place(Place { module: line, at: at(1000, 1000, 0) }),
+      :connect(show.joint("1.a-0.b")),
+      :connect(show.joint("2.a-1.b")),
+      :place(Place { module: lone, at: at(5000, 5000, 0) }),
+    ]
+
+    seen = show.send(show.ann, show.revision(), setup).int_at("revision")
+    joined = show.send(show.ann, seen, [:connect(show.joint("2.b-3.a"))])
+    expect joined.json_at("modules.0.at") == `{"x":2000,"y":5000,"heading":0.000}`
+
+    lift = Edit.lift(Lift { module: lone })
+    turn = Edit.turn(Turn { module: lone, degrees: 90 })
+    place = Edit.place(Place { module: lone, at: at(9000, 9000, 0) })
+    for restarts in [false, true] {
+      if restarts {
+        power_loss()
+        start([])
+      }
+
+      for change in [lift, turn, place] {
+        refused = show.send(show.bo, seen, [change])
+        expect refused.status() == 409 and refused.text_at("error") == "moved_since"
+        expect refused.text_at("field") == "edits[0]" and show.bo.get(show.path).body == joined.body
+      }
+    }
+
+    expect show.send(show.bo, show.revision(), [lift]).int_at("joints.size") == 3
+    expect show.bo.get("{show.path}/assembly").int_at("spare_modules.size") == 4
+  })
+}
+
 test "a correction that adds a reversing loop wins a race with the ready mark" with scenarios {
   with_server(() => {
     show = Show([straight()])
