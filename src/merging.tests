@@ -1,0 +1,151 @@
+// These tests draw a layout's history, and then try edits from each of its revisions. They keep
+// every plan that a planner could have seen, which the layout itself doesn't.
+import ./edits { Disconnect, Edit, Lift, Place, Replace, Turn }
+import ./layout { EditRefused, Layout }
+import ./plan { Handover, Plan }
+import ./railway { End, Joint }
+import ./samples { at, end, layout_of, spot, turnout }
+
+const ids: List<Text> = ["0", "1", "2", "3"]
+
+type Kind = place | turn | lift | connect | disconnect | replace
+type Number = Int where 0 <= it < 4
+type Step = (Kind, Number, Number)
+type Event = edit_once(Step) | edit_twice(Step, Step) | withdraw_and_bring(Number)
+type Events = List<Event> where it.size <= 12
+
+// An end of this module that's joined, or one that's free, if it has such an end.
+fn end_of(plan: Plan, id: Str, is_joined: Bool) -> End {
+  ends = ["a", "b", "c"].map(label => end("{id}.{label}"))
+  ends.first_where(each => (plan.railway.joint_at(each) is not none) == is_joined) else ends[0]
+}
+
+// An edit of the module `a`. If it makes a joint, that's with `b`.
+fn edit_of(plan: Plan, kind: Kind, a: Str, b: Str) -> Edit {
+  (joined, to) = (end_of(plan, a, true), end_of(plan, b, false))
+  match kind {
+    :place => :place(Place { module: a, at: at(777, 333, 17) })
+    :turn => :turn(Turn { module: a, degrees: 90 })
+    :lift => :lift(Lift { module: a })
+    :connect => :connect(Joint { from: end_of(plan, a, false), to })
+    :disconnect => {
+      partner = plan.railway.joint_at(joined).map(joint => joint.partner_of(joined))
+      :disconnect(Disconnect { from: joined, to: partner else to })
+    }
+    :replace => :replace(Replace { ends: [Handover { from: joined, to }] })
+  }
+}
+
+// The layout at each revision. At first, 0 and 1 are joined, 2 stands alone, and 3 is spare.
+fn history_of(events: [Event]) -> List<Layout> {
+  var layout = layout_of(List.filled(ids.size, turnout()), "1.a-0.b")
+  layout.merge([:place(Place { module: "2", at: at(9000, 9000, 0) })], layout.revision)
+  var history: List<Layout> = [layout]
+  for event in events {
+    steps: List<Step> = match event {
+      :edit_once(step) => [step]
+      :edit_twice(first, second) => [first, second]
+      :withdraw_and_bring(number) => {
+        layout.withdraw([ids[number]])
+        history.push(layout)
+        layout.put(ids[number], turnout())
+        history.push(layout)
+        continue
+      }
+    }
+
+    edits = steps.map(((kind, a, b)) => edit_of(layout.plan, kind, ids[a], ids[b]))
+    layout.merge(edits, layout.revision) catch _ { continue }
+    history.push(layout)
+  }
+
+  history
+}
+
+// The lowest id in a module's section.
+fn section_of(plan: Plan, id: Str) -> Text {
+  var found = Set<Text>()
+  found.add(id)
+  for _ in ids {
+    for Joint { from, to, .. } in plan.railway.joints {
+      if found.has(from.module) or found.has(to.module) { found.extend([from.module, to.module]) }
+    }
+  }
+
+  found.keys().sorted()[0]
+}
+
+// The sections in the hall that have any of these modules.
+fn standing_sections(plan: Plan, modules: [Text]) -> Set<Text> {
+  Set.of(modules.filter(id => spot(plan, id) is not none).map(id => section_of(plan, id)))
+}
+
+// If these edits are accepted from a planner who saw `saw`, then the last of them doesn't move both
+// a section that they named and another that they saw in the hall.
+fn expect_no_surprise(saw: Layout, now: Layout, edits: [Edit], named: [Text]) {
+  var before = copy now, after = copy now
+  after.merge(edits, saw.revision) catch _ { return }
+  before.merge(edits[..edits.size - 1], now.revision)
+  moved =
+    standing_sections(saw.plan, ids.filter(id => spot(before.plan, id) != spot(after.plan, id)))
+  meant = standing_sections(saw.plan, named)
+  expect meant.has_all(moved) or not meant.has_any(moved)
+}
+
+test "a planner who saw two sections in the hall never moves both by naming one" (events: Events) {
+  set_time_limit(120s)
+  history = history_of(events)
+  now = history[history.size - 1]
+  for saw in history {
+    for a in ids {
+      for move in [Kind.place, :turn, :lift] {
+        expect_no_surprise(saw, now, [edit_of(now.plan, move, a, a)], [a])
+      }
+
+      for b in ids {
+        expect_no_surprise(saw, now, [edit_of(now.plan, :replace, a, b)], [a, b])
+        edits = [edit_of(now.plan, :connect, a, b), edit_of(now.plan, :turn, a, a)]
+        expect_no_surprise(saw, now, edits, [a, b])
+      }
+    }
+  }
+}
+
+// Whether a module counts as moved at some revision after the first of these.
+fn counts_as_moved(history: [Layout], id: Str) -> Bool {
+  var is_moved = false
+  for index in 1..history.size {
+    (before, after) = (history[index - 1].plan, history[index].plan)
+    section = ids.filter(other => section_of(after, other) == section_of(after, id))
+    is_moved = after.railway.modules.has(id)
+      and (is_moved
+        or spot(before, id) != spot(after, id)
+        or standing_sections(before, section).size > 1)
+  }
+
+  is_moved
+}
+
+test "an old edit is refused if its module was moved, or its section joined to another" (
+  events: Events,
+) {
+  set_time_limit(120s)
+  history = history_of(events)
+  for index, saw in history {
+    // Once a module has left the hall, the test above may ask for more refusals.
+    has_left = ids.any(id => {
+      stood = history[index..].map(layout => spot(layout.plan, id) is not none)
+      not stood.is_sorted()
+    })
+
+    for id in ids {
+      var now = copy history[history.size - 1]
+      place = edit_of(now.plan, :place, id, id)
+      if counts_as_moved(history[index..], id) {
+        expect now.merge([place], saw.revision) fails EditRefused { index: 0, reason: :moved_since }
+      } else if not has_left {
+        expect now.merge([place], saw.revision) succeeds
+      }
+    }
+  }
+}
