@@ -23,6 +23,9 @@
 - A loop's whole error shows at its newest joint, with the gap rounded to a millimeter.
 - A module may press 2 mm into a wall, an obstacle or another module, or 10 mm into one that it's
   joined to. The plan is flat, so a bridge has to be a single module.
+- When a request leaves in one section modules that stood in the hall in different sections just before
+  it, every module of that section counts as moved, even one that kept its place. Joining spare modules
+  to a section doesn't count as moving the modules that were standing.
 - After a withdrawal or a disconnection, the sections stay where they stood. If that opens a loop that
   didn't meet, its gap closes instead.
 - After a correction, one module of the section stays still, usually the one last placed or turned.

@@ -2,7 +2,7 @@
 import server/store
 import ./edits { Edit }
 import ./modules { Module, Title }
-import ./plan { Plan }
+import ./plan { Join, Plan }
 import ./pose { Pose }
 import ./refusal { Refusal }
 import ./survey { Hall, Survey }
@@ -83,15 +83,20 @@ pub fn Layout.merge(edit self, edits: [Edit], seen: Int) {
     change.apply_to(edit plan) catch reason { fail EditRefused { index, reason } }
   }
 
-  moved = moved_between(@plan, plan)
+  joins = plan.joins_since(@plan)
+  moved = moved_between(@plan, plan, joins)
   @plan = plan
   @revise()
   for id in moved { @last_moved[id] = @revision }
 }
 
-fn moved_between(before: Plan, after: Plan) -> List<Text> {
+// When sections in the hall are joined, even the one that stays still counts as moved, because
+// moving it would now take the others along.
+fn moved_between(before: Plan, after: Plan, joins: [Join]) -> List<Text> {
   (old_poses, new_poses) = (before.poses(), after.poses())
+  joined_in_hall = joins.filter(join => join.parts.count(part => old_poses.has(part[0])) > 1)
   after.railway.modules.keys().filter(id => has_moved(old_poses.get(id), new_poses.get(id)))
+    + joined_in_hall.flat_map(join => join.parts.flat_map(part => part))
 }
 
 // A new anchor changes the last bits of every pose, which doesn't count.

@@ -21,6 +21,19 @@ fn Plan.sections_of(self, ids: [Text]) -> Map<Text, Visit<Text>> {
   forest.span(ids, @railway.joints.map(joint => (joint.from.module, joint.to.module)))
 }
 
+// A section, as the groups of modules that it has from each of several earlier ones.
+pub data Join { parts: List<List<Text>> }
+
+// The sections whose modules weren't all in one section in `before`, which has the same modules.
+pub fn Plan.joins_since(self, before: Plan) -> List<Join> {
+  ids = @railway.modules.keys()
+  (earlier, now) = (before.sections_of(ids), @sections_of(ids))
+  ids
+    .group_by(id => now[id].root)
+    .map((_, section) => Join { parts: section.group_by(id => earlier[id].root).values() })
+    .filter(join => join.parts.size > 1)
+}
+
 // The modules in the hall. Each anchor begins its section, and any other module comes after one
 // that it's joined to.
 pub fn Plan.poses(self) -> Map<Text, Pose> {
