@@ -1,12 +1,23 @@
-import ./edits { Insulate, Lift, Place, Turn }
+import ./edits { Disconnect, Insulate, Lift, Place, Replace, Turn }
+import ./plan { Handover }
 import ./samples { at, balloon_joints, balloon_modules, joint, layout_of, spot, straight }
 
 fn place(module: Str, x: Int) -> Edit { :place(Place { module, at: at(x, 5000, 0) }) }
 fn turn(module: Str) -> Edit { :turn(Turn { module, degrees: 90 }) }
+fn lift(module: Str) -> Edit { :lift(Lift { module }) }
 fn connect(text: Str) -> Edit { :connect(joint(text)) }
 
 fn insulate(text: Str) -> Edit {
   :insulate(Insulate { from: joint(text).from, to: joint(text).to })
+}
+
+fn disconnect(text: Str) -> Edit {
+  :disconnect(Disconnect { from: joint(text).from, to: joint(text).to })
+}
+
+// Reads "2.a-3.a", which hands the joint at 2.a over to 3.a.
+fn hand_over(text: Str) -> Edit {
+  :replace(Replace { ends: [Handover { from: joint(text).from, to: joint(text).to }] })
 }
 
 test "a balloon loop can't be ready until it has two gaps" {
@@ -42,7 +53,7 @@ test "the second planner to move a section has to look again" {
   var layout = layout_of([straight(), straight()], "0.b-1.a")
   seen = layout.revision
   layout.merge([turn("0")], seen)
-  second = each(turn("0"), place("1", 9000), Edit.lift(Lift { module: "1" }))
+  second = each(turn("0"), place("1", 9000), lift("1"))
   expect layout.merge([second], seen) fails EditRefused { index: 0, reason: :moved_since }
   expect layout.merge([second], layout.revision + 1) fails Refusal.no_such_revision
   layout.merge([second], layout.revision)
@@ -81,4 +92,61 @@ test "one request can join two sections and turn them" {
   layout.merge([connect("2.b-3.a"), turn("3")], layout.revision)
   expect spot(layout.plan, "3") == at(5000, 5000, 90)
     and spot(layout.plan, "0") == at(5000, 2000, 90)
+}
+
+test "an old edit can't carry off a section that left the hall before it was joined on" {
+  var layout = line()
+  layout.merge([place("3", 5000)], layout.revision)
+  seen = layout.revision
+  if each(true, false) {
+    layout.merge([lift("3")], seen)
+  } else {
+    layout.withdraw(["3"])
+    layout.put("3", straight())
+  }
+
+  seen_spare = layout.revision
+  layout.merge([connect("3.a-2.b")], seen_spare)
+  expect layout.merge([lift("0")], seen) fails EditRefused { index: 0, reason: :moved_since }
+  layout.merge([lift("0")], seen_spare)
+}
+
+test "an old edit can't carry off a section by making a joint to what it was joined to" {
+  var layout = layout_of(List.filled(4, straight()), "1.a-0.b")
+  layout.merge([place("2", 9000), place("3", 15_000)], layout.revision)
+  seen = layout.revision
+  layout.merge([connect("3.a-2.b")], seen)
+  expect layout.merge([hand_over("1.a-2.a")], seen) fails EditRefused {
+    index: 0,
+    reason: :moved_since,
+  }
+
+  expect layout.merge([connect("1.b-2.a"), lift("1")], seen) fails EditRefused {
+    index: 1,
+    reason: :moved_since,
+  }
+
+  layout.merge([connect("2.a-1.b")], seen)  // The edit of a joint is accepted by itself.
+}
+
+test "a module that the planner didn't see standing apart can come and go" {
+  var layout = line()
+  seen = layout.revision
+  changes = each(
+    [place("3", 5000), lift("3"), connect("3.a-2.b")],
+    [disconnect("2.a-1.b"), lift("2"), connect("2.a-1.b")],
+    [hand_over("2.a-3.a"), hand_over("3.a-2.a"), connect("3.a-2.b")],
+  )
+
+  for change in changes { layout.merge([change], layout.revision) }
+  expect layout.merge([turn("0")], seen) succeeds
+}
+
+test "an old replacement can use a module that has only been moved" {
+  var layout = line()
+  layout.merge([place("3", 5000)], layout.revision)
+  seen = layout.revision
+  layout.merge([each(turn("3"), lift("3"), connect("4.a-3.b"))], seen)
+  layout.merge([hand_over("2.a-3.a")], seen)
+  expect spot(layout.plan, "3") == at(3000, 1000, 0)
 }
