@@ -116,11 +116,16 @@ fn counts_as_moved(history: [Layout], id: Str) -> Bool {
   var is_moved = false
   for index in 1..history.size {
     (before, after) = (history[index - 1].plan, history[index].plan)
+    if before.railway.modules.size != after.railway.modules.size {
+      // A withdrawal isn't a planner's move, even if it lets a loop's gap close.
+      if not after.railway.modules.has(id) { is_moved = false }
+      continue
+    }
+
     section = ids.filter(other => section_of(after, other) == section_of(after, id))
-    is_moved = after.railway.modules.has(id)
-      and (is_moved
-        or spot(before, id) != spot(after, id)
-        or standing_sections(before, section).size > 1)
+    if spot(before, id) != spot(after, id) or standing_sections(before, section).size > 1 {
+      is_moved = true
+    }
   }
 
   is_moved
@@ -148,4 +153,13 @@ test "an old edit is refused if its module was moved, or its section joined to a
       }
     }
   }
+}
+
+test "a gap that a withdrawal closes doesn't count as a move" {
+  history = history_of([:edit_once((:connect, 1, 2)), :edit_once((:connect, 0, 2))])
+  saw = history[history.size - 1]
+  var now = copy saw
+  now.withdraw(["1"])
+  expect spot(now.plan, "0") != spot(saw.plan, "0")
+  expect now.merge([edit_of(now.plan, :place, "0", "0")], saw.revision) succeeds
 }
