@@ -1,6 +1,11 @@
 # Notes
 
 ## Open questions
+- **Is a section that was lifted, and then joined on, just a spare?** Joining spare modules is meant to
+  leave old edits merging, but a planner who saw it standing would then move two sections by naming one.
+  Rule 8 wins: that planner gets `moved_since`, and one who saw it spare doesn't. Old plans aren't kept,
+  so a harmless old edit can be refused too, but only if a module that has been joined on since stood in
+  a hall of several sections at that revision, or both before and after it.
 - **When is a reversing loop insulated?** One insulated joint stops the standing short, but the first
   train's wheels bridge it. So a loop counts as insulated only when a stretch of it is cut off at
   both ends, where a reverser can feed it. Is one gap meant to be enough?
@@ -16,6 +21,8 @@
 5. "Ready" is about the plan that the planner saw: any later change takes the mark away.
 6. Only its owner changes a module's measurements, and every layout uses the latest ones.
 7. Edits that were accepted aren't lost, and edits that were refused change nothing.
+8. A planner who last saw two separate sections in the hall never moves or lifts both by naming one.
+   Edits of a joint are the exception: a `connect` moves the section of `from` as it is now.
 
 ## Other rules
 - A ready layout is one railway, so the hall holds exactly one section. Open ends and spare modules are
@@ -26,6 +33,9 @@
 - When a request leaves in one section modules that stood in the hall in different sections just before
   it, every module of that section counts as moved, even one that kept its place. Joining spare modules
   to a section doesn't count as moving the modules that were standing.
+- An old edit also gets `moved_since` if it would take along a section that its planner saw standing
+  apart: one that left the hall and was then joined on as a spare, one that's joined to a replacement,
+  or one that the same request connects to unknowingly. A `connect` by itself is never refused for that.
 - After a withdrawal or a disconnection, the sections stay where they stood. If that opens a loop that
   didn't meet, its gap closes instead.
 - After a correction, one module of the section stays still, usually the one last placed or turned.

@@ -47,3 +47,13 @@ pub fn Edit.targets(self) -> List<Text> {
     :connect(_) | :disconnect(_) | :insulate(_) => []
   }
 }
+
+// The modules whose sections it moves or joins.
+pub fn Edit.modules(self) -> List<Text> {
+  match self {
+    :place(_) | :turn(_) | :lift(_) => @targets()
+    :replace(Replace { ends }) => @targets() + ends.map(handover => handover.to.module)
+    :connect(Joint { from, to, .. }) => [from.module, to.module]
+    :disconnect(_) | :insulate(_) => []
+  }
+}

@@ -5,6 +5,7 @@ import ./modules { Module, Title }
 import ./plan { Join, Plan }
 import ./pose { Pose }
 import ./refusal { Refusal }
+import ./sightings { Sightings }
 import ./survey { Hall, Survey }
 import ./wiring { has_no_uninsulated_reversing_loop }
 import ./railway
@@ -16,6 +17,7 @@ pub type Layout {
   pub readonly revision: Int = 1,
   pub readonly is_ready: Bool = false,
   last_moved: Map<Text, Int> = Map(),  // the revision at which a planner last moved each module
+  sightings: Sightings = Sightings(),
 }
   // No change leaves a layout ready with an uninsulated reversing loop.
   claim every pub method {
@@ -45,6 +47,7 @@ pub fn Layout.survey(self) -> Survey { Survey.of(@plan, @hall) }
 fn Layout.revise(edit self) {
   @revision += 1
   @is_ready = false
+  @sightings.add_revision(@revision, @plan)
 }
 
 pub fn Layout.describe(edit self, name: Title, hall: Hall) {
@@ -64,6 +67,7 @@ pub fn Layout.withdraw(edit self, ids: [Text]) {
 
   @plan.withdraw(ids)
   @last_moved.retain((id, _) => not ids.has(id))
+  @sightings.withdraw(ids)
   @revise()
 }
 
@@ -75,8 +79,12 @@ pub fn Layout.merge(edit self, edits: [Edit], seen: Int) {
   if not 1 <= seen <= @revision { fail Refusal.no_such_revision }
 
   var plan = copy @plan
+  var outgrown = List<Text>()  // named so far, and joined to more than the planner saw
   for index, change in edits {
-    if change.targets().any(id => @last_moved.get(id) is some(moved) and moved > seen) {
+    (targets, named) = (change.targets(), change.modules())
+    outgrown += named.filter(id => @sightings.has_outgrown(id, seen))
+    takes_more = not targets.is_empty() and plan.share_a_section(named, outgrown)
+    if takes_more or targets.any(id => @last_moved.get(id) is some(moved) and moved > seen) {
       fail EditRefused { index, reason: :moved_since }
     }
 
@@ -85,6 +93,7 @@ pub fn Layout.merge(edit self, edits: [Edit], seen: Int) {
 
   joins = plan.joins_since(@plan)
   moved = moved_between(@plan, plan, joins)
+  for join in joins { @sightings.add_join(join) }
   @plan = plan
   @revise()
   for id in moved { @last_moved[id] = @revision }

@@ -21,6 +21,13 @@ fn Plan.sections_of(self, ids: [Text]) -> Map<Text, Visit<Text>> {
   forest.span(ids, @railway.joints.map(joint => (joint.from.module, joint.to.module)))
 }
 
+// Whether any of `these` is in the same section as any of `those`.
+pub fn Plan.share_a_section(self, these: [Text], those: [Text]) -> Bool {
+  if those.is_empty() { return false }
+  reached = @sections_of(these)
+  those.any(id => reached.has(id))
+}
+
 // A section, as the groups of modules that it has from each of several earlier ones.
 pub data Join { parts: List<List<Text>> }
 
