@@ -1,4 +1,5 @@
-import ./samples { at, circle, curve, end, joint, plan_of, spot, straight, turnout }
+import ./samples { at, circle, curve, end, hall, joint, plan_of, points, spot, straight, turnout }
+import ./survey { Closure, Survey }
 
 fn five_straights(joints: Str) -> Plan { plan_of(List.filled(5, straight()), joints) }
 
@@ -70,6 +71,47 @@ test "a section of a loop has to be cut out at both ends" {
   var plan = circle()
   plan.put("4", curve())
   expect plan.replace(handovers("1.a-4.a")) fails :still_attached
+}
+
+// Modules 0 to 5 are an oval that misses by 200 mm, because 3 is too long. 6 is a spare straight.
+fn oval(spare_length: Int) -> Plan {
+  outline = points([(0, -200), (1200, -200), (1200, 1000), (800, 1000), (800, 200), (0, 200)])
+  bend = Module { ..curve(), outline }
+  plan_of(
+    [straight(), bend, bend, straight(1200), bend, bend, straight(spare_length)],
+    "1.a-0.b 2.a-1.b 3.a-2.b 4.a-3.b 5.a-4.b 0.a-5.b",
+  )
+}
+
+test "the neighbor at the first joint stays still, even beyond a loop's gap" {
+  length = each(1000, 1100)
+  var plan = oval(length)
+  expect spot(plan, "2") == at(7000, 6000, 90) and spot(plan, "4") == at(4800, 7000, 180)
+  plan.replace(handovers("3.b-6.b 3.a-6.a"))
+  expect spot(plan, "4") == at(4800, 7000, 180) and spot(plan, "5") == at(3800, 6000, 270)
+  expect spot(plan, "0") == at(4800, 5000, 0) and spot(plan, "1") == at(5800, 5000, 0)
+  expect spot(plan, "2") == at(6800, 6000, 90) and spot(plan, "6") == at(4800 + length, 7000, 180)
+  expect spot(plan, "3") is none
+
+  problems = Survey.of(plan, hall()).problems
+  gap = Closure { from: end("6.a"), to: end("2.b"), gap_mm: 100, angle: 0, meets: false }
+  expect if length == 1000 { problems.is_empty() } else { problems.has(:loop_does_not_meet(gap)) }
+}
+
+test "naming the other joint first keeps the other neighbor still" {
+  var plan = oval(1000)
+  plan.replace(handovers("3.a-6.a 3.b-6.b"))
+  expect spot(plan, "2") == at(7000, 6000, 90) and spot(plan, "0") == at(5000, 5000, 0)
+  expect spot(plan, "6") == at(6000, 7000, 180) and spot(plan, "4") == at(5000, 7000, 180)
+  expect Survey.of(plan, hall()).problems.is_empty()
+}
+
+test "after a replacement, a correction still pushes away from the module that was placed" {
+  var plan = oval(1000)
+  plan.replace(handovers("3.b-6.b 3.a-6.a"))
+  placed = spot(plan, "0")
+  plan.put("0", straight(1050))
+  expect spot(plan, "0") == placed
 }
 
 type Move = place | turn | lift | connect | disconnect | replace | withdraw
