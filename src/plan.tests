@@ -158,3 +158,44 @@ test "after any edits, a section has one anchor, and only a loop's closing joint
     expect poses.size == plan.anchors.size + tight
   }
 }
+
+test "a replacement never moves the neighbor at its first joint" (
+  joints: List<(u8, u8)>,
+  moves: List<(Move, u8, u8)>,
+  is_in_hall: Bool,
+) {
+  var before = plan_of(List.filled(6, turnout()), "")
+  if is_in_hall { before.place("5", Pose.of(at(100, 200, 30))) }
+  for (move, a, b) in joints.map(((a, b)) => (Move.connect, a, b)) + moves {
+    var draft = copy before
+    draft.make(move, a, b) catch _ { continue }
+    before = draft
+  }
+
+  // Each joint in the hall is named first, from each side. The module's other joints go with it,
+  // either to a new module or to other ends of the same one.
+  next_label = Map.of_pairs([("a", "b"), ("b", "c"), ("c", "a")])
+  for id, _ in before.poses() {
+    var ends = List<End>(), neighbors = List<Text>()
+    for label, _ in next_label {
+      own = end("{id}.{label}")
+      partner = (before.railway.joint_at(own) else continue).partner_of(own)
+      if partner.module == id { continue }
+      ends.push(own)
+      neighbors.push(partner.module)
+    }
+
+    for first, neighbor in neighbors {
+      for module in [copy id, "5"] {
+        cuts = (ends[first..] + ends[..first]).map(from => {
+          Handover { from, to: End { module, end: next_label[from.end] } }
+        })
+
+        var after = copy before
+        after.replace(cuts) catch :end_in_use { continue }  // The module may be joined to itself.
+        (was, now) = (before.poses()[neighbor], after.poses()[neighbor])
+        expect was.distance_to(now) < 0.000001 and was.heading == now.heading
+      }
+    }
+  }
+}
