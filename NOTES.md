@@ -23,6 +23,7 @@
 7. Edits that were accepted aren't lost, and edits that were refused change nothing.
 8. A planner who last saw two separate sections in the hall never moves or lifts both by naming one.
    Edits of a joint are the exception: a `connect` moves the section of `from` as it is now.
+9. A replacement never moves the neighbor at its first joint, if that neighbor is in the hall.
 
 ## Other rules
 - A ready layout is one railway, so the hall holds exactly one section. Open ends and spare modules are
@@ -39,7 +40,8 @@
 - After a withdrawal or a disconnection, the sections stay where they stood. If that opens a loop that
   didn't meet, its gap closes instead.
 - After a correction, one module of the section stays still, usually the one last placed or turned.
-  After a replacement, the neighbor at the first joint does.
+- After a replacement, the rest of the section follows from the neighbor at the first joint, whether or
+  not a loop met before or meets afterward.
 - A correction can't remove an end that's joined in any layout. Saving the same measurements again
   leaves layouts ready.
 - The hall is replaced whole, and the last planner to send one wins.

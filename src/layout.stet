@@ -108,10 +108,9 @@ fn moved_between(before: Plan, after: Plan, joins: [Join]) -> List<Text> {
     + joined_in_hall.flat_map(join => join.parts.flat_map(part => part))
 }
 
-// A new anchor changes the last bits of every pose, which doesn't count.
 fn has_moved(from: Pose?, to: Pose?) -> Bool {
   match (from, to) {
-    (some(a), some(b)) => a.heading != b.heading or a.distance_to(b) > 0.001
+    (some(a), some(b)) => a.differs_from(b)
     (none, none) => false
     else => true
   }

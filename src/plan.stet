@@ -43,16 +43,18 @@ pub fn Plan.joins_since(self, before: Plan) -> List<Join> {
 
 // The modules in the hall. Each anchor begins its section, and any other module comes after one
 // that it's joined to.
-pub fn Plan.poses(self) -> Map<Text, Pose> {
+pub fn Plan.poses(self) -> Map<Text, Pose> { @poses_from(@anchors) }
+
+fn Plan.poses_from(self, anchors: Map<Text, Pose>) -> Map<Text, Pose> {
   var poses = Map<Text, Pose>()
-  for id, visit in @sections_of(@anchors.keys()) {
+  for id, visit in @sections_of(anchors.keys()) {
     poses[id] = if visit.via is some((neighbor, index)) {
       joint = @railway.joints[index]
       own = if joint.from.module == id { joint.from } else { joint.to }
       poses[neighbor].end(@railway.position_of(joint.partner_of(own)))
         .met_by(@railway.position_of(own))
     } else {
-      @anchors[id]
+      anchors[id]
     }
   }
 
@@ -143,7 +145,7 @@ pub data Handover is Json { from: End, to: End }
 pub fn Plan.replace(edit self, handovers: [Handover]) {
   require not handovers.is_empty()
 
-  standing = @standing()
+  var standing = @poses()
   var joints = List<Joint>()
   for Handover { from, to } in handovers {
     cut = @railway.joint_at(from) else fail Refusal.not_joined
@@ -153,6 +155,16 @@ pub fn Plan.replace(edit self, handovers: [Handover]) {
 
   outgoing = @sections_of(handovers.map(handover => handover.from.module))
   if joints.any(joint => outgoing.has(joint.to.module)) { fail Refusal.still_attached }
-  @anchor_at(standing.filter(((id, _)) => not outgoing.has(id)))
-  @connect_all(joints, still: joints[0].to.module)
+
+  // If the cut has opened a loop that didn't meet, its gap closes toward the neighbor. The anchor
+  // moves with the rest but is still the anchor, since that decides what a correction moves.
+  neighbor = joints[0].to.module
+  if standing.get(neighbor) is some(still) {
+    for id, pose in @poses_from(Map.of_pairs([(neighbor, still)])) {
+      if pose.differs_from(standing[id]) { standing[id] = pose }
+    }
+  }
+
+  @anchor_at(standing.map((id, pose) => (id, pose)).filter(((id, _)) => not outgoing.has(id)))
+  @connect_all(joints, still: neighbor)
 }

@@ -38,6 +38,11 @@ pub fn Pose.met_by(self, end: Position) -> Pose {
 
 pub fn Pose.distance_to(self, other: Pose) -> F64 { (@at - other.at).length() }
 
+// A new anchor changes the last bits of every pose, which doesn't count.
+pub fn Pose.differs_from(self, other: Pose) -> Bool {
+  @heading != other.heading or @distance_to(other) > 0.001
+}
+
 // From 0 to 180.
 pub fn Pose.angle_to(self, other: Pose) -> Degrees {
   min(heading_of(@heading - other.heading), heading_of(other.heading - @heading))
