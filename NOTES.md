@@ -6,12 +6,6 @@
   Rule 8 wins: that planner gets `moved_since`, and one who saw it spare doesn't. Old plans aren't kept,
   so a harmless old edit can be refused too, but only if a module that has been joined on since stood in
   a hall of several sections at that revision, or both before and after it.
-- **When is a reversing loop insulated?** One insulated joint stops the standing short, but the first
-  train's wheels bridge it. So a loop counts as insulated only when a stretch of it is cut off at
-  both ends, where a reverser can feed it. Is one gap meant to be enough?
-- **How near is near enough?** The spec gives no tolerances. A loop meets within 5 mm and 0.5°.
-- **Who is a member?** Anyone who can reach the service may sign up, but sees only their own modules
-  and the layouts that they've been added to.
 
 ## Rules that always hold
 1. A module appears at most once in a layout.
@@ -26,6 +20,9 @@
 9. A replacement never moves the neighbor at its first joint, if that neighbor is in the hall.
 
 ## Other rules
+- A reversing loop counts as insulated only with two insulated joints, since a train's wheels bridge one.
+- A loop meets within 5 mm and 0.5°.
+- Anyone may sign up, and sees only their own modules and the layouts that they take part in.
 - A ready layout is one railway, so the hall holds exactly one section. Open ends and spare modules are
   allowed, but an uninsulated reversing loop in a spare section isn't.
 - A loop's whole error shows at its newest joint, with the gap rounded to a millimeter.
