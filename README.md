@@ -80,11 +80,12 @@ A section is a group of joined modules. Below, `from` and `to` are ends, as in t
 | `connect` | `from`, `to`, optionally `insulated` | Joins two free ends. The section of `from` moves, unless only it is in the hall |
 | `disconnect` | `from`, `to` | Undoes that joint |
 | `insulate` | `from`, `to`, optionally `insulated` | Insulates that joint, or with `false` bridges it again |
-| `replace` | `ends`, a list of `from` and `to` | Cuts a section out at each `from`, and gives those joints to each `to`. Swapping a section's own ends turns it end for end |
+| `replace` | `ends`, a list of `from` and `to` | Cuts a section out at each `from`, and gives those joints to each `to`. The neighbor at the first joint stays still. Swapping a section's own ends turns it end for end |
 
 Edits are merged into the layout as it is now, even if their `revision` is an old one. They're refused
 if an end or a joint is no longer as they expect, or if they'd place, turn, lift or replace a module
-that a planner has moved since (`moved_since`).
+that a planner has moved since (`moved_since`). Joining two sections in the hall counts as moving all of
+both, so a planner who saw them apart can't move both by naming one. NOTES.md has the details.
 
 ## What's proved, and what's tested
 
