@@ -44,10 +44,11 @@ pub fn Layout.new(name: Title, hall: Hall) -> Layout {
 
 pub fn Layout.survey(self) -> Survey { Survey.of(@plan, @hall) }
 
+// This notes the sections of the revision that it ends, so call it before changing them.
 fn Layout.revise(edit self) {
+  @sightings.add_revision(@revision, @plan)
   @revision += 1
   @is_ready = false
-  @sightings.add_revision(@revision, @plan)
 }
 
 pub fn Layout.describe(edit self, name: Title, hall: Hall) {
@@ -65,10 +66,10 @@ pub fn Layout.put(edit self, id: Str, module: Module) {
 pub fn Layout.withdraw(edit self, ids: [Text]) {
   claim railway.has_lost_only(@plan.railway, old @plan.railway, ids)
 
+  @revise()
   @plan.withdraw(ids)
   @last_moved.retain((id, _) => not ids.has(id))
   @sightings.withdraw(ids)
-  @revise()
 }
 
 pub data EditRefused { index: Size, reason: Refusal }
@@ -93,9 +94,9 @@ pub fn Layout.merge(edit self, edits: [Edit], seen: Int) {
 
   joins = plan.joins_since(@plan)
   moved = moved_between(@plan, plan, joins)
-  for join in joins { @sightings.add_join(join) }
-  @plan = plan
   @revise()
+  @plan = plan
+  for join in joins { @sightings.add_join(join) }
   for id in moved { @last_moved[id] = @revision }
 }
 

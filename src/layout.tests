@@ -150,3 +150,13 @@ test "an old replacement can use a module that has only been moved" {
   layout.merge([hand_over("2.a-3.a")], seen)
   expect spot(layout.plan, "3") == at(3000, 1000, 0)
 }
+
+test "a layout that was saved without sightings has them from its latest revision on" {
+  var layout = line()
+  layout.merge([place("3", 5000)], layout.revision)
+  layout.sightings = Sightings()
+  seen = layout.revision
+  layout.merge([lift("3")], seen)
+  layout.merge([connect("3.a-2.b")], seen)
+  expect layout.merge([lift("0")], seen) fails EditRefused { index: 0, reason: :moved_since }
+}
