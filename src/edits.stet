@@ -2,7 +2,7 @@
 // so it can be applied on top of other people's.
 import json { Json }
 import ./modules { Angle, Position }
-import ./plan { Handover, Plan }
+import ./plan { Handover, Plan, is_handed_over }
 import ./pose { Pose }
 import ./railway { End, Joint }
 
@@ -26,7 +26,37 @@ pub data Replace { ends: Handovers }
 
 pub type Handovers = List<Handover> where 1 <= it.size <= 32, "needs 1 to 32 ends"
 
+// Whether this edit asks for this joint to be made, undone or changed.
+pub spec fn Edit.names(self, joint: Joint) -> Bool {
+  match self {
+    :place(_) | :turn(_) | :lift(_) => false
+    :connect(made) => joint == made
+    :disconnect(Disconnect { from, to }) | :insulate(Insulate { from, to, .. }) =>
+      joint.is_between(from, to)
+    :replace(Replace { ends }) => any handover in ends {
+      joint.has(handover.from) or joint.has(handover.to)
+    }
+  }
+}
+
+// Just what each edit does to the joints.
+spec fn Edit.leaves(self, after: [Joint], before: [Joint]) -> Bool {
+  match self {
+    :place(_) | :turn(_) | :lift(_) => after == before
+    :connect(joint) => after == before + [joint]
+    :disconnect(Disconnect { from, to }) => every joint: Joint {
+      after.has(joint) == (before.has(joint) and not joint.is_between(from, to))
+    }
+    :insulate(Insulate { from, to, insulated }) => after == before.map(joint => {
+      if joint.is_between(from, to) { Joint { ..joint, insulated } } else { joint }
+    })
+    :replace(Replace { ends }) => is_handed_over(after, before, ends)
+  }
+}
+
 pub fn Edit.apply_to(self, edit plan: Plan) {
+  claim if succeeds { @leaves(plan.railway.joints, old plan.railway.joints) }
+
   match self {
     :place(Place { module, at }) => plan.place(module, Pose.of(at))
     :turn(Turn { module, degrees }) => plan.turn(module, degrees)

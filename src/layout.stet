@@ -4,11 +4,11 @@ import ./edits { Edit }
 import ./modules { Module, Title }
 import ./plan { Join, Plan }
 import ./pose { Pose }
+import ./railway { Joint }
 import ./refusal { Refusal }
 import ./sightings { Sightings }
 import ./survey { Hall, Survey }
 import ./wiring { has_no_uninsulated_reversing_loop }
-import ./railway
 
 pub type Layout {
   pub readonly name: Title,
@@ -59,6 +59,8 @@ pub fn Layout.describe(edit self, name: Title, hall: Hall) {
 
 // Adds a module, or gives it new measurements.
 pub fn Layout.put(edit self, id: Str, module: Module) {
+  claim @plan.railway.joints == old @plan.railway.joints
+
   @plan.put(id, module)
   @revise()
 }
@@ -77,11 +79,24 @@ pub data EditRefused { index: Size, reason: Refusal }
 // Applies all of these edits or none, on top of whatever has happened since the planner saw the
 // revision `seen`.
 pub fn Layout.merge(edit self, edits: [Edit], seen: Int) {
+  // A joint that no edit names is neither made nor undone, and keeps its insulation.
+  claim every joint: Joint {
+    @plan.railway.joints.has(joint) == (old @plan.railway.joints).has(joint)
+      or any change in edits { change.names(joint) }
+  }
+
+  claim identical(@plan.railway.modules, old @plan.railway.modules)
+
   if not 1 <= seen <= @revision { fail Refusal.no_such_revision }
 
   var plan = copy @plan
   var outgrown = List<Text>()  // named so far, and joined to more than the planner saw
   for index, change in edits {
+    invariant every joint: Joint {
+      plan.railway.joints.has(joint) == @plan.railway.joints.has(joint)
+        or any i in 0..index { edits[i].names(joint) }
+    }
+
     (targets, named) = (change.targets(), change.modules())
     outgrown += named.filter(id => @sightings.has_outgrown(id, seen))
     takes_more = not targets.is_empty() and plan.share_a_section(named, outgrown)

@@ -99,8 +99,15 @@ pub fn Plan.withdraw(edit self, ids: [Text]) {
 pub fn Plan.connect(edit self, joint: Joint) { @connect_all([joint], still: joint.to.module) }
 
 fn Plan.connect_all(edit self, joints: [Joint], still: Text) {
+  claim if succeeds { @railway.joints == old @railway.joints + joints }
+
   staying = @sections_of([still])
-  for joint in joints { @railway.connect(joint) }
+  for index, joint in joints {
+    invariant @railway.joints == old @railway.joints + joints[..index]
+
+    @railway.connect(joint)
+  }
+
   @anchor_at(@anchors.map((id, pose) => (id, pose)).sorted_by(((id, _)) => not staying.has(id)))
 }
 
@@ -137,6 +144,22 @@ pub fn Plan.lift(edit self, id: Text) {
 // The joint at the end `from` is to be made at the end `to` instead.
 pub data Handover is Json { from: End, to: End }
 
+// Whether `made` is one of the joints in `before`, with the end `to` in place of `from`.
+spec fn Handover.makes(self, made: Joint, before: [Joint]) -> Bool {
+  made.from == @to and any cut in before {
+    cut.is_between(@from, made.to) and cut.insulated == made.insulated
+  }
+}
+
+// Each neighbor is joined to its new end, with the insulation that it had. Every other joint is as
+// it was, and there's no other new one.
+pub spec fn is_handed_over(after: [Joint], before: [Joint], handovers: [Handover]) -> Bool {
+  every joint: Joint {
+    is_kept = before.has(joint) and every handover in handovers { not joint.has(handover.from) }
+    after.has(joint) == (is_kept or any handover in handovers { handover.makes(joint, before) })
+  }
+}
+
 // Cuts a section out at these joints, and gives them to another. Each keeps its insulation. The old
 // section becomes spare, unless it takes the joints itself, which turns it end for end. The
 // neighbor at the first joint stays still.
@@ -144,10 +167,21 @@ pub data Handover is Json { from: End, to: End }
 // A failure leaves this half done, so call it on a copy.
 pub fn Plan.replace(edit self, handovers: [Handover]) {
   require not handovers.is_empty()
+  claim if succeeds {
+    is_handed_over(@railway.joints, old @railway.joints, handovers)
+  }
 
   var standing = @poses()
   var joints = List<Joint>()
-  for Handover { from, to } in handovers {
+  for index, Handover { from, to } in handovers {
+    invariant joints.size == index
+    invariant every i in 0..index { handovers[i].makes(joints[i], old @railway.joints) }
+    invariant every joint: Joint {
+      @railway.joints.has(joint)
+        == ((old @railway.joints).has(joint)
+          and every i in 0..index { not joint.has(handovers[i].from) })
+    }
+
     cut = @railway.joint_at(from) else fail Refusal.not_joined
     @railway.disconnect(cut.from, cut.to)
     joints.push(Joint { from: to, to: cut.partner_of(from), insulated: cut.insulated })

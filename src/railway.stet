@@ -113,9 +113,25 @@ fn Railway.find_joint(self, a: End, b: End) -> Size {
   @joints.find_where(joint => a != b and joint.has(a) and joint.has(b)) else fail Refusal.not_joined
 }
 
-pub fn Railway.disconnect(edit self, a: End, b: End) { _ = @joints.remove(@find_joint(a, b)) }
+pub spec fn Joint.is_between(self, a: End, b: End) -> Bool {
+  (@from == a and @to == b) or (@from == b and @to == a)
+}
+
+pub fn Railway.disconnect(edit self, a: End, b: End) {
+  claim succeeds == any joint in old @joints { joint.is_between(a, b) }
+  claim every joint: Joint {
+    @joints.has(joint) == ((old @joints).has(joint) and not joint.is_between(a, b))
+  }
+
+  _ = @joints.remove(@find_joint(a, b))
+}
 
 pub fn Railway.insulate(edit self, a: End, b: End, insulated: Bool) {
+  claim succeeds == any joint in old @joints { joint.is_between(a, b) }
+  claim @joints == (old @joints).map(joint => {
+    if joint.is_between(a, b) { Joint { ..joint, insulated } } else { joint }
+  })
+
   index = @find_joint(a, b)
   @joints[index].insulated = insulated
 }
