@@ -1,4 +1,10 @@
-import ./samples { balloon_joints, balloon_modules, curve, end, joint, layout_of, straight }
+import random
+import ./draws
+import ./edits { Place }
+import ./modules { Module, Track }
+import ./samples {
+  at, balloon_joints, balloon_modules, curve, end, joint, layout_of, spot, straight,
+}
 
 fn assembly_of(layout: Layout) -> Assembly {
   Assembly.of(layout, Map<Text, Text>.of(layout.plan.railway.modules.keys(), id => (id, "Ann")))
@@ -29,4 +35,191 @@ test "the reverser goes on the short stretch between a balloon's gaps" {
 test "no reverser is offered for a loop that still lacks a gap" {
   joints = balloon_joints.replace("-2.a", each("-2.a", "|2.a"))
   expect assembly_of(layout_of(balloon_modules(), joints)).reversing_districts.is_empty()
+}
+
+// ## Drawn layouts
+
+// Reads "a-b a~c", where ~ is a track with a reverser of its own, and `stop` is a buffer stop.
+fn with_tracks(text: Str) -> Module {
+  tracks = text.words().map(word => {
+    (from, to) = word.cut(if word.has('~') { '~' } else { '-' })
+    Track { from, to: to else panic("a track has two ends"), has_reverser: word.has('~') }
+  })
+
+  labels = tracks.flat_map(track => [track.from, track.to]).filter(label => label != "stop")
+  Module {
+    ..straight(),
+    ends: Map.of(labels, label => (label, at(1000, 0, 0))),
+    buffers: ["stop"],
+    tracks,
+  }
+}
+
+// A plain line, a turnout, a crossing, a crossover, a wye's tail, a wye and a balloon.
+const track_plans = [
+  "a-b", "a-b a-c", "a-b c-d", "a-b c-d a-d", "a-stop b-stop", "a-b a-c b~c", "a-b b~b",
+]
+
+fn has_reversing_loop(layout: Layout) -> Bool {
+  layout.survey().problems.any(problem => problem is :reversing_loop(_))
+}
+
+// A planner makes joints at random. If one is reported as a reversing loop, they insulate it, or
+// else take it back. Some sections may be spare, and there may be two in the hall.
+fn drawn_layout(seed: Int) -> Layout {
+  var rng = random.new(seed), modules = List<Module>()
+  for _ in 0..rng.between(2, 10) {
+    modules.push(with_tracks(draws.one_of(edit rng, track_plans)))
+  }
+
+  var layout = layout_of(modules, "")
+  if rng.chance(0.5) {
+    layout.merge([:place(Place { module: "1", at: at(0, 0, 0) })], layout.revision)
+  }
+
+  for _ in 0..rng.between(1, 24) {
+    drawn = draws.joint(edit rng, layout.plan.railway) else break
+    for made in [drawn, Joint { ..drawn, insulated: true }] {
+      var next = copy layout
+      next.merge([:connect(made)], layout.revision)
+      if has_reversing_loop(next) { continue }
+      layout = next
+      break
+    }
+  }
+
+  layout
+}
+
+type Wire = (Text, Text)
+
+// Two ends face each other, along a track or across a joint.
+fn rails_between(a: End, b: End) -> List<Wire> {
+  [("{a} left", "{b} right"), ("{a} right", "{b} left")]
+}
+
+// All the metal of a club that has only the list and its modules. One supply feeds every district,
+// and those in `swapped` get it through a reverser that has switched over.
+fn wires_of(assembly: Assembly, layout: Layout, swapped: [Int]) -> List<Wire> {
+  var wires = List<Wire>()
+  for Step { module, joints, feeds, .. } in assembly.steps {
+    for Track { from, to, has_reverser } in layout.plan.railway.modules[module].tracks {
+      if not has_reverser {
+        wires += rails_between(End { module, end: from }, End { module, end: to })
+      }
+    }
+
+    for made in joints {
+      if not made.insulated { wires += rails_between(made.from, made.to) }
+    }
+
+    for label, feed in feeds {
+      fed = End { module, end: label }
+      (left, right) = if feed.left_rail_positive != swapped.has(feed.district) {
+        ("+", "-")
+      } else {
+        ("-", "+")
+      }
+
+      wires += [("{fed} left", left), ("{fed} right", right)]
+    }
+  }
+
+  wires
+}
+
+fn shorts(wires: [Wire]) -> Bool {
+  var live = Set<Text>.of(["+"]), known = 0
+  while known < live.size {
+    known = live.size
+    for (a, b) in wires {
+      if live.has(a) != live.has(b) { live.extend([a, b]) }
+    }
+  }
+
+  live.has("-")
+}
+
+// Every way in which these reversers can be set.
+fn settings_of(reversers: [Int]) -> List<List<Int>> {
+  var settings: List<List<Int>> = [[]]
+  for district in reversers { settings += settings.map(swapped => swapped + [district]) }
+  settings
+}
+
+fn Assembly.district_at(self, fed: End) -> Int {
+  step = @steps.first_where(each => each.module == fed.module) else panic("it's in the hall")
+  step.feeds[fed.end].district
+}
+
+fn Assembly.gaps(self) -> List<Joint> {
+  @steps.flat_map(step => step.joints.filter(made => made.insulated))
+}
+
+test "a club that wires the list has no short, with or without a train on a gap" (seed: Int) {
+  set_time_limit(120s)
+  layout = drawn_layout(seed)
+  assembly = assembly_of(layout)
+  for swapped in settings_of(assembly.reversing_districts) {
+    expect not shorts(wires_of(assembly, layout, swapped))
+
+    // However the last train left the reversers, only those beside this one's gap can switch.
+    for Joint { from, to, .. } in assembly.gaps() {
+      beside = [assembly.district_at(from), assembly.district_at(to)]
+      others = swapped.filter(district => not beside.has(district))
+      expect settings_of(assembly.reversing_districts.filter(district => beside.has(district)))
+        .any(switched => {
+          not shorts(wires_of(assembly, layout, others + switched) + rails_between(from, to))
+        })
+    }
+  }
+}
+
+test "each district is cut off from the rest, and reversers are listed only if the gaps need some" (
+  seed: Int,
+) {
+  layout = drawn_layout(seed)
+  assembly = assembly_of(layout)
+  for district in Set.of(
+    assembly.steps.flat_map(step => step.feeds.map((_, feed) => feed.district))
+  ) {
+    expect not shorts(wires_of(assembly, layout, [district]))
+  }
+
+  var bridged = copy layout
+  for Joint { from, to, .. } in assembly.gaps() {
+    bridged.merge([:insulate(edits.Insulate { from, to, insulated: false })], bridged.revision)
+  }
+
+  expect assembly.reversing_districts.is_empty() == not has_reversing_loop(bridged)
+}
+
+test "the list has each module, joint and open end once, in an order that can be built" (
+  seed: Int,
+) {
+  layout = drawn_layout(seed)
+  (assembly, railway) = (assembly_of(layout), layout.plan.railway)
+  var standing = List<Text>(), ends = List<End>(), listed = copy assembly.open_ends
+  for step in assembly.steps {
+    expect at(step.at.x, step.at.y, step.at.heading) == spot(layout.plan, step.module)
+    expect step.feeds.keys() == railway.modules[step.module].ends.keys()
+    ends += step.feeds.map((label, _) => End { module: step.module, end: label })
+
+    // Only a section's first module has nothing to be joined to.
+    section = draws.section_of(railway.joints, step.module)
+    expect step.joints.any(made => standing.has(made.to.module))
+      == standing.any(id => section.has(id))
+    standing.push(step.module)
+    for made in step.joints {
+      expect made.from.module == step.module and standing.has(made.to.module)
+      expect railway.joints.has(made)
+        or railway.joints.has(Joint { ..made, from: made.to, to: made.from })
+      listed += [made.from, made.to]
+    }
+  }
+
+  expect listed.size == ends.size and Set.of(listed) == Set.of(ends)
+  expect assembly.open_ends.all(open => railway.joint_at(open) is none)
+  expect assembly.spare_modules.all(id => spot(layout.plan, id) is none)
+  expect (standing + assembly.spare_modules).sorted() == railway.modules.keys()
 }
