@@ -13,9 +13,10 @@ const max_gap_mm = 5
 const max_angle: Degrees = 0.5
 
 // How far things may press into each other. The first allows for rounded measurements, and the
-// second for the error that a joint may have.
-const touching_mm = 2.0
-const joined_mm = 10.0
+// second for the error that a joint may have. Without the extra micrometer, a float's last bits
+// would put a module that's just at the limit over it at some angles.
+const touching_mm = 2.001
+const joined_mm = 10.001
 
 // A heap of modules has a great many overlaps and loops, so only the first of each are listed.
 const max_listed = 100
