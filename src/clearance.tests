@@ -66,8 +66,43 @@ fn surrounds(sides: [Side], point: Vector) -> Bool {
   wound.abs() > pi
 }
 
+// How far inside an outline a point is, which is negative outside it.
+fn depth_in(sides: [Side], point: Vector) -> F64 {
+  var nearest = F64.infinity()
+  for (a, b) in sides {
+    nearest = min(nearest, (point - a).length())
+    if (point - a).dot(b - a) > 0 and (point - b).dot(a - b) > 0 {
+      nearest = min(nearest, (point - a).cross(b - a).abs() / (b - a).length())
+    }
+  }
+
+  if surrounds(sides, point) { nearest } else { -nearest }
+}
+
+// Walks along these sides, looking for a point that's deeper than `limit`.
+fn goes_deeper(sides: [Side], limit: F64, depth_at: fn(Vector) -> F64) -> Bool {
+  for (a, b) in sides {
+    var walked = 0.0
+    while walked < (b - a).length() {
+      depth = depth_at(a.mix(b, walked / (b - a).length()))
+      if depth > limit { return true }
+      walked += max(limit - depth, 0.5)
+    }
+  }
+
+  false
+}
+
 // The model has no view of a case that's this close to the limit.
 const margin_mm = 0.01
+
+// Whether a point on the edge of either the module or the barrier is too far inside the other.
+fn Scene.is_too_deep(self) -> Bool {
+  (module, barrier) = (sides_of(@outline, @at), sides_of(@shape, at(0, 0, 0)))
+  (limit, sign) = (@barrier.allowed_mm + margin_mm, if @barrier is :walls { -1.0 } else { 1.0 })
+  goes_deeper(module, limit, point => sign * depth_in(barrier, point))
+    or goes_deeper(barrier, limit, point => depth_in(module, point))
+}
 
 fn straddles(side: Side, a: Vector, b: Vector) -> Bool {
   (b - a).cross(side.0 - a) * (b - a).cross(side.1 - a) <= 0
@@ -165,4 +200,31 @@ test "a module may press in by the allowance, and not a millimeter more" {
   (shape, module) = (rectangle(0, 0, right, 5000), straight().outline)
   expect Scene { barrier, shape, outline: module, at: at(x, 1000, 0) }.is_reported()
     == (excess == 1)
+}
+
+test "a module that's pressed in too far is reported" (seed: Int, barrier: Barrier) {
+  set_time_limit(120s)
+  for scene in scenes_of(seed, barrier) {
+    if scene.is_too_deep() { expect scene.is_reported() }
+  }
+}
+
+test "a thin post in the middle of a module is reported" {
+  (shape, module) = (rectangle(499, -1, 501, 1), straight().outline)
+  expect Scene { barrier: :obstacle, shape, outline: module, at: at(0, 0, 0) }.is_reported()
+}
+
+test "a thin partition along a module's diagonal is reported" {
+  partition = points([(2001, 4000), (2001, 500), (2000, 500), (2000, 4000)])
+  room = points([(0, 4000), (0, 0), (4000, 0), (4000, 4000)]) + partition
+  (barrier, shape) = each((Barrier.walls, room), (Barrier.obstacle, partition))
+  diamond = points([(500, 0), (0, 500), (-500, 0), (0, -500)])
+  expect Scene { barrier, shape, outline: diamond, at: at(2000, 2000, each(0, 90)) }.is_reported()
+}
+
+test "a thin module that goes 8 mm into a corner is reported" {
+  shape = points([(0, 0), (300, 0), (108, 101), (300, 100), (298, 200), (0, 100)])
+  needle = points([(0, 1), (200, 1), (200, 0), (98, 0), (0, 0)])
+  barrier = each(Barrier.obstacle, :other_module)
+  expect Scene { barrier, shape, outline: needle, at: at(8, 101, 180) }.is_reported()
 }

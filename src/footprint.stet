@@ -58,9 +58,17 @@ fn placed<n>(corners: [Point; n], pose: Pose) -> Convex<n> {
   convex(in_hall)
 }
 
+// Shapes that go no further than this into each other only touch.
+const grazing_mm = 0.000_001
+
+// Something thin can lie deep inside, along the seam between two triangles, and press far into
+// neither. So if any triangles overlap at all, the outlines are compared too.
 pub fn Footprint.overlaps(self, other: Footprint, depth: F64) -> Bool {
-  @bounds.overlaps(other.bounds, depth)
-    and @triangles.any(mine => other.triangles.any(theirs => mine.overlaps(theirs, depth)))
+  if not @bounds.overlaps(other.bounds, depth) { return false }
+  if not any_overlap(@triangles, other.triangles, grazing_mm) { return false }
+  if any_overlap(@triangles, other.triangles, depth) { return true }
+  (mine, theirs) = (@sides(), other.sides())
+  reaches(mine, :inside, theirs, depth) or reaches(theirs, :inside, mine, depth)
 }
 
 // Whether this goes more than `depth` into or beyond a wall of the room.
@@ -69,14 +77,36 @@ pub fn Footprint.leaves(self, room: Footprint, depth: F64) -> Bool {
 
   // A wall may run just between two triangles, and cut neither, so their centers are tried too.
   for point in @outline + @triangles.map(center) {
-    if not encloses(walls, point) and walls.all(wall => wall.distance_to(point) > depth) {
-      return true
-    }
+    if is_deep(point, :outside, walls, depth) { return true }
   }
 
-  walls.any(wall => {
-    flat = convex([wall.from, wall.from.mix(wall.to, 0.5), wall.to])
-    @triangles.any(triangle => flat.overlaps(triangle, depth))
+  flat_walls = walls.map(wall => convex([wall.from, wall.from.mix(wall.to, 0.5), wall.to]))
+  if not any_overlap(flat_walls, @triangles, grazing_mm) { return false }
+  any_overlap(flat_walls, @triangles, depth)
+    or reaches(walls, :inside, @sides(), depth)
+    or reaches(@sides(), :outside, walls, depth)
+}
+
+fn any_overlap(these: [Convex<3>], those: [Convex<3>], depth: F64) -> Bool {
+  these.any(one => those.any(other => one.overlaps(other, depth)))
+}
+
+type Region = inside | outside
+
+// Whether a point is in this region of an outline, and more than `depth` from its edge.
+fn is_deep(point: Vector, region: Region, outline: [Side], depth: F64) -> Bool {
+  encloses(outline, point) == (region is :inside)
+    and outline.all(side => side.distance_to(point) > depth)
+}
+
+// Whether any point of these sides is that deep. Each is cut wherever that could change, so one
+// point of each piece settles it.
+fn reaches(sides: [Side], region: Region, outline: [Side], depth: F64) -> Bool {
+  sides.any(side => {
+    cuts = side.cuts(outline, depth)
+    any i in 1..cuts.size {
+      is_deep(side.from.mix(side.to, (cuts[i - 1] + cuts[i]) / 2), region, outline, depth)
+    }
   })
 }
 
@@ -93,6 +123,36 @@ fn Side.distance_to(self, point: Vector) -> F64 {
   along = @to - @from
   nearest = @from + along * ((point - @from).dot(along) / along.length_squared()).clamp(0, 1)
   (point - nearest).length()
+}
+
+// Fractions of this side's length, in order from 0 to 1. They include each one at which it's just
+// `distance` from a corner of the outline, or from the line of one of the outline's sides.
+fn Side.cuts(self, outline: [Side], distance: F64) -> List<F64> {
+  along = @to - @from
+  length = along.length()
+  var cuts: List<F64> = [0, 1]
+  for Side { from, to } in outline {
+    (corner, edge) = (from - @from, to - from)
+    (start_offset, end_offset) = (along.cross(corner) / length, along.cross(to - @from) / length)
+    if min(start_offset, end_offset) > distance or max(start_offset, end_offset) < -distance {
+      continue
+    }
+
+    for sign in [-1.0, 1.0] {
+      if start_offset.abs() < distance {
+        half_chord = (distance * distance - start_offset * start_offset).sqrt()
+        cuts.push((along.dot(corner) / length + sign * half_chord) / length)
+      }
+
+      if along.cross(edge) != 0 {
+        cuts.push((corner.cross(edge) + sign * distance * edge.length()) / along.cross(edge))
+      }
+    }
+  }
+
+  cuts.retain(cut => 0 <= cut <= 1)
+  cuts.sort_by(cut => cut)
+  cuts
 }
 
 // A ray from a point inside crosses the walls an odd number of times.
