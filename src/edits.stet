@@ -56,6 +56,7 @@ spec fn Edit.leaves(self, after: [Joint], before: [Joint]) -> Bool {
 
 pub fn Edit.apply_to(self, edit plan: Plan) {
   claim if succeeds { @leaves(plan.railway.joints, old plan.railway.joints) }
+  claim never fails :moved_since
 
   match self {
     :place(Place { module, at }) => plan.place(module, Pose.of(at))

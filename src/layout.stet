@@ -87,6 +87,11 @@ pub fn Layout.merge(edit self, edits: [Edit], seen: Int) {
 
   claim identical(@plan.railway.modules, old @plan.railway.modules)
 
+  // The edit of a joint is never refused for being old.
+  claim if fails EditRefused { index, reason: :moved_since } {
+    edits.get(index) is some(:place(_) | :turn(_) | :lift(_) | :replace(_))
+  }
+
   if not 1 <= seen <= @revision { fail Refusal.no_such_revision }
 
   var plan = copy @plan

@@ -1,5 +1,7 @@
 // These tests draw a layout's history, and then try edits from each of its revisions. They keep
 // every plan that a planner could have seen, which the layout itself doesn't.
+import random { Rng }
+import ./draws
 import ./edits { Disconnect, Edit, Lift, Place, Replace, Turn }
 import ./layout { EditRefused, Layout }
 import ./plan { Handover, Plan }
@@ -64,15 +66,7 @@ fn history_of(events: [Event]) -> List<Layout> {
 
 // The lowest id in a module's section.
 fn section_of(plan: Plan, id: Str) -> Text {
-  var found = Set<Text>()
-  found.add(id)
-  for _ in ids {
-    for Joint { from, to, .. } in plan.railway.joints {
-      if found.has(from.module) or found.has(to.module) { found.extend([from.module, to.module]) }
-    }
-  }
-
-  found.keys().sorted()[0]
+  draws.section_of(plan.railway.joints, id).keys().sorted()[0]
 }
 
 // The sections in the hall that have any of these modules.
@@ -86,8 +80,10 @@ fn expect_no_surprise(saw: Layout, now: Layout, edits: [Edit], named: [Text]) {
   var before = copy now, after = copy now
   after.merge(edits, saw.revision) catch _ { return }
   before.merge(edits[..edits.size - 1], now.revision)
-  moved =
-    standing_sections(saw.plan, ids.filter(id => spot(before.plan, id) != spot(after.plan, id)))
+  moved = standing_sections(
+    saw.plan,
+    now.plan.railway.modules.keys().filter(id => spot(before.plan, id) != spot(after.plan, id)),
+  )
   meant = standing_sections(saw.plan, named)
   expect meant.has_all(moved) or not meant.has_any(moved)
 }
@@ -116,13 +112,13 @@ fn counts_as_moved(history: [Layout], id: Str) -> Bool {
   var is_moved = false
   for index in 1..history.size {
     (before, after) = (history[index - 1].plan, history[index].plan)
-    if before.railway.modules.size != after.railway.modules.size {
-      // A withdrawal isn't a planner's move, even if it lets a loop's gap close.
+    if before.railway.modules != after.railway.modules {
+      // A correction or a withdrawal isn't a planner's move, even if it lets a loop's gap close.
       if not after.railway.modules.has(id) { is_moved = false }
       continue
     }
 
-    section = ids.filter(other => section_of(after, other) == section_of(after, id))
+    section = draws.section_of(after.railway.joints, id).keys()
     if spot(before, id) != spot(after, id) or standing_sections(before, section).size > 1 {
       is_moved = true
     }
@@ -162,4 +158,66 @@ test "a gap that a withdrawal closes doesn't count as a move" {
   now.withdraw(["1"])
   expect spot(now.plan, "0") != spot(saw.plan, "0")
   expect now.merge([edit_of(now.plan, :place, "0", "0")], saw.revision) succeeds
+}
+
+// ## Longer histories, with every kind of edit
+
+// The layout at each revision. Requests have up to three edits, and owners correct and withdraw.
+fn drawn_history(edit rng: Rng) -> List<Layout> {
+  var layout = layout_of(List.filled(rng.between(3, 6), turnout()), "")
+  var history: List<Layout> = [layout]
+  for _ in 0..rng.between(1, 30) {
+    id = draws.one_of(edit rng, layout.plan.railway.modules.keys())
+    if rng.chance(0.15) {
+      if rng.chance(0.5) {
+        layout.withdraw([id])
+        history.push(layout)
+      }
+
+      layout.put(id, draws.module(edit rng))
+    } else {
+      count = draws.one_of(edit rng, [1, 1, 1, 2, 3])
+      edits = List.filled_by(count, _ => draws.any_edit(edit rng, layout.plan.railway))
+      layout.merge(edits, layout.revision) catch EditRefused { .. } { continue }
+    }
+
+    history.push(layout)
+  }
+
+  history
+}
+
+type Outcome = merged(Layout) | refused(EditRefused)
+
+fn outcome_of(now: Layout, edits: [Edit], seen: Int) -> Outcome {
+  var layout = copy now
+  layout.merge(edits, seen) catch EditRefused(refusal) { return :refused(refusal) }
+  :merged(layout)
+}
+
+test "edits of joints do the same from any revision as from the latest" (seed: Int) {
+  set_time_limit(120s)
+  var rng = random.new(seed)
+  history = drawn_history(edit rng)
+  now = history[history.size - 1]
+  for saw in history {
+    kinds = rng.sample([draws.Kind.connect, :connect, :disconnect, :insulate], rng.between(1, 3))
+    edits = kinds.filter_map(kind => draws.edit_of_kind(edit rng, saw.plan.railway, kind))
+    expect outcome_of(now, edits, saw.revision) == outcome_of(now, edits, now.revision)
+  }
+}
+
+test "a request from the latest revision just makes its edits in order" (seed: Int) {
+  set_time_limit(120s)
+  var rng = random.new(seed)
+  for now in drawn_history(edit rng) {
+    var plan = copy now.plan, edits = List<Edit>()
+    for _ in 0..3 {
+      change = draws.any_edit(edit rng, plan.railway)
+      change.apply_to(edit plan) catch :not_in_hall { continue }
+      edits.push(change)
+    }
+
+    expect outcome_of(now, edits, now.revision) is :merged(after) and after.plan == plan
+  }
 }
