@@ -5,7 +5,7 @@
   leave old edits merging, but a planner who saw it standing would then move two sections by naming one.
   Rule 8 wins: that planner gets `moved_since`, and one who saw it spare doesn't. Old plans aren't kept,
   so a harmless old edit can be refused too, but only if a module that has been joined on since stood in
-  a hall of several sections at that revision, or both before and after it.
+  a hall of several sections at that revision, or did so before it and on 16 separate occasions after.
 
 ## Rules that always hold
 1. A module appears at most once in a layout.

@@ -94,6 +94,7 @@ pub fn Layout.merge(edit self, edits: [Edit], seen: Int) {
 
   if not 1 <= seen <= @revision { fail Refusal.no_such_revision }
 
+  grown = @sightings.outgrown(@plan, seen)
   var plan = copy @plan
   var outgrown = List<Text>()  // named so far, and joined to more than the planner saw
   for index, change in edits {
@@ -103,7 +104,7 @@ pub fn Layout.merge(edit self, edits: [Edit], seen: Int) {
     }
 
     (targets, named) = (change.targets(), change.modules())
-    outgrown += named.filter(id => @sightings.has_outgrown(id, seen))
+    outgrown += named.filter(id => grown.has(id))
     takes_more = not targets.is_empty() and plan.share_a_section(named, outgrown)
     if takes_more or targets.any(id => @last_moved.get(id) is some(moved) and moved > seen) {
       fail EditRefused { index, reason: :moved_since }
@@ -114,9 +115,9 @@ pub fn Layout.merge(edit self, edits: [Edit], seen: Int) {
 
   joins = plan.joins_since(@plan)
   moved = moved_between(@plan, plan, joins)
+  for join in joins { @sightings.add_join(join, @revision) }
   @revise()
   @plan = plan
-  for join in joins { @sightings.add_join(join) }
   for id in moved { @last_moved[id] = @revision }
 }
 

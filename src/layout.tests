@@ -160,3 +160,28 @@ test "a layout that was saved without sightings has them from its latest revisio
   layout.merge([connect("3.a-2.b")], seen)
   expect layout.merge([lift("0")], seen) fails EditRefused { index: 0, reason: :moved_since }
 }
+
+test "an earlier join doesn't get a harmless old edit refused" {
+  var layout = line()
+  for change in [place("3", 5000), connect("3.a-2.b")] { layout.merge([change], layout.revision) }
+  seen = layout.revision
+  for change in [place("4", 9000), lift("4"), connect("4.a-3.b")] {
+    layout.merge([change], layout.revision)
+  }
+
+  expect layout.merge(
+    [each(place("0", 0), turn("0"), lift("0"), hand_over("0.b-0.a"))],
+    seen,
+  ) succeeds
+}
+
+test "a module that the planner saw spare can be joined on, though it stood before and after" {
+  var layout = line()
+  for change in [place("3", 5000), place("4", 9000), lift("3")] {
+    layout.merge([change], layout.revision)
+  }
+
+  seen = layout.revision
+  for change in [connect("3.a-2.b"), turn("4")] { layout.merge([change], layout.revision) }
+  expect layout.merge([turn("0")], seen) succeeds
+}

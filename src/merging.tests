@@ -221,3 +221,79 @@ test "a request from the latest revision just makes its edits in order" (seed: I
     expect outcome_of(now, edits, now.revision) is :merged(after) and after.plan == plan
   }
 }
+
+// The modules in this one's section that have been out of it at the first revision or since.
+fn joined_on(history: [Layout], id: Str) -> List<Text> {
+  sections = history.map(layout => draws.section_of(layout.plan.railway.joints, id))
+  sections[sections.size - 1].keys().filter(other => not sections.all(each => each.has(other)))
+}
+
+// The modules that are standing, if the hall has several sections.
+fn standing_apart(layout: Layout) -> List<Text> {
+  standing = layout.plan.poses().keys()
+  if Set.of(standing.map(id => section_of(layout.plan, id))).size > 1 { standing } else { [] }
+}
+
+// The modules that an edit would move, and those whose sections it would join to something.
+fn moved_and_joined(change: Edit) -> (List<Text>, List<Text>) {
+  match change {
+    :place(Place { module, .. }) | :turn(Turn { module, .. }) | :lift(Lift { module }) =>
+      ([module], [])
+    :replace(Replace { ends }) =>
+      (ends.map(each => each.from.module), ends.map(each => each.to.module))
+    :connect(joint) => ([], [joint.from.module, joint.to.module])
+    :disconnect(_) | :insulate(_) => ([], [])
+  }
+}
+
+// Nothing that the edit would move has been moved since the first revision, and nothing that stood
+// apart at that revision has been joined to what it names.
+fn is_harmless(history: [Layout], change: Edit) -> Bool {
+  (moved, joined) = moved_and_joined(change)
+  apart = standing_apart(history[0])
+  not moved.any(id => counts_as_moved(history, id))
+    and not (moved + joined).any(id => joined_on(history, id).any(other => apart.has(other)))
+}
+
+test "harmless old edits of any kind do the same as they would from the latest revision" (
+  seed: Int,
+) {
+  set_time_limit(120s)
+  var rng = random.new(seed)
+  history = drawn_history(edit rng)
+  now = history[history.size - 1]
+  for index, saw in history {
+    drawn = draws.Kind.all.filter_map(kind => draws.edit_of_kind(edit rng, saw.plan.railway, kind))
+    harmless = drawn.filter(change => is_harmless(history[index..], change))
+    var requests: List<List<Edit>> = [rng.sample(harmless, 2)]
+    for change in harmless { requests.push([change]) }
+    for edits in requests {
+      expect outcome_of(now, edits, saw.revision) == outcome_of(now, edits, now.revision)
+    }
+  }
+}
+
+test "any old move is refused if its module was moved, or would take another section along" (
+  seed: Int,
+) {
+  set_time_limit(120s)
+  var rng = random.new(seed)
+  history = drawn_history(edit rng)
+  now = history[history.size - 1]
+  for index, saw in history {
+    apart = standing_apart(saw)
+    for kind in [draws.Kind.place, :turn, :lift, :replace] {
+      change = draws.edit_of_kind(edit rng, now.plan.railway, kind) else continue
+      (moved, joined) = moved_and_joined(change)
+      takes_another = (moved + joined).any(id => apart.any(other => {
+        section_of(saw.plan, id) != section_of(saw.plan, other)
+          and section_of(now.plan, id) == section_of(now.plan, other)
+      }))
+
+      if takes_another or moved.any(id => counts_as_moved(history[index..], id)) {
+        expect outcome_of(now, [change], saw.revision)
+          is :refused(EditRefused { index: 0, reason: :moved_since })
+      }
+    }
+  }
+}

@@ -21,6 +21,13 @@ fn Plan.sections_of(self, ids: [Text]) -> Map<Text, Visit<Text>> {
   forest.span(ids, @railway.joints.map(joint => (joint.from.module, joint.to.module)))
 }
 
+// Every section, including the spare ones.
+pub fn Plan.sections(self) -> List<List<Text>> {
+  ids = @railway.modules.keys()
+  visits = @sections_of(ids)
+  ids.group_by(id => visits[id].root).values()
+}
+
 // Whether any of `these` is in the same section as any of `those`.
 pub fn Plan.share_a_section(self, these: [Text], those: [Text]) -> Bool {
   if those.is_empty() { return false }
@@ -33,11 +40,9 @@ pub data Join { parts: List<List<Text>> }
 
 // The sections whose modules weren't all in one section in `before`, which has the same modules.
 pub fn Plan.joins_since(self, before: Plan) -> List<Join> {
-  ids = @railway.modules.keys()
-  (earlier, now) = (before.sections_of(ids), @sections_of(ids))
-  ids
-    .group_by(id => now[id].root)
-    .map((_, section) => Join { parts: section.group_by(id => earlier[id].root).values() })
+  earlier = before.sections_of(@railway.modules.keys())
+  @sections()
+    .map(section => Join { parts: section.group_by(id => earlier[id].root).values() })
     .filter(join => join.parts.size > 1)
 }
 

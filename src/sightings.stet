@@ -4,49 +4,114 @@
 import server/store
 import ./plan { Join, Plan }
 
-// Old plans aren't kept, and neither are the gaps in a range. That can only cause a refusal.
 data Revisions { first: Int, last: Int }
 
-pub type Sightings {
-  // When each module stood in a hall that had several sections. This outlasts a withdrawal, since
-  // the module may be brought back.
-  apart: Map<Text, Revisions> = Map(),
+// Beyond this, a module's two oldest ranges become one. That can only cause a refusal.
+const max_ranges = 16
 
-  // For each module, when those that have been joined to it stood apart.
-  outgrown: Map<Text, Revisions> = Map(),
+data Stamp { module: Text, revision: Int }
+
+pub type Sightings {
+  // When each module stood in a hall that had several sections, oldest first. This outlasts a
+  // withdrawal, since the module may be brought back.
+  apart: Map<Text, List<Revisions>> = Map(),
+
+  // Two modules of a section were last separate at the latest revision that's stamped after the
+  // one, up to and including the other. So a list does for every pair. A module that isn't in it
+  // counts as coming first.
+  order: List<Stamp> = [],
 }
 
-pub Sightings is store.Row
+pub Sightings is store.Row {
+  version = 2
+  fn upgrade(take old: SightingsV1) -> Sightings { old.upgraded() }
+}
 
 pub fn Sightings.new() -> Sightings { Sightings {} }
 
-fn widen(edit ranges: Map<Text, Revisions>, ids: [Text], more: Revisions) {
-  for id in ids {
-    edit range = ranges.get_or_insert(id, more)
-    range = Revisions { first: min(range.first, more.first), last: max(range.last, more.last) }
-  }
-}
-
 pub fn Sightings.add_revision(edit self, revision: Int, plan: Plan) {
-  if plan.anchors.size > 1 {
-    widen(edit @apart, plan.poses().keys(), Revisions { first: revision, last: revision })
+  if plan.anchors.size <= 1 { return }
+  for id, _ in plan.poses() { add_to_ranges(edit @apart.get_or_insert(id, []), revision) }
+}
+
+fn add_to_ranges(edit ranges: List<Revisions>, revision: Int) {
+  if ranges.last()?.last == revision - 1 {
+    ranges[ranges.size - 1].last = revision
+  } else {
+    ranges.push(Revisions { first: revision, last: revision })
+  }
+
+  if ranges.size > max_ranges {
+    oldest = ranges.remove(0)
+    ranges[0].first = oldest.first
   }
 }
 
-pub fn Sightings.add_join(edit self, join: Join) {
-  for index, part in join.parts {
-    ranges = part.filter_map(id => @apart.get(id))
-    first = ranges.map(range => range.first).min() else continue
-    last = ranges.map(range => range.last).max() else continue
-    for other_index, other in join.parts {
-      if other_index != index { widen(edit @outgrown, other, Revisions { first, last }) }
+// The parts were still separate at this revision. Each moves to the end, and begins with that
+// stamp.
+pub fn Sightings.add_join(edit self, join: Join, revision: Int) {
+  for part in join.parts {
+    ids = Set.of(part)
+    listed = keeping(@order, id => ids.has(id))
+    unlisted = ids.difference(Set.of(listed.map(stamp => stamp.module)))
+    var stamps = unlisted.map(module => Stamp { module, revision: 0 }) + listed
+    stamps[0].revision = revision
+    @order = keeping(@order, id => not ids.has(id)) + stamps
+  }
+}
+
+pub fn Sightings.withdraw(edit self, ids: [Text]) {
+  @order = keeping(@order, id => not ids.has(id))
+}
+
+// Each module that's kept takes over the stamps of those just before it that aren't.
+fn keeping(order: [Stamp], is_kept: fn(Str) -> Bool) -> List<Stamp> {
+  var kept = List<Stamp>(), latest = 0
+  for Stamp { module, revision } in order {
+    latest = max(latest, revision)
+    if is_kept(module) {
+      kept.push(Stamp { module, revision: replace(edit latest, 0) })
     }
   }
+
+  kept
 }
 
-pub fn Sightings.withdraw(edit self, ids: [Text]) { @outgrown.retain((id, _) => not ids.has(id)) }
+// The modules that have been joined, since the revision `seen`, to one that then stood apart.
+pub fn Sightings.outgrown(self, plan: Plan, seen: Int) -> Set<Text> {
+  var groups = Map<Text, Int>(), group = 0, outgrown = Set<Text>()
+  for Stamp { module, revision } in @order {
+    if revision >= seen { group += 1 }
+    if group > 0 { groups[module] = group }
+  }
 
-// Whether this module has been joined to one that stood apart from it at the revision `seen`.
-pub fn Sightings.has_outgrown(self, id: Str, seen: Int) -> Bool {
-  @outgrown.get(id) is some(range) and range.first <= seen <= range.last
+  if groups.is_empty() { return outgrown }
+  for section in plan.sections() {
+    parts = section.group_by(id => groups.get(id) else 0)
+    stood = parts.keys().filter(key => parts[key].any(id => @stood_apart(id, seen)))
+    for key, part in parts {
+      if stood.any(other => other != key) { outgrown.extend(part) }
+    }
+  }
+
+  outgrown
+}
+
+fn Sightings.stood_apart(self, id: Str, revision: Int) -> Bool {
+  @apart.get(id) is some(ranges) and ranges.any(range => range.first <= revision <= range.last)
+}
+
+// ## What was stored before
+
+// `outgrown` had one range for all the modules that had been joined to each.
+data SightingsV1 { apart: Map<Text, Revisions> = Map(), outgrown: Map<Text, Revisions> = Map() }
+pub SightingsV1 is store.Row
+
+// It isn't known which modules those were, so each counts as separate from all, up to its range's
+// end.
+fn SightingsV1.upgraded(self) -> Sightings {
+  var apart = Map<Text, List<Revisions>>()
+  for id, range in @apart { apart[id] = [range] }
+  stamps = @outgrown.map((module, range) => Stamp { module, revision: range.last })
+  Sightings { apart, order: stamps.sorted_by(stamp => stamp.revision) }
 }
