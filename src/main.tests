@@ -4,6 +4,7 @@ import tasks
 import server/access_test { Customer }
 import server/request_search
 import server/scenarios { Reply, TestClient, anonymous, as_user, power_loss, start }
+import server/two_worlds
 import ./edits { Disconnect, Edit, Insulate, Lift, Place, Replace, Turn }
 import ./modules { Module }
 import ./plan { Handover }
@@ -396,4 +397,24 @@ test "no route shows or changes another team's modules or layouts" with scenario
 test "no sequence of requests breaks a rule or panics" (seed: request_search.Seed) with scenarios {
   set_time_limit(5m)
   request_search.run(with_server, seed, set_up_team)
+}
+
+test "nobody can tell what a member keeps at home, or where else their module is" with scenarios {
+  set_time_limit(5m)
+  two_worlds.run(with_server, worlds => {
+    show = Show([straight(), straight()])
+    _ = show.assemble("0.b-1.a")
+
+    // The test sends these again, with the secret module's id.
+    for member in [show.ann, show.bo] {
+      (path, body) = ("/modules/{register(member, straight())}", json.encode(straight(1200)))
+      expect member.put(path, body).status() == 200 and member.patch(path, body).status() == 200
+    }
+
+    _ = worlds.secretly(owner: show.cy, outsiders: [show.ann, show.bo, anonymous()], () => {
+      other = start_layout(show.cy)
+      _ = bring(show.cy, other, Module { ..straight(), name: "Viaduct" })
+      show.cy.put("{other}/modules/{show.ids[0]}", "")
+    })
+  })
 }
