@@ -35,6 +35,18 @@ test "only pressing in by more than the depth counts" {
   expect not block(2, 0, 102, 100).leaves(square, 2) and block(3, 0, 103, 100).leaves(square, 2)
 }
 
+test "the middle of a side can be too far beyond a wall, though no corner is" {
+  bulge = points([(0, 0), (50, 2), (100, 4), (150, 2), (200, 0)])
+  room = Footprint(bulge + points([(1000, 0), (1000, 500), (0, 500)]))
+  expect block(0, 0, 1000, 1).leaves(room, 2) and not block(0, 3, 1000, 4).leaves(room, 2)
+}
+
+test "beyond a corner, depth is measured from the corner itself" {
+  (start, is_too_far) = each((-1.5, true), (-1.4, false))
+  side = Side { from: vec2(start, start), to: vec2(0.0, 0.0) }
+  expect reaches([side], :outside, slotted().sides(), 2) == is_too_far
+}
+
 type Step = Int where 0 <= it <= 4
 data Cells { x: Step, y: Step, more_x: Step, more_y: Step }
 

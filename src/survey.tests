@@ -58,3 +58,13 @@ test "a balloon loop meets, but shorts" {
   expect problems_of(plan_of(balloon_modules(), balloon_joints))
     == [:reversing_loop(ReversingLoop { modules, has_one_gap: false })]
 }
+
+test "only the first 100 overlaps and the first 100 reversing loops are listed" {
+  var balloon = straight()
+  balloon.tracks.push(modules.Track { from: "b", to: "b" })
+  var plan = plan_of(List.filled(101, balloon), "")
+  for id in 0..15 { plan.place("{id}", Pose.of(at(5000, 5000, 0))) }  // These make 105 pairs.
+  problems = problems_of(plan)
+  expect problems.count(problem => problem is :overlap(_)) == 100
+  expect problems.count(problem => problem is :reversing_loop(_)) == 100
+}
