@@ -6,6 +6,9 @@
   Rule 8 wins: that planner gets `moved_since`, and one who saw it spare doesn't. Old plans aren't kept,
   so a harmless old edit can be refused too, but only if a module that has been joined on since stood in
   a hall of several sections at that revision, or did so before it and on 16 separate occasions after.
+- **May two reversing districts face each other across a gap, and how long must one be?** With several
+  reversing loops, the list can put reversers on both sides of a gap, and the club has to set one to
+  switch first. It also supposes that a train bridges one gap at a time, since it knows no train's length.
 
 ## Rules that always hold
 1. A module appears at most once in a layout.
@@ -27,7 +30,9 @@
   allowed, but an uninsulated reversing loop in a spare section isn't.
 - A loop's whole error shows at its newest joint, with the gap rounded to a millimeter.
 - A module may press 2 mm into a wall, an obstacle or another module, or 10 mm into one that it's
-  joined to. The plan is flat, so a bridge has to be a single module.
+  joined to. It's reported if a point on either's edge is further than that inside the other, and not if
+  moving it that far would clear it. A case between those may go either way.
+- The plan is flat, so a bridge has to be a single module.
 - When a request leaves in one section modules that stood in the hall in different sections just before
   it, every module of that section counts as moved, even one that kept its place. Joining spare modules
   to a section doesn't count as moving the modules that were standing.

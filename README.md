@@ -97,15 +97,32 @@ Proved:
   number of tracks and joints (src/wiring.stet says why). That this is just when the rails short is
   tested, against a model of single rails.
 - Withdrawing modules removes just those modules and their joints. Every other joint stays as it was.
+- An edit that's accepted does just this to the joints. `place`, `turn` and `lift` change none, and nor
+  does a correction. `connect` adds its joint, `disconnect` removes its joint, and `insulate` sets that
+  joint's insulation. `replace` joins each neighbor to its new end, with the insulation that it had.
+- A request of several edits neither makes, undoes, insulates nor bridges a joint that none of them
+  names, and changes no module. That it then makes all of its edits, in order, is only tested.
+- `connect`, `disconnect` and `insulate` never get `moved_since`.
 - A layout can be marked ready just when the planner names its latest revision, and no problem is found
   in it. Any change to its name, hall, modules or joints makes a new revision that isn't ready.
 - A change that a layout refuses leaves it as it was.
 
+These proofs stop at the layout. That the routes pass it what was sent, and reply with what it holds, is
+only tested.
+
 Checked before every save: only its owner changes a module, every layout has the latest measurements,
 only those who take part change a layout, and only its organizer gives out roles.
 
-Only tested: all geometry (positions, loop closure, walls and overlaps), what each edit moves, how edits
-merge, the assembly list and its choice of reversing districts, what each role may see and do, and that
-accepted changes survive crashes and power cuts.
+Only tested, on drawn cases against plain models:
+- Where every module stands after each kind of edit, a withdrawal or a correction (src/moving.tests).
+- Walls, obstacles and overlaps, for concave outlines at any angle (src/clearance.tests).
+- That the assembly list can be built in its order, and that its feeds and reversers leave no short, with
+  or without a train on one gap, if no reversing loop is reported (src/assembly.tests).
+- When an old `place`, `turn`, `lift` or `replace` has to be refused, and that a harmless old edit does
+  what it would from the latest revision (src/merging.tests).
+
+Only tested, by examples and on a simulated server: when a loop meets, which side of a gap gets the
+reverser, what each role may see and do, that no reply gives away a member's other modules and layouts,
+and that accepted changes survive crashes and power cuts.
 
 NOTES.md has the tolerances, the limits and the open questions.
