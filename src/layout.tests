@@ -31,6 +31,12 @@ test "a balloon loop can't be ready until it has two gaps" {
   expect layout.is_ready
 }
 
+test "a balloon loop can't be ready by leaving out its last joint" {
+  var layout = layout_of(balloon_modules(), balloon_joints)
+  layout.merge([disconnect("5.b-0.c")], layout.revision)
+  expect layout.mark_ready(layout.revision) fails :has_problems
+}
+
 test "a correction takes the mark away, and the old revision can't get it back" {
   var layout = layout_of([straight()], "")
   seen = layout.revision
