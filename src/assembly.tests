@@ -156,12 +156,11 @@ fn Assembly.gaps(self) -> List<Joint> {
   @steps.flat_map(step => step.joints.filter(made => made.insulated))
 }
 
-test "a club that wires the list has no short, with or without a train on a gap" (seed: Int) {
-  set_time_limit(120s)
-  layout = drawn_layout(seed)
+// `touching` is any metal that the list doesn't mention.
+fn expect_no_short(layout: Layout, touching: [Wire] = []) {
   assembly = assembly_of(layout)
   for swapped in settings_of(assembly.reversing_districts) {
-    expect not shorts(wires_of(assembly, layout, swapped))
+    expect not shorts(wires_of(assembly, layout, swapped) + touching)
 
     // However the last train left the reversers, only those beside this one's gap can switch.
     for Joint { from, to, .. } in assembly.gaps() {
@@ -169,10 +168,16 @@ test "a club that wires the list has no short, with or without a train on a gap"
       others = swapped.filter(district => not beside.has(district))
       expect settings_of(assembly.reversing_districts.filter(district => beside.has(district)))
         .any(switched => {
-          not shorts(wires_of(assembly, layout, others + switched) + rails_between(from, to))
+          wires = wires_of(assembly, layout, others + switched) + touching
+          not shorts(wires + rails_between(from, to))
         })
     }
   }
+}
+
+test "a club that wires the list has no short, with or without a train on a gap" (seed: Int) {
+  set_time_limit(120s)
+  expect_no_short(drawn_layout(seed))
 }
 
 test "each district is cut off from the rest, and reversers are listed only if the gaps need some" (
@@ -222,4 +227,52 @@ test "the list has each module, joint and open end once, in an order that can be
   expect assembly.open_ends.all(open => railway.joint_at(open) is none)
   expect assembly.spare_modules.all(id => spot(layout.plan, id) is none)
   expect (standing + assembly.spare_modules).sorted() == railway.modules.keys()
+}
+
+// ## Ends that meet without a joint
+
+// Where the ends of a square tile are, counterclockwise from the x axis.
+const tile_ends = ["a", "b", "c", "d"]
+
+fn tile(tracks: Str) -> Module {
+  places = [at(500, 0, 0), at(0, 500, 90), at(-500, 0, 180), at(0, -500, 270)]
+  ends = Map.of_pairs(List.filled_by(4, i => (modules.Label(tile_ends[i]), places[i])))
+  Module { ..with_tracks(tracks), outline: samples.rectangle(-500, -500, 500, 500), ends }
+}
+
+// Two rows of three tiles, each facing any way, and the joints that would fit between them.
+fn drawn_tiles(edit rng: random.Rng) -> (Layout, List<Joint>) {
+  plans = ["a-c b-d", "a-b c-d", "a-c b-d a-b", "a-b c-d a-c", "a-b c-d b~c"]
+  var layout = layout_of(List.filled_by(6, _ => tile(draws.one_of(edit rng, plans))), "")
+  turns = List.filled_by(6, _ => rng.below(4))
+  var fitting = List<Joint>()
+  for id, turn in turns {
+    place = at(id % 3 * 1000, id / 3 * 1000, modules.Degrees.units(turn * 90_000))
+    layout.merge([:place(Place { module: "{id}", at: place })], layout.revision)
+    for side, next in [id + 1, id + 3] {
+      if next >= 6 or (side == 0 and next == 3) { continue }
+      (from, to) = ((side - turn).floor_mod(4), (side + 2 - turns[next]).floor_mod(4))
+      fitting.push(joint("{id}.{tile_ends[from]}-{next}.{tile_ends[to]}"))
+    }
+  }
+
+  (layout, fitting)
+}
+
+test "rails that meet pass power, whether or not a planner has joined them" (seed: Int) {
+  set_time_limit(120s)
+  var rng = random.new(seed)
+  (tiles, fitting) = drawn_tiles(edit rng)
+  made =
+    fitting.filter(_ => rng.chance(0.7)).map(each => Joint { ..each, insulated: rng.chance(0.5) })
+  left_out = fitting.filter(each => not made.any(other => other.from == each.from))
+  var layout = copy tiles
+  layout.merge(made.map(each => edits.Edit.connect(each)), layout.revision)
+  var as_built = copy layout
+  as_built.merge(left_out.map(each => edits.Edit.connect(each)), layout.revision)
+
+  expect has_reversing_loop(layout) == has_reversing_loop(as_built)
+  if not has_reversing_loop(layout) {
+    expect_no_short(layout, left_out.flat_map(each => rails_between(each.from, each.to)))
+  }
 }
