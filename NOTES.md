@@ -49,6 +49,8 @@
 - The hall is replaced whole, and the last planner to send one wins.
 - Power passes through every joint that isn't insulated, and every track, however the turnouts are set.
   Each district needs its own feed. An end's left rail is the one on the left, looking out of the module.
+- Two open ends that meet as closely as a loop has to are wired as a joint that isn't insulated, so they
+  can close a reversing loop. They're still listed as open, and don't make one section of two.
 - Only the first 100 overlaps and the first 100 reversing loops are listed.
 - Names aren't verified, even if they look like e-mail addresses. Accounts can't be deleted, and a
   layout's organizer can't leave it.

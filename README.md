@@ -67,6 +67,7 @@ for an edit its position in `field`.
 
 The problems are `empty_hall`, `separate_sections`, `outside_walls`, `on_obstacle`, `overlap`,
 `loop_does_not_meet` and `reversing_loop`. To cure a reversing loop, insulate two joints on it.
+Leaving a joint out doesn't cure one, if its two ends still stand rail to rail.
 
 ## Edits
 
@@ -93,9 +94,9 @@ Proved:
 - No end has two partners, and every joint is between two different ends that the layout has. Modules
   are kept by id, so none can appear twice.
 - No change leaves a layout ready with a reversing loop that has fewer than two insulated joints, going
-  by the tracks and reversers that owners declare. The proof takes a reversing loop to be one with an odd
-  number of tracks and joints (src/wiring.stet says why). That this is just when the rails short is
-  tested, against a model of single rails.
+  by the tracks and reversers that owners declare and the joints that planners make. The proof takes a
+  reversing loop to be one with an odd number of tracks and joints (src/wiring.stet says why). That this
+  is just when the rails short is tested, against a model of single rails.
 - Withdrawing modules removes just those modules and their joints. Every other joint stays as it was.
 - An edit that's accepted does just this to the joints. `place`, `turn` and `lift` change none, and nor
   does a correction. `connect` adds its joint, `disconnect` removes its joint, and `insulate` sets that
@@ -118,6 +119,7 @@ Only tested, on drawn cases against plain models:
 - Walls, obstacles and overlaps, for concave outlines at any angle (src/clearance.tests).
 - That the assembly list can be built in its order, and that its feeds and reversers leave no short, with
   or without a train on one gap, if no reversing loop is reported (src/assembly.tests).
+- That open ends which meet count as a joint would, for reversing loops and feeds (src/assembly.tests).
 - When an old `place`, `turn`, `lift` or `replace` has to be refused, and that a harmless old edit does
   what it would from the latest revision (src/merging.tests).
 

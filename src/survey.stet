@@ -55,7 +55,7 @@ pub fn Survey.of(plan: Plan, hall: Hall) -> Survey {
 
   poses = plan.poses()
   loops = plan.closing_joints().map(joint => closure_at(joint, plan.railway, poses))
-  wiring = Wiring.of(plan.railway)
+  wiring = Wiring.of(plan.railway, touching_ends(plan.railway, poses))
   standing = poses.map((id, pose) => Standing {
     id,
     footprint: Footprint(plan.railway.modules[id].outline, pose),
@@ -75,15 +75,40 @@ type Standing { id: Text, footprint: Footprint }
 fn closure_at(joint: Joint, railway: Railway, poses: Map<Text, Pose>) -> Closure {
   from = poses[joint.from.module].end(railway.position_of(joint.from))
   to = poses[joint.to.module].end(railway.position_of(joint.to))
-  gap_mm = whole_millimeters(from.distance_to(to))
-  angle = from.angle_to(to.turned(180))
   Closure {
     from: joint.from,
     to: joint.to,
-    gap_mm,
-    angle,
-    meets: gap_mm <= max_gap_mm and angle <= max_angle,
+    gap_mm: gap_between(from, to),
+    angle: kink_between(from, to),
+    meets: ends_meet(from, to),
   }
+}
+
+fn gap_between(a: Pose, b: Pose) -> Int { whole_millimeters(a.distance_to(b)) }
+fn kink_between(a: Pose, b: Pose) -> Degrees { a.angle_to(b.turned(180)) }
+
+fn ends_meet(a: Pose, b: Pose) -> Bool {
+  gap_between(a, b) <= max_gap_mm and kink_between(a, b) <= max_angle
+}
+
+// The pairs of open ends that meet. The club would stand them rail to rail, so they can close a
+// reversing loop just as a joint can.
+fn touching_ends(railway: Railway, poses: Map<Text, Pose>) -> List<(End, End)> {
+  joined = Set.of(railway.joints.flat_map(joint => [joint.from, joint.to]))
+  var unpaired = List<(End, Pose)>(), pairs = List<(End, End)>()
+  for module, pose in poses {
+    for label, position in railway.modules[module].ends {
+      (end, at) = (End { module, end: label }, pose.end(position))
+      if joined.has(end) { continue }
+      if unpaired.find_where(((_, other)) => ends_meet(at, other)) is some(index) {
+        pairs.push((unpaired.swap_remove(index).0, end))
+      } else {
+        unpaired.push((end, at))
+      }
+    }
+  }
+
+  pairs
 }
 
 fn section_problems(plan: Plan) -> List<Problem> {

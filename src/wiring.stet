@@ -44,7 +44,7 @@ pub spec fn has_no_uninsulated_reversing_loop(railway: Railway) -> Bool {
 
 // ## Finding it
 
-// A track or a joint. Here an End may also be a buffer stop.
+// A track, a joint or two ends that touch. Here an End may also be a buffer stop.
 pub data Link { from: End, to: End, insulated: Bool }
 
 // A district is all the track that's connected without a gap, and has a power feed of its own.
@@ -58,10 +58,11 @@ pub data Wiring {
   visits: Map<End, Visit<End>>,
 }
 
-pub fn Wiring.of(railway: Railway) -> Wiring {
+// `touching` has the pairs of ends whose rails meet without a joint, and so without insulation.
+pub fn Wiring.of(railway: Railway, touching: [(End, End)] = []) -> Wiring {
   claim if result.faults.is_empty() { has_no_uninsulated_reversing_loop(railway) }
 
-  links = links_of(railway)
+  links = links_of(railway, touching)
   visits = forest.span(ends_of(railway), links.map(link => (link.from, link.to)))
   feeds = feeds_along(visits, links)
   faults = links.filter(link => not link.is_sound(feeds))
@@ -87,13 +88,14 @@ fn ends_of(railway: Railway) -> List<End> {
 }
 
 // The gaps come last, so that the forest crosses one only to reach another district.
-fn links_of(railway: Railway) -> List<Link> {
+fn links_of(railway: Railway, touching: [(End, End)]) -> List<Link> {
   claim covers(result, railway)
 
   joints =
     railway.joints.map(joint => Link { from: joint.from, to: joint.to, insulated: joint.insulated })
   live_tracks(railway)
     + joints.filter(link => not link.insulated)
+    + touching.map(((from, to)) => Link { from, to, insulated: false })
     + joints.filter(link => link.insulated)
 }
 
