@@ -1,6 +1,6 @@
 import ./edits { Disconnect, Insulate, Lift, Place, Replace, Turn }
 import ./plan { Handover }
-import ./samples { at, balloon_joints, balloon_modules, joint, layout_of, spot, straight }
+import ./samples { at, balloon_joints, balloon_modules, joint, layout_of, spot, straight, turnout }
 
 fn place(module: Str, x: Int) -> Edit { :place(Place { module, at: at(x, 5000, 0) }) }
 fn turn(module: Str) -> Edit { :turn(Turn { module, degrees: 90 }) }
@@ -15,9 +15,10 @@ fn disconnect(text: Str) -> Edit {
   :disconnect(Disconnect { from: joint(text).from, to: joint(text).to })
 }
 
-// Reads "2.a-3.a", which hands the joint at 2.a over to 3.a.
+// Reads words such as "2.a-3.a", which hands the joint at 2.a over to 3.a.
 fn hand_over(text: Str) -> Edit {
-  :replace(Replace { ends: [Handover { from: joint(text).from, to: joint(text).to }] })
+  ends = text.words().map(word => Handover { from: joint(word).from, to: joint(word).to })
+  :replace(Replace { ends })
 }
 
 test "a balloon loop can't be ready until it has two gaps" {
@@ -190,4 +191,19 @@ test "a module that the planner saw spare can be joined on, though it stood befo
   seen = layout.revision
   for change in [connect("3.a-2.b"), turn("4")] { layout.merge([change], layout.revision) }
   expect layout.merge([turn("0")], seen) succeeds
+}
+
+test "the second planner to swap a turnout's branches doesn't swap them back" {
+  var layout = layout_of([straight(), turnout(), straight(), straight()], "1.a-0.b 2.a-1.b 3.a-1.c")
+  (seen, swap_branches) = (layout.revision, hand_over("1.a-1.a 1.b-1.c 1.c-1.b"))
+  layout.merge([swap_branches], seen)
+  expect layout.merge([swap_branches], seen) fails EditRefused { index: 0, reason: :moved_since }
+}
+
+test "the second planner to turn a spare module end for end doesn't turn it back" {
+  var layout = line()
+  layout.merge([lift("0")], layout.revision)
+  (seen, flip) = (layout.revision, hand_over("1.a-1.b 1.b-1.a"))
+  layout.merge([flip], seen)
+  expect layout.merge([flip], seen) fails EditRefused { index: 0, reason: :moved_since }
 }
