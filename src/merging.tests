@@ -297,3 +297,25 @@ test "any old move is refused if its module was moved, or would take another sec
     }
   }
 }
+
+test "of two replacements of one module from the same revision, only the first is made" (
+  seed: Int,
+) {
+  set_time_limit(120s)
+  var rng = random.new(seed)
+  for saw in drawn_history(edit rng) {
+    drawn = List.filled(3, draws.Kind.replace)
+      .filter_map(kind => draws.edit_of_kind(edit rng, saw.plan.railway, kind))
+    for first in drawn {
+      var now = copy saw
+      now.merge([first], saw.revision)
+      for second in drawn {
+        if not Set.of(moved_and_joined(first).0).has_any(Set.of(moved_and_joined(second).0)) {
+          continue
+        }
+
+        expect outcome_of(now, [second], saw.revision) is :refused(_)
+      }
+    }
+  }
+}
