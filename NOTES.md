@@ -36,6 +36,7 @@
 - When a request leaves in one section modules that stood in the hall in different sections just before
   it, every module of that section counts as moved, even one that kept its place. Joining spare modules
   to a section doesn't count as moving the modules that were standing.
+- A module that a replacement names in a `from` counts as moved, even if it's spare or kept its place.
 - An old edit also gets `moved_since` if it would take along a section that its planner saw standing
   apart: one that left the hall and was then joined on as a spare, one that's joined to a replacement,
   or one that the same request connects to unknowingly. A `connect` by itself is never refused for that.

@@ -84,9 +84,11 @@ A section is a group of joined modules. Below, `from` and `to` are ends, as in t
 | `replace` | `ends`, a list of `from` and `to` | Cuts a section out at each `from`, and gives those joints to each `to`. The neighbor at the first joint stays still. Swapping a section's own ends turns it end for end |
 
 Edits are merged into the layout as it is now, even if their `revision` is an old one. They're refused
-if an end or a joint is no longer as they expect, or if they'd place, turn, lift or replace a module
-that a planner has moved since (`moved_since`). Joining two sections in the hall counts as moving all of
-both, so a planner who saw them apart can't move both by naming one. NOTES.md has the details.
+if an end that they need is no longer free, if a joint that they name is gone, or if they'd place, turn,
+lift or replace a module that a planner has moved or replaced since (`moved_since`). A `replace` names
+only one end of each joint, and takes whichever neighbor is there now. Joining two sections in the hall
+counts as moving all of both, so a planner who saw them apart can't move both by naming one. NOTES.md has
+the details.
 
 ## What's proved, and what's tested
 

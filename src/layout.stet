@@ -113,8 +113,11 @@ pub fn Layout.merge(edit self, edits: [Edit], seen: Int) {
     change.apply_to(edit plan) catch reason { fail EditRefused { index, reason } }
   }
 
+  // A replaced module may stay where it was, or be spare throughout, but an old edit would still
+  // find other neighbors at its ends.
+  replaced = edits.filter(change => change is :replace(_)).flat_map(change => change.targets())
   joins = plan.joins_since(@plan)
-  moved = moved_between(@plan, plan, joins)
+  moved = moved_between(@plan, plan, joins) + replaced
   for join in joins { @sightings.add_join(join, @revision) }
   @revise()
   @plan = plan

@@ -38,11 +38,20 @@ fn edit_of(plan: Plan, kind: Kind, a: Str, b: Str) -> Edit {
   }
 }
 
+// Each module that a replacement has cut out, with the revision that it made.
+type Replaced = List<(Text, Int)>
+
+fn replaced_by(edits: [Edit], revision: Int) -> Replaced {
+  edits
+    .filter(change => change is :replace(_))
+    .flat_map(change => moved_and_joined(change).0.map(id => (id, revision)))
+}
+
 // The layout at each revision. At first, 0 and 1 are joined, 2 stands alone, and 3 is spare.
-fn history_of(events: [Event]) -> List<Layout> {
+fn history_of(events: [Event]) -> (List<Layout>, Replaced) {
   var layout = layout_of(List.filled(ids.size, turnout()), "1.a-0.b")
   layout.merge([:place(Place { module: "2", at: at(9000, 9000, 0) })], layout.revision)
-  var history: List<Layout> = [layout]
+  var history: List<Layout> = [layout], replaced: Replaced = []
   for event in events {
     steps: List<Step> = match event {
       :edit_once(step) => [step]
@@ -58,10 +67,11 @@ fn history_of(events: [Event]) -> List<Layout> {
 
     edits = steps.map(((kind, a, b)) => edit_of(layout.plan, kind, ids[a], ids[b]))
     layout.merge(edits, layout.revision) catch _ { continue }
+    replaced += replaced_by(edits, layout.revision)
     history.push(layout)
   }
 
-  history
+  (history, replaced)
 }
 
 // The lowest id in a module's section.
@@ -90,7 +100,7 @@ fn expect_no_surprise(saw: Layout, now: Layout, edits: [Edit], named: [Text]) {
 
 test "a planner who saw two sections in the hall never moves both by naming one" (events: Events) {
   set_time_limit(120s)
-  history = history_of(events)
+  (history, _) = history_of(events)
   now = history[history.size - 1]
   for saw in history {
     for a in ids {
@@ -108,7 +118,7 @@ test "a planner who saw two sections in the hall never moves both by naming one"
 }
 
 // Whether a module counts as moved at some revision after the first of these.
-fn counts_as_moved(history: [Layout], id: Str) -> Bool {
+fn counts_as_moved(history: [Layout], replaced: Replaced, id: Str) -> Bool {
   var is_moved = false
   for index in 1..history.size {
     (before, after) = (history[index - 1].plan, history[index].plan)
@@ -122,6 +132,8 @@ fn counts_as_moved(history: [Layout], id: Str) -> Bool {
     if spot(before, id) != spot(after, id) or standing_sections(before, section).size > 1 {
       is_moved = true
     }
+
+    if replaced.has((id, history[index].revision)) { is_moved = true }
   }
 
   is_moved
@@ -131,7 +143,7 @@ test "an old edit is refused if its module was moved, or its section joined to a
   events: Events,
 ) {
   set_time_limit(120s)
-  history = history_of(events)
+  (history, replaced) = history_of(events)
   for index, saw in history {
     // Once a module has left the hall, the test above may ask for more refusals.
     has_left = ids.any(id => {
@@ -142,7 +154,7 @@ test "an old edit is refused if its module was moved, or its section joined to a
     for id in ids {
       var now = copy history[history.size - 1]
       place = edit_of(now.plan, :place, id, id)
-      if counts_as_moved(history[index..], id) {
+      if counts_as_moved(history[index..], replaced, id) {
         expect now.merge([place], saw.revision) fails EditRefused { index: 0, reason: :moved_since }
       } else if not has_left {
         expect now.merge([place], saw.revision) succeeds
@@ -152,7 +164,7 @@ test "an old edit is refused if its module was moved, or its section joined to a
 }
 
 test "a gap that a withdrawal closes doesn't count as a move" {
-  history = history_of([:edit_once((:connect, 1, 2)), :edit_once((:connect, 0, 2))])
+  (history, _) = history_of([:edit_once((:connect, 1, 2)), :edit_once((:connect, 0, 2))])
   saw = history[history.size - 1]
   var now = copy saw
   now.withdraw(["1"])
@@ -163,9 +175,9 @@ test "a gap that a withdrawal closes doesn't count as a move" {
 // ## Longer histories, with every kind of edit
 
 // The layout at each revision. Requests have up to three edits, and owners correct and withdraw.
-fn drawn_history(edit rng: Rng) -> List<Layout> {
+fn drawn_history(edit rng: Rng) -> (List<Layout>, Replaced) {
   var layout = layout_of(List.filled(rng.between(3, 6), turnout()), "")
-  var history: List<Layout> = [layout]
+  var history: List<Layout> = [layout], replaced: Replaced = []
   for _ in 0..rng.between(1, 30) {
     id = draws.one_of(edit rng, layout.plan.railway.modules.keys())
     if rng.chance(0.15) {
@@ -179,12 +191,13 @@ fn drawn_history(edit rng: Rng) -> List<Layout> {
       count = draws.one_of(edit rng, [1, 1, 1, 2, 3])
       edits = List.filled_by(count, _ => draws.any_edit(edit rng, layout.plan.railway))
       layout.merge(edits, layout.revision) catch EditRefused { .. } { continue }
+      replaced += replaced_by(edits, layout.revision)
     }
 
     history.push(layout)
   }
 
-  history
+  (history, replaced)
 }
 
 type Outcome = merged(Layout) | refused(EditRefused)
@@ -198,7 +211,7 @@ fn outcome_of(now: Layout, edits: [Edit], seen: Int) -> Outcome {
 test "edits of joints do the same from any revision as from the latest" (seed: Int) {
   set_time_limit(120s)
   var rng = random.new(seed)
-  history = drawn_history(edit rng)
+  (history, _) = drawn_history(edit rng)
   now = history[history.size - 1]
   for saw in history {
     kinds = rng.sample([draws.Kind.connect, :connect, :disconnect, :insulate], rng.between(1, 3))
@@ -210,7 +223,8 @@ test "edits of joints do the same from any revision as from the latest" (seed: I
 test "a request from the latest revision just makes its edits in order" (seed: Int) {
   set_time_limit(120s)
   var rng = random.new(seed)
-  for now in drawn_history(edit rng) {
+  (history, _) = drawn_history(edit rng)
+  for now in history {
     var plan = copy now.plan, edits = List<Edit>()
     for _ in 0..3 {
       change = draws.any_edit(edit rng, plan.railway)
@@ -248,10 +262,10 @@ fn moved_and_joined(change: Edit) -> (List<Text>, List<Text>) {
 
 // Nothing that the edit would move has been moved since the first revision, and nothing that stood
 // apart at that revision has been joined to what it names.
-fn is_harmless(history: [Layout], change: Edit) -> Bool {
+fn is_harmless(history: [Layout], replaced: Replaced, change: Edit) -> Bool {
   (moved, joined) = moved_and_joined(change)
   apart = standing_apart(history[0])
-  not moved.any(id => counts_as_moved(history, id))
+  not moved.any(id => counts_as_moved(history, replaced, id))
     and not (moved + joined).any(id => joined_on(history, id).any(other => apart.has(other)))
 }
 
@@ -260,11 +274,11 @@ test "harmless old edits of any kind do the same as they would from the latest r
 ) {
   set_time_limit(120s)
   var rng = random.new(seed)
-  history = drawn_history(edit rng)
+  (history, replaced) = drawn_history(edit rng)
   now = history[history.size - 1]
   for index, saw in history {
     drawn = draws.Kind.all.filter_map(kind => draws.edit_of_kind(edit rng, saw.plan.railway, kind))
-    harmless = drawn.filter(change => is_harmless(history[index..], change))
+    harmless = drawn.filter(change => is_harmless(history[index..], replaced, change))
     var requests: List<List<Edit>> = [rng.sample(harmless, 2)]
     for change in harmless { requests.push([change]) }
     for edits in requests {
@@ -278,7 +292,7 @@ test "any old move is refused if its module was moved, or would take another sec
 ) {
   set_time_limit(120s)
   var rng = random.new(seed)
-  history = drawn_history(edit rng)
+  (history, replaced) = drawn_history(edit rng)
   now = history[history.size - 1]
   for index, saw in history {
     apart = standing_apart(saw)
@@ -290,7 +304,7 @@ test "any old move is refused if its module was moved, or would take another sec
           and section_of(now.plan, id) == section_of(now.plan, other)
       }))
 
-      if takes_another or moved.any(id => counts_as_moved(history[index..], id)) {
+      if takes_another or moved.any(id => counts_as_moved(history[index..], replaced, id)) {
         expect outcome_of(now, [change], saw.revision)
           is :refused(EditRefused { index: 0, reason: :moved_since })
       }
@@ -303,7 +317,8 @@ test "of two replacements of one module from the same revision, only the first i
 ) {
   set_time_limit(120s)
   var rng = random.new(seed)
-  for saw in drawn_history(edit rng) {
+  (history, _) = drawn_history(edit rng)
+  for saw in history {
     drawn = List.filled(3, draws.Kind.replace)
       .filter_map(kind => draws.edit_of_kind(edit rng, saw.plan.railway, kind))
     for first in drawn {
