@@ -1,6 +1,6 @@
 // Runs the built server on the largest layout that it allows: 500 modules, each with all the
 // corners, ends and tracks that it may have, and all of their 4,000 ends joined. Then it kills the
-// server, and checks that nothing was lost.
+// server, and checks that nothing was lost. Last, it tries the layouts that are hardest to survey.
 import exec
 import json { Json }
 import settings
@@ -90,6 +90,27 @@ fn send(api: web.Client, layout: Str, seen: Int, edits: [Edit]) -> Int {
   revision
 }
 
+// A strip with 32 corners, whose lower edge has these heights.
+fn strip(step: Int, thickness: Int, height: fn(Int) -> Int) -> List<Point> {
+  edge = List.filled_by(16, i => Point { x: i * step, y: height(i) })
+  edge + edge.reversed().map(p => Point { ..p, y: p.y + thickness })
+}
+
+// These are too thin to press far into each other, so no overlap among them ends the search.
+fn zigzag() -> List<Point> { strip(200, 1, i => i % 2 * 3000) }
+
+// Stands 500 modules on one spot. Each call fails if the server runs out of time for it.
+fn try_heaps(api: web.Client) {
+  description = json.object().put("name", "Heap").put("hall", largest_hall()).finish()
+  layout = id_in(call(api, "POST", "/layouts", description))
+  module = json.encode(Module { ..largest_module(), outline: zigzag() })
+  var ids = List<Text>()
+  for _ in 0..500 { ids.push(id_in(call(api, "POST", "/modules", module))) }
+  for id in ids { _ = call(api, "PUT", "/layouts/{layout}/modules/{id}") }
+  at = Position { x: 0, y: 0, heading: 0 }
+  _ = send(api, layout, 501, ids.map(id => Edit.place(Place { module: id, at })))
+}
+
 fn main() {
   url = settings.url("URL") else panic("URL isn't set")
   var api = web.Client { site: web.site(url) }, server = start()
@@ -119,5 +140,6 @@ fn main() {
   _ = exec.stop(server, :kill, 0s)
   server = start()
   if call(api, "GET", "/layouts/{layout}/assembly") != assembly { panic("the layout has changed") }
+  try_heaps(api)
   if exec.stop(server, :term, 10s) is not :exited(0) { panic("the server didn't stop cleanly") }
 }
