@@ -8,7 +8,7 @@ import web
 import /src/edits { Edit, Place, Replace, Turn }
 import /src/modules { Label, Module, Position, Track }
 import /src/plan { Handover }
-import /src/polygon { Point }
+import /src/polygon { Point, Polygon }
 import /src/railway { End, Joint }
 import /src/survey { Hall }
 
@@ -90,25 +90,55 @@ fn send(api: web.Client, layout: Str, seen: Int, edits: [Edit]) -> Int {
   revision
 }
 
+// Brings these modules to a new layout, and returns its id.
+fn start_layout(api: web.Client, ids: [Text]) -> Text {
+  description = json.object().put("name", "Largest").put("hall", largest_hall()).finish()
+  layout = id_in(call(api, "POST", "/layouts", description))
+  for id in ids { _ = call(api, "PUT", "/layouts/{layout}/modules/{id}") }
+  layout
+}
+
 // A strip with 32 corners, whose lower edge has these heights.
 fn strip(step: Int, thickness: Int, height: fn(Int) -> Int) -> List<Point> {
   edge = List.filled_by(16, i => Point { x: i * step, y: height(i) })
   edge + edge.reversed().map(p => Point { ..p, y: p.y + thickness })
 }
 
-// These are too thin to press far into each other, so no overlap among them ends the search.
-fn zigzag() -> List<Point> { strip(200, 1, i => i % 2 * 3000) }
+// Copies of an outline, each `spacing` above the last. They're too thin, or fit each other too
+// well, for overlaps among them to end the search.
+data Pile { outline: Polygon, spacing: Int }
 
-// Stands 500 modules on one spot. Each call fails if the server runs out of time for it.
+fn heaps() -> List<Pile> {
+  [
+    Pile { outline: strip(200, 1, i => i % 2 * 3000), spacing: 0 },
+    Pile { outline: strip(1, 1, i => i % 2 * 3000), spacing: 0 },
+    Pile { outline: strip(2000, 50, i => i * (15 - i) * 500), spacing: 49 },
+  ]
+}
+
+// Its walls and all of its obstacles have this outline too.
+fn hall_like(outline: Polygon) -> Hall {
+  obstacles = Map.of_pairs(List.filled_by(64, i => (label("pillar", i), copy outline)))
+  Hall { walls: outline, obstacles }
+}
+
+// A call fails if the server runs out of time for it.
 fn try_heaps(api: web.Client) {
-  description = json.object().put("name", "Heap").put("hall", largest_hall()).finish()
-  layout = id_in(call(api, "POST", "/layouts", description))
-  module = json.encode(Module { ..largest_module(), outline: zigzag() })
+  module = json.encode(largest_module())
   var ids = List<Text>()
   for _ in 0..500 { ids.push(id_in(call(api, "POST", "/modules", module))) }
-  for id in ids { _ = call(api, "PUT", "/layouts/{layout}/modules/{id}") }
-  at = Position { x: 0, y: 0, heading: 0 }
-  _ = send(api, layout, 501, ids.map(id => Edit.place(Place { module: id, at })))
+  for Pile { outline, spacing } in heaps() {
+    patch = json.object().put("outline", outline).finish()
+    for id in ids { _ = call(api, "PATCH", "/modules/{id}", patch) }
+    layout = start_layout(api, ids)
+    _ = send(api, layout, 501, List.filled_by(500, i => {
+      Edit.place(Place { module: ids[i], at: Position { x: 0, y: i * spacing, heading: 0 } })
+    }))
+
+    hall = json.object().put("hall", hall_like(outline)).finish()
+    _ = call(api, "PATCH", "/layouts/{layout}", hall)
+    _ = call(api, "DELETE", "/layouts/{layout}")
+  }
 }
 
 fn main() {
@@ -117,12 +147,10 @@ fn main() {
   joined = call(api, "POST", "/join", `{"name":"ann","password":"a long password"}`)
   api.auth = web.bearer_from_secret(json.parse(joined).at("token").text(), url)
 
-  description = json.object().put("name", "Largest").put("hall", largest_hall()).finish()
-  layout = id_in(call(api, "POST", "/layouts", description))
   module = json.encode(largest_module())
   var ids = List<Text>()
   for _ in 0..500 { ids.push(id_in(call(api, "POST", "/modules", module))) }
-  for id in ids { _ = call(api, "PUT", "/layouts/{layout}/modules/{id}") }
+  layout = start_layout(api, ids)
 
   // A straight line is ready. The last four joints then close loops that don't meet.
   joints = ring(ids)
