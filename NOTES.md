@@ -53,6 +53,8 @@
 - Two open ends that meet as closely as a loop has to are wired as a joint that isn't insulated, so they
   can close a reversing loop. They're still listed as open, and don't make one section of two.
 - Only the first 100 overlaps and the first 100 reversing loops are listed.
+- The search for walls, obstacles and overlaps has a limit on its work, and reports `too_crowded` if it
+  reaches it. 500 curved modules of 32 corners, packed with no aisles, take under a quarter of it.
 - Names aren't verified, even if they look like e-mail addresses. Accounts can't be deleted, and a
   layout's organizer can't leave it.
 - A member has up to 1,000 modules and organizes up to 100 layouts. A layout has up to 500 modules and

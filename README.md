@@ -66,8 +66,9 @@ The organizer is also a planner. A change that the layout refuses gets 409, with
 for an edit its position in `field`.
 
 The problems are `empty_hall`, `separate_sections`, `outside_walls`, `on_obstacle`, `overlap`,
-`loop_does_not_meet` and `reversing_loop`. To cure a reversing loop, insulate two joints on it.
-Leaving a joint out doesn't cure one, if its two ends still stand rail to rail.
+`too_crowded`, `loop_does_not_meet` and `reversing_loop`. To cure a reversing loop, insulate two joints
+on it. Leaving a joint out doesn't cure one, if its two ends still stand rail to rail. `too_crowded`
+means that so many outlines are heaped or nested that some weren't checked, so spread them out.
 
 ## Edits
 

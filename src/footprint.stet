@@ -58,56 +58,88 @@ fn placed<n>(corners: [Point; n], pose: Pose) -> Convex<n> {
   convex(in_hall)
 }
 
+// How many more steps the comparisons may take. A step tries a triangle against a triangle, or a
+// point against a side.
+pub data Budget { steps: Int }
+pub data OverBudget {}
+
+fn Budget.spend(edit self, steps: Size) {
+  if steps > @steps { fail OverBudget {} }
+  @steps -= steps
+}
+
 // Shapes that go no further than this into each other only touch.
 const grazing_mm = 0.000_001
 
 // Something thin can lie deep inside, along the seam between two triangles, and press far into
 // neither. So if any triangles overlap at all, the outlines are compared too.
-pub fn Footprint.overlaps(self, other: Footprint, depth: F64) -> Bool {
+pub fn Footprint.overlaps(self, other: Footprint, depth: F64, edit budget: Budget) -> Bool {
   if not @bounds.overlaps(other.bounds, depth) { return false }
-  if not any_overlap(@triangles, other.triangles, grazing_mm) { return false }
-  if any_overlap(@triangles, other.triangles, depth) { return true }
+  if not any_overlap(@triangles, other.triangles, grazing_mm, edit budget) { return false }
+  if any_overlap(@triangles, other.triangles, depth, edit budget) { return true }
   (mine, theirs) = (@sides(), other.sides())
-  reaches(mine, :inside, theirs, depth) or reaches(theirs, :inside, mine, depth)
+  reaches(mine, :inside, theirs, depth, edit budget)
+    or reaches(theirs, :inside, mine, depth, edit budget)
 }
 
 // Whether this goes more than `depth` into or beyond a wall of the room.
-pub fn Footprint.leaves(self, room: Footprint, depth: F64) -> Bool {
+pub fn Footprint.leaves(self, room: Footprint, depth: F64, edit budget: Budget) -> Bool {
   walls = room.sides()
 
   // A wall may run just between two triangles, and cut neither, so their centers are tried too.
   for point in @outline + @triangles.map(center) {
-    if is_deep(point, :outside, walls, depth) { return true }
+    if is_deep(point, :outside, walls, depth, edit budget) { return true }
   }
 
   flat_walls = walls.map(wall => convex([wall.from, wall.from.mix(wall.to, 0.5), wall.to]))
-  if not any_overlap(flat_walls, @triangles, grazing_mm) { return false }
-  any_overlap(flat_walls, @triangles, depth)
-    or reaches(walls, :inside, @sides(), depth)
-    or reaches(@sides(), :outside, walls, depth)
+  if not any_overlap(flat_walls, @triangles, grazing_mm, edit budget) { return false }
+  any_overlap(flat_walls, @triangles, depth, edit budget)
+    or reaches(walls, :inside, @sides(), depth, edit budget)
+    or reaches(@sides(), :outside, walls, depth, edit budget)
 }
 
-fn any_overlap(these: [Convex<3>], those: [Convex<3>], depth: F64) -> Bool {
-  these.any(one => those.any(other => one.overlaps(other, depth)))
+fn any_overlap(these: [Convex<3>], those: [Convex<3>], depth: F64, edit budget: Budget) -> Bool {
+  for one in these {
+    budget.spend(those.size)
+    if those.any(other => one.overlaps(other, depth)) { return true }
+  }
+
+  false
 }
 
 type Region = inside | outside
 
 // Whether a point is in this region of an outline, and more than `depth` from its edge.
-fn is_deep(point: Vector, region: Region, outline: [Side], depth: F64) -> Bool {
+fn is_deep(
+  point: Vector,
+  region: Region,
+  outline: [Side],
+  depth: F64,
+  edit budget: Budget,
+) -> Bool {
+  budget.spend(outline.size)
   encloses(outline, point) == (region is :inside)
     and outline.all(side => side.distance_to(point) > depth)
 }
 
 // Whether any point of these sides is that deep. Each is cut wherever that could change, so one
 // point of each piece settles it.
-fn reaches(sides: [Side], region: Region, outline: [Side], depth: F64) -> Bool {
-  sides.any(side => {
+fn reaches(
+  sides: [Side],
+  region: Region,
+  outline: [Side],
+  depth: F64,
+  edit budget: Budget,
+) -> Bool {
+  for side in sides {
     cuts = side.cuts(outline, depth)
-    any i in 1..cuts.size {
-      is_deep(side.from.mix(side.to, (cuts[i - 1] + cuts[i]) / 2), region, outline, depth)
+    for i in 1..cuts.size {
+      point = side.from.mix(side.to, (cuts[i - 1] + cuts[i]) / 2)
+      if is_deep(point, region, outline, depth, edit budget) { return true }
     }
-  })
+  }
+
+  false
 }
 
 type Side { from: Vector, to: Vector }

@@ -1,6 +1,6 @@
 // All that's worked out from a plan: positions, loop closure, polarity, and what's wrong with them.
 import json { Json }
-import ./footprint { Footprint }
+import ./footprint { Budget, Footprint, OverBudget }
 import ./modules { Degrees, Label }
 import ./plan { Plan }
 import ./polygon { Polygon }
@@ -21,6 +21,10 @@ const joined_mm = 10.001
 // A heap of modules has a great many overlaps and loops, so only the first of each are listed.
 const max_listed = 100
 
+// Thin or nested outlines can all be near each other without overlapping, and other writers wait
+// while they're compared. This is about 150 ms.
+const max_steps = 30_000_000
+
 pub type Obstacles = Map<Label, Polygon> where it.size <= 64, "can have at most 64 obstacles"
 pub data Hall is Json { walls: Polygon, obstacles: Obstacles = Map() }
 
@@ -34,6 +38,7 @@ pub type Problem =
   | outside_walls(Involved)
   | on_obstacle(Obstructed)
   | overlap(Involved)
+  | too_crowded  // There may be more of the three above, which weren't looked for.
   | loop_does_not_meet(Closure)
   | reversing_loop(ReversingLoop)
 
@@ -62,8 +67,7 @@ pub fn Survey.of(plan: Plan, hall: Hall) -> Survey {
   })
 
   problems = section_problems(plan)
-    + hall_problems(standing, hall)
-    + overlaps(standing, plan.railway.joints)
+    + clearance_problems(standing, hall, plan.railway.joints, max_steps)
     + loops.filter(closure => not closure.meets).map(closure => Problem.loop_does_not_meet(closure))
     + reversing_loops(wiring)
 
@@ -119,41 +123,70 @@ fn section_problems(plan: Plan) -> List<Problem> {
   }
 }
 
-fn hall_problems(standing: [Standing], hall: Hall) -> List<Problem> {
-  var problems = List<Problem>()
+fn clearance_problems(
+  standing: [Standing],
+  hall: Hall,
+  joints: [Joint],
+  steps: Int,
+) -> List<Problem> {
+  var problems = List<Problem>(), budget = Budget { steps }
+  {
+    add_hall_problems(edit problems, standing, hall, edit budget)
+    add_overlaps(edit problems, standing, joints, edit budget)
+  } catch OverBudget {} {
+    problems.push(:too_crowded)
+  }
+
+  problems
+}
+
+fn add_hall_problems(
+  edit problems: List<Problem>,
+  standing: [Standing],
+  hall: Hall,
+  edit budget: Budget,
+) {
   room = Footprint(hall.walls)
-  outside = ids_where(standing, footprint => footprint.leaves(room, touching_mm))
+  outside = ids_where(standing, footprint => footprint.leaves(room, touching_mm, edit budget))
   if not outside.is_empty() { problems.push(:outside_walls(Involved { modules: outside })) }
 
   for obstacle, shape in hall.obstacles {
     blocked = Footprint(shape)
-    modules = ids_where(standing, footprint => footprint.overlaps(blocked, touching_mm))
+    modules =
+      ids_where(standing, footprint => footprint.overlaps(blocked, touching_mm, edit budget))
     if not modules.is_empty() {
       problems.push(:on_obstacle(Obstructed { obstacle, modules }))
     }
   }
-
-  problems
 }
 
-fn ids_where(standing: [Standing], matches: fn(Footprint) -> Bool) -> List<Text> {
-  standing.filter_map(module => if matches(module.footprint) { some(module.id) } else { none })
-}
-
-fn overlaps(standing: [Standing], joints: [Joint]) -> List<Problem> {
-  joined = Set.of(joints.map(joint => (joint.from.module, joint.to.module)))
-  var problems = List<Problem>()
-  for index, a in standing {
-    for b in standing[index + 1..] {
-      if not a.footprint.overlaps(b.footprint, touching_mm) { continue }
-      are_joined = joined.has((a.id, b.id)) or joined.has((b.id, a.id))
-      if are_joined and not a.footprint.overlaps(b.footprint, joined_mm) { continue }
-      problems.push(:overlap(Involved { modules: [a.id, b.id] }))
-      if problems.size == max_listed { return problems }
-    }
+fn ids_where(standing: [Standing], matches: fn(Footprint) -> Bool fails OverBudget) -> List<Text> {
+  var ids = List<Text>()
+  for module in standing {
+    if matches(module.footprint) { ids.push(module.id) }
   }
 
-  problems
+  ids
+}
+
+fn add_overlaps(
+  edit problems: List<Problem>,
+  standing: [Standing],
+  joints: [Joint],
+  edit budget: Budget,
+) {
+  joined = Set.of(joints.map(joint => (joint.from.module, joint.to.module)))
+  var listed = 0
+  for index, a in standing {
+    for b in standing[index + 1..] {
+      if not a.footprint.overlaps(b.footprint, touching_mm, edit budget) { continue }
+      are_joined = joined.has((a.id, b.id)) or joined.has((b.id, a.id))
+      if are_joined and not a.footprint.overlaps(b.footprint, joined_mm, edit budget) { continue }
+      problems.push(:overlap(Involved { modules: [a.id, b.id] }))
+      listed += 1
+      if listed == max_listed { return }
+    }
+  }
 }
 
 fn reversing_loops(wiring: Wiring) -> List<Problem> {

@@ -68,3 +68,40 @@ test "only the first 100 overlaps and the first 100 reversing loops are listed" 
   expect problems.count(problem => problem is :overlap(_)) == 100
   expect problems.count(problem => problem is :reversing_loop(_)) == 100
 }
+
+// It has 32 corners, is 1,501 mm long and 401 wide, and bows by 560.
+fn bow() -> Polygon {
+  edge = samples.points(List.filled_by(16, i => (i * 100 + i / 15, i * (15 - i) * 10)))
+  edge + edge.reversed().map(p => polygon.Point { ..p, y: p.y + 401 })
+}
+
+// Rows of 20, with no aisles. Each presses a millimeter into all that are around it.
+fn packed_bows(count: Size) -> List<Standing> {
+  outline = bow()
+  List.filled_by(count, i => Standing {
+    id: "{i}",
+    footprint: Footprint(outline, Pose.of(at(i % 20 * 1500, i / 20 * 400, 0))),
+  })
+}
+
+test "a hall that's packed solid with 32-cornered modules takes under a quarter of the steps" {
+  set_time_limit(120s)
+  walls = bow().map(p => polygon.Point { x: p.x * 100 - 60_000, y: p.y * 100 - 60_000 })
+  expect clearance_problems(packed_bows(500), Hall { walls }, [], max_steps / 4).is_empty()
+}
+
+test "a check that runs out of steps says so, and keeps what it has found" {
+  var room = Hall { walls: rectangle(0, 0, 2000, 2000) }
+  room.obstacles["pillar"] = rectangle(600, 600, 800, 800)
+  standing = packed_bows(2) + packed_bows(1)
+  all = clearance_problems(standing, room, [], max_steps)
+  var counts = Set<Int>()
+  for steps in 0..max_steps by 10 {
+    found = clearance_problems(standing, room, [], steps)
+    if found == all { break }
+    expect found == all[..found.size - 1] + [Problem.too_crowded]
+    counts.add(found.size - 1)
+  }
+
+  expect all.size == 3 and counts.keys() == [0, 1, 2]
+}
