@@ -9,6 +9,9 @@ data Revisions { first: Int, last: Int }
 // Beyond this, a module's two oldest ranges become one. That can only cause a refusal.
 const max_ranges = 16
 
+// Twice what a layout holds, which leaves room for modules that have been withdrawn.
+const max_remembered = 1_000
+
 data Stamp { module: Text, revision: Int }
 
 pub type Sightings {
@@ -21,6 +24,8 @@ pub type Sightings {
   // counts as coming first.
   order: List<Stamp> = [],
 }
+  // No history grows past the limit. One that was saved before there was a limit may be over it.
+  claim every pub method { @apart.size <= max(old @apart.size, max_remembered) }
 
 pub Sightings is store.Row {
   version = 2
