@@ -40,6 +40,8 @@
 - An old edit also gets `moved_since` if it would take along a section that its planner saw standing
   apart: one that left the hall and was then joined on as a spare, one that's joined to a replacement,
   or one that the same request connects to unknowingly. A `connect` by itself is never refused for that.
+- A layout remembers the last 1,000 modules that stood in it while it had several sections. For an edit
+  as old as one that it has forgotten, every module counts as having stood apart.
 - After a withdrawal or a disconnection, the sections stay where they stood. If that opens a loop that
   didn't meet, its gap closes instead.
 - After a correction, one module of the section stays still, usually the one last placed or turned.

@@ -23,6 +23,10 @@ pub type Sightings {
   // one, up to and including the other. So a list does for every pair. A module that isn't in it
   // counts as coming first.
   order: List<Stamp> = [],
+
+  // Up to this revision, `apart` may be incomplete, so every module counts as having stood apart.
+  // That can only cause a refusal.
+  forgotten_through: Int = 0,
 }
   // No history grows past the limit. One that was saved before there was a limit may be over it.
   claim every pub method { @apart.size <= max(old @apart.size, max_remembered) }
@@ -37,7 +41,18 @@ pub fn Sightings.new() -> Sightings { Sightings {} }
 pub fn Sightings.add_revision(edit self, revision: Int, plan: Plan) {
   if plan.anchors.size <= 1 { return }
   for id, _ in plan.poses() { add_to_ranges(edit @apart.get_or_insert(id, []), revision) }
+  while @apart.size > max_remembered { @forget_oldest() }
 }
+
+// Forgets the modules that have gone longest without standing apart.
+fn Sightings.forget_oldest(edit self) {
+  latest = @apart.map((_, ranges) => last_of(ranges)).sorted()
+  through = latest[latest.size - max_remembered - 1]
+  @apart.retain((_, ranges) => last_of(ranges) > through)
+  @forgotten_through = through
+}
+
+fn last_of(ranges: [Revisions]) -> Int { ranges[ranges.size - 1].last }
 
 fn add_to_ranges(edit ranges: List<Revisions>, revision: Int) {
   if ranges.last()?.last == revision - 1 {
@@ -103,6 +118,7 @@ pub fn Sightings.outgrown(self, plan: Plan, seen: Int) -> Set<Text> {
 }
 
 fn Sightings.stood_apart(self, id: Str, revision: Int) -> Bool {
+  if revision <= @forgotten_through { return true }
   @apart.get(id) is some(ranges) and ranges.any(range => range.first <= revision <= range.last)
 }
 

@@ -37,3 +37,15 @@ test "a layout doesn't keep growing as modules come and go" {
   sightings.add_visitors(1, 600)
   expect sightings.apart.size <= 1_000
 }
+
+test "forgetting modules lets no old edit through, and refuses no recent one" {
+  // Both visitors of a revision come back, and are joined in revision 601.
+  (visit, seen) = each((1, 1), (100, 100), (101, 101), (100, 101), (102, 101), (600, 601))
+  var sightings = Sightings(), plan = Plan()
+  sightings.add_visitors(1, 600)
+  ids: List<Text> = ["{visit}a", "{visit}b"]
+  for id in ids { plan.put(id, straight()) }
+  plan.connect(samples.joint("{ids[0]}.b-{ids[1]}.a"))
+  sightings.add_join(Join { parts: [[ids[0]], [ids[1]]] }, 601)
+  expect sightings.outgrown(plan, seen).keys() == if seen == visit { ids } else { [] }
+}
