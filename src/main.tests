@@ -350,6 +350,31 @@ test "whatever fails, an accepted edit is kept, and a retry doesn't turn twice" 
   })
 }
 
+// Bo makes each kind of planner's request, always under the same idempotency key.
+fn Show.statuses_of_keyed_changes(self, seen: Int) -> List<Int> {
+  turn = Edit.turn(Turn { module: @ids[0], degrees: 90 })
+  [
+    @mark_ready(@bo.with_header("idempotency-key", "ready"), seen).status(),
+    @send(@bo.with_header("idempotency-key", "turn"), seen, [turn]).status(),
+    @bo.with_header("idempotency-key", "rename").patch(@path, `{"name":"Fair"}`).status(),
+  ]
+}
+
+test "a planner who can no longer see a layout can't get it by repeating a request" with scenarios {
+  is_deleted = each(false, true)
+  with_server(() => {
+    show = Show([straight()])
+    seen = show.assemble("").int_at("revision")
+    for _ in 0..2 {
+      expect show.statuses_of_keyed_changes(seen) == [200, 200, 200]
+    }
+
+    bos_place = "{show.path}/members/{show.ann.get("{show.path}/members").text_at("members.1.id")}"
+    expect show.ann.delete(if is_deleted { show.path } else { bos_place }).status() == 204
+    expect show.statuses_of_keyed_changes(seen) == [404, 404, 404]
+  })
+}
+
 // An organizer and an exhibitor. Their layout goes through each kind of edit, so that the next two
 // tests have working requests to vary.
 fn set_up_team(name: Str) -> Customer {
