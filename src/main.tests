@@ -375,6 +375,41 @@ test "a planner who can no longer see a layout can't get it by repeating a reque
   })
 }
 
+// Sends every kind of write that ends nobody's part, each under an idempotency key of its own.
+fn Show.send_every_write(self, member: TestClient, own_module: Str, seen: Int) -> List<Reply> {
+  keyed = List.filled_by(6, i => member.with_header("idempotency-key", "{i}"))
+  [
+    @mark_ready(keyed[0], seen),
+    @send(keyed[1], seen, [:lift(Lift { module: @ids[0] })]),
+    keyed[2].patch(@path, `{"name":"Fair"}`),
+    keyed[3].put("{@path}/modules/{own_module}", ""),
+    keyed[4].delete("{@path}/modules/{own_module}"),
+    give_role(keyed[5], @path, "cy", "planner"),
+  ]
+}
+
+type Parting = leaves | is_dismissed | loses_the_layout | deletes_the_layout
+
+test "however someone's part ends, no repeat shows them another member's module" with scenarios {
+  parting = each(Parting.all)
+  with_server(() => {
+    show = Show([Module { ..straight(), name: "Viaduct" }])
+    member = if parting is :deletes_the_layout { show.ann } else { show.bo }
+    (own, seen) = (register(member, straight()), show.assemble("").int_at("revision"))
+    expect show.send_every_write(member, own, seen).any(reply => reply.contains("Viaduct"))
+
+    bos_place = "{show.path}/members/{show.ann.get("{show.path}/members").text_at("members.1.id")}"
+    ended = match parting {
+      :leaves => show.bo.delete(bos_place)
+      :is_dismissed => show.ann.delete(bos_place)
+      :loses_the_layout | :deletes_the_layout => show.ann.delete(show.path)
+    }
+
+    expect ended.status() == 204
+    expect not show.send_every_write(member, own, seen).any(reply => reply.contains("Viaduct"))
+  })
+}
+
 // An organizer and an exhibitor. Their layout goes through each kind of edit, so that the next two
 // tests have working requests to vary.
 fn set_up_team(name: Str) -> Customer {
