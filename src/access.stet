@@ -87,6 +87,9 @@ pub fn State.layout(self, caller: SignedIn<Text>, id: Str) -> Layout {
   @stored_layout(id)
 }
 
+// Fails unless the caller may see this layout.
+pub fn State.admit(self, caller: SignedIn<Text>, id: Str) { @permit(caller.id, id, :take_part) }
+
 pub data Listing { id: Text, name: Text, role: Role, ready: Bool }
 
 pub fn State.listings(self, caller: SignedIn<Text>, cursor: Str) -> store.Page<Listing> {

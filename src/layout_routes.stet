@@ -8,6 +8,7 @@ import ./assembly { Assembly }
 import ./edits { Edit }
 import ./layout { EditRefused, Layout }
 import ./modules { Title }
+import ./refusal { Refusal }
 import ./state { Listing, database }
 import ./survey { Hall }
 import ./views { LayoutView }
@@ -69,16 +70,25 @@ fn withdraw(caller: SignedIn<Text>, request: Request, id: Str, module: Str) -> R
   })
 }
 
+// Makes a planner's change, and replies with the recalculated layout.
+fn plan(
+  caller: SignedIn<Text>,
+  request: Request,
+  id: Str,
+  change: pure fn(edit Layout) fails Refusal | error.Error,
+) -> Response {
+  // A repeated idempotency key gets the stored reply, and skips the check inside the change.
+  database.state().admit(caller, id)
+  database.write(request, caller, (state, tx) => {
+    http.json_of(200, LayoutView.of(id, state.plan(tx, id, change)))
+  })
+}
+
 data NewDescription is Json { name: Title?, hall: Hall? }
 
 fn describe(caller: SignedIn<Text>, request: Request, id: Str, new: NewDescription) -> Response {
-  database.write(request, caller, (state, tx) => {
-    changed = state.plan(
-      tx,
-      id,
-      layout => layout.describe(new.name else layout.name, new.hall else layout.hall),
-    )
-    http.json_of(200, LayoutView.of(id, changed))
+  plan(caller, request, id, layout => {
+    layout.describe(new.name else layout.name, new.hall else layout.hall)
   })
 }
 
@@ -89,22 +99,15 @@ data Batch is Json { revision: Int, edits: Edits }
 data Approval is Json { revision: Int }
 
 fn merge(caller: SignedIn<Text>, request: Request, id: Str, batch: Batch) -> Response {
-  database.write(request, caller, (state, tx) => {
-    changed = state.plan(tx, id, layout => {
-      layout.merge(batch.edits, batch.revision) catch EditRefused { index, reason } {
-        fail error.with_field(reason.to_error(), "edits[{index}]")
-      }
-    })
-
-    http.json_of(200, LayoutView.of(id, changed))
+  plan(caller, request, id, layout => {
+    layout.merge(batch.edits, batch.revision) catch EditRefused { index, reason } {
+      fail error.with_field(reason.to_error(), "edits[{index}]")
+    }
   })
 }
 
 fn mark_ready(caller: SignedIn<Text>, request: Request, id: Str, approval: Approval) -> Response {
-  database.write(request, caller, (state, tx) => {
-    changed = state.plan(tx, id, layout => layout.mark_ready(approval.revision))
-    http.json_of(200, LayoutView.of(id, changed))
-  })
+  plan(caller, request, id, layout => layout.mark_ready(approval.revision))
 }
 
 fn show_assembly(caller: SignedIn<Text>, request: Request, id: Str) -> Assembly {
