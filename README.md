@@ -100,7 +100,10 @@ Proved:
   by the tracks and reversers that owners declare and the joints that planners make. The proof takes a
   reversing loop to be one with an odd number of tracks and joints (src/wiring.stet says why). That this
   is just when the rails short is tested, against a model of single rails.
-- Withdrawing modules removes just those modules and their joints. Every other joint stays as it was.
+- Withdrawing modules removes just those modules and their joints. Every other joint, and every other
+  module's measurements, stay as they were.
+- A layout takes a module or a correction unless that would make 501 modules or remove a joined end. It
+  then has those measurements, and the other modules keep theirs. A new name or hall changes no plan.
 - An edit that's accepted does just this to the joints. `place`, `turn` and `lift` change none, and nor
   does a correction. `connect` adds its joint, `disconnect` removes its joint, and `insulate` sets that
   joint's insulation. `replace` joins each neighbor to its new end, with the insulation that it had.

@@ -52,6 +52,8 @@ fn Layout.revise(edit self) {
 }
 
 pub fn Layout.describe(edit self, name: Title, hall: Hall) {
+  claim identical(@plan, old @plan)
+
   @name = name
   @hall = hall
   @revise()
@@ -60,6 +62,10 @@ pub fn Layout.describe(edit self, name: Title, hall: Hall) {
 // Adds a module, or gives it new measurements.
 pub fn Layout.put(edit self, id: Str, module: Module) {
   claim @plan.railway.joints == old @plan.railway.joints
+  claim succeeds == (old @plan.railway).can_take(id, module)
+  claim if succeeds {
+    railway.has_taken_only(@plan.railway, old @plan.railway, id, module)
+  }
 
   @plan.put(id, module)
   @revise()

@@ -52,9 +52,26 @@ pub fn Railway.joint_at(self, end: End) -> Joint? { @joints.first_where(joint =>
 // Where an end is on its own module.
 pub fn Railway.position_of(self, end: End) -> Position { @modules[end.module].ends[end.end] }
 
+// There's room for this module, and it still has each of its ends that's joined.
+pub spec fn Railway.can_take(self, id: Str, module: Module) -> Bool {
+  (@modules.has(id) or @modules.size < 500) and every joint in @joints {
+    (joint.from.module != id or module.ends.has(joint.from.end))
+      and (joint.to.module != id or module.ends.has(joint.to.end))
+  }
+}
+
+// This module has these measurements, and every other is as it was.
+pub spec fn has_taken_only(after: Railway, before: Railway, id: Str, module: Module) -> Bool {
+  after.modules.get(id)?.value == module and every other: Text {
+    other == id or after.modules.get(other) == before.modules.get(other)
+  }
+}
+
 // Adds a module, or gives it new measurements.
 pub fn Railway.put(edit self, id: Str, module: Module) {
   claim @joints == old @joints
+  claim succeeds == (old self).can_take(id, module)
+  claim if succeeds { has_taken_only(self, old self, id, module) }
 
   if not @modules.has(id) and @modules.size >= max_modules { fail Refusal.layout_full }
   loses_a_joint = @joints.any(joint => {
@@ -66,11 +83,11 @@ pub fn Railway.put(edit self, id: Str, module: Module) {
   @modules[id] = Frozen.of(module)
 }
 
-// Just these modules have gone. Every joint between the others is as it was, and there's no new
-// one.
+// Just these modules have gone. The others and every joint between them are as they were, and
+// there's no new one.
 pub spec fn has_lost_only(after: Railway, before: Railway, ids: [Text]) -> Bool {
   keeps_modules = every id: Text {
-    after.modules.has(id) == (before.modules.has(id) and not ids.has(id))
+    after.modules.get(id) == if ids.has(id) { none } else { before.modules.get(id) }
   }
 
   keeps_modules and every joint: Joint {
