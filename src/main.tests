@@ -454,6 +454,29 @@ test "no route shows or changes another team's modules or layouts" with scenario
   access_test.run(with_server, set_up_team, [:shared_input("POST /layouts/:id/members", "name")])
 }
 
+// The test above notes that it can't make every kind of edit work.
+test "no kind of edit reaches a module of another team's layout" with scenarios {
+  with_server(() => {
+    show = Show(List.filled(3, straight()))
+    before = show.assemble("0.b-1.a").body
+    di = sign_up("di")
+    own = Show { ..show, path: start_layout(di) }
+    Joint { from, to, .. } = show.joint("0.b-1.a")
+    attempts: List<(Edit, Text)> = [
+      (:place(Place { module: from.module, at: at(0, 0, 0) }), "no_such_module"),
+      (:turn(Turn { module: from.module, degrees: 90 }), "not_in_hall"),
+      (:lift(Lift { module: from.module }), "not_in_hall"),
+      (:connect(show.joint("1.b-2.a")), "no_such_end"),
+      (:disconnect(Disconnect { from, to }), "not_joined"),
+      (:insulate(Insulate { from, to }), "not_joined"),
+      (:replace(Replace { ends: [Handover { from, to: from }] }), "not_joined"),
+    ]
+
+    for (change, code) in attempts { expect own.send(di, 1, [change]).text_at("error") == code }
+    expect show.ann.get(show.path).body == before
+  })
+}
+
 test "no sequence of requests breaks a rule or panics" (seed: request_search.Seed) with scenarios {
   set_time_limit(5m)
   request_search.run(with_server, seed, set_up_team)
