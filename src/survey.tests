@@ -105,3 +105,12 @@ test "a check that runs out of steps says so, and keeps what it has found" {
 
   expect all.size == 3 and counts.keys() == [0, 1, 2]
 }
+
+test "a heap of modules that are too thin to overlap is too crowded to check" {
+  set_time_limit(120s)
+  edge = samples.points(List.filled_by(16, i => (i * 200, i % 2 * 3000)))
+  outline = edge + edge.reversed().map(p => polygon.Point { ..p, y: p.y + 1 })
+  var plan = plan_of(List.filled(500, modules.Module { ..straight(), outline }), "")
+  for id in 0..500 { plan.place("{id}", Pose.of(at(5000, 5000, 0))) }
+  expect problems_of(plan) is [:separate_sections(_), :too_crowded]
+}
