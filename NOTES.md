@@ -9,6 +9,20 @@
 - **May two reversing districts face each other across a gap, and how long must one be?** With several
   reversing loops, the list can put reversers on both sides of a gap, and the club has to set one to
   switch first. It also supposes that a train bridges one gap at a time, since it knows no train's length.
+  A plain dogbone can get this when it needn't: if its main line has more ends than one loop and fewer
+  than the other, the list may name both that small loop and the main line, though the main line alone
+  would do. The alternative is to search for reversers that never face each other, where there are some.
+- **Should an old `replace` be refused if its neighbor has changed?** It names one end of each joint, and
+  joins whichever neighbor is there now, so two planners can replace adjacent modules at once. But one
+  who didn't see a joint undone and made differently isn't told. The alternative is to name both ends.
+- **Should open ends that nearly meet keep a layout from being ready?** Within a loop's tolerance they
+  count for polarity. At 6 mm apart they're just two open ends, even if a planner forgot the joint.
+- **Should a ready mark be taken away when a new release finds a problem?** It stays, so a layout that an
+  earlier build passed can be `ready` and list `problems`. That includes a reversing loop through open
+  ends. The alternative is to survey every ready layout at startup.
+- **How much may one member cost, given that anyone may sign up?** Requests have no rate limit. A reply
+  of up to 1 MiB is kept for a day for each `idempotency-key`, until half of the memory is used: 500 small
+  requests took 500 MB. The alternatives are a rate limit, or 409 `already_done` for large repeats.
 
 ## Rules that always hold
 1. A module appears at most once in a layout.
@@ -49,7 +63,9 @@
   not a loop met before or meets afterward.
 - A correction can't remove an end that's joined in any layout. Saving the same measurements again
   leaves layouts ready.
-- The hall is replaced whole, and the last planner to send one wins.
+- The hall is replaced whole, and the last planner to send one wins. Any accepted edit or `PATCH` of a
+  layout takes the ready mark away, even one that changes nothing.
+- A buffer stop that has an end's name is that end.
 - Power passes through every joint that isn't insulated, and every track, however the turnouts are set.
   Each district needs its own feed. An end's left rail is the one on the left, looking out of the module.
 - Two open ends that meet as closely as a loop has to are wired as a joint that isn't insulated, so they
