@@ -1,28 +1,17 @@
 # Notes
 
 ## Open questions
-- **Is a section that was lifted, and then joined on, just a spare?** Joining spare modules is meant to
-  leave old edits merging, but a planner who saw it standing would then move two sections by naming one.
-  Rule 8 wins: that planner gets `moved_since`, and one who saw it spare doesn't. Old plans aren't kept,
-  so a harmless old edit can be refused too, but only if a module that has been joined on since stood in
-  a hall of several sections at that revision, or did so before it and on 16 separate occasions after.
 - **May two reversing districts face each other across a gap, and how long must one be?** With several
   reversing loops, the list can put reversers on both sides of a gap, and the club has to set one to
   switch first. It also supposes that a train bridges one gap at a time, since it knows no train's length.
   A plain dogbone can get this when it needn't: if its main line has more ends than one loop and fewer
   than the other, the list may name both that small loop and the main line, though the main line alone
   would do. The alternative is to search for reversers that never face each other, where there are some.
-- **Should an old `replace` be refused if its neighbor has changed?** It names one end of each joint, and
-  joins whichever neighbor is there now, so two planners can replace adjacent modules at once. But one
-  who didn't see a joint undone and made differently isn't told. The alternative is to name both ends.
 - **Should open ends that nearly meet keep a layout from being ready?** Within a loop's tolerance they
   count for polarity. At 6 mm apart they're just two open ends, even if a planner forgot the joint.
 - **Should a ready mark be taken away when a new release finds a problem?** It stays, so a layout that an
   earlier build passed can be `ready` and list `problems`. That includes a reversing loop through open
   ends. The alternative is to survey every ready layout at startup.
-- **How much may one member cost, given that anyone may sign up?** Requests have no rate limit. A reply
-  of up to 1 MiB is kept for a day for each `idempotency-key`, until half of the memory is used: 500 small
-  requests took 500 MB. The alternatives are a rate limit, or 409 `already_done` for large repeats.
 
 ## Rules that always hold
 1. A module appears at most once in a layout.
@@ -54,6 +43,11 @@
 - An old edit also gets `moved_since` if it would take along a section that its planner saw standing
   apart: one that left the hall and was then joined on as a spare, one that's joined to a replacement,
   or one that the same request connects to unknowingly. A `connect` by itself is never refused for that.
+- For a section that was lifted and then joined on, rule 8 wins: a planner who saw it standing gets
+  `moved_since`, and one who saw it spare doesn't. Old plans aren't kept, so a harmless old edit can be
+  refused too, but only if a module that has been joined on since stood in a hall of several sections at
+  that revision, or did so before it and on 16 separate occasions after.
+- An old `replace` takes whichever neighbor is there now, even if its planner saw another.
 - A layout remembers the last 1,000 modules that stood in it while it had several sections. For an edit
   as old as one that it has forgotten, every module counts as having stood apart.
 - After a withdrawal or a disconnection, the sections stay where they stood. If that opens a loop that
@@ -75,6 +69,7 @@
   reaches it. 500 curved modules of 32 corners, packed with no aisles, take under a quarter of it.
 - Names aren't verified, even if they look like e-mail addresses. Accounts can't be deleted, and a
   layout's organizer can't leave it.
+- There's no rate limit. A reply of up to 1 MiB is kept for a day for each `idempotency-key`.
 - A member has up to 1,000 modules and organizes up to 100 layouts. A layout has up to 500 modules and
   64 obstacles. A module has up to 8 ends, 8 buffer stops and 32 tracks, and is in up to 20 layouts. An
   outline has up to 32 corners, within a kilometer of its origin each way. A request has up to 100

@@ -9,6 +9,7 @@ polarity. It then gives an assembly list.
     tmp/main
 
 It listens on `HOST` (127.0.0.1) and `PORT` (8080), and keeps its data in the folder `DATA` (data/).
+It has no rate limit, and is meant for a club's own network.
 
 ## A first layout
 
