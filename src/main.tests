@@ -9,7 +9,9 @@ import ./edits { Disconnect, Edit, Insulate, Lift, Place, Replace, Turn }
 import ./modules { Module }
 import ./plan { Handover }
 import ./railway { Joint }
-import ./samples { at, balloon_joints, balloon_modules, hall, joint, straight }
+import ./samples {
+  at, balloon_joints, balloon_modules, hall, joint, open_balloon, open_balloon_joints, straight,
+}
 
 fn with_server(scenario: fn()) { scenarios.run(main, scenario) }
 
@@ -221,6 +223,66 @@ test "a balloon loop is insulated and marked ready, until the hall shrinks" with
     layout = show.bo.patch(show.path, smaller)
     expect layout.json_at("ready") == "false"
       and layout.text_at("problems.0.type") == "outside_walls"
+  })
+}
+
+fn problem_types(reply: Reply) -> List<Text> {
+  List.filled_by(reply.int_at("problems.size"), i => reply.text_at("problems.{i}.type"))
+}
+
+// The problem that an open balloon's last two ends are.
+fn Show.missing_joint(self, gap_mm: Int, angle: modules.Degrees) -> Text {
+  Joint { from, to, .. } = @joint("0.c-6.b")
+  json.object()
+    .put("type", "missing_joint")
+    .put("from", from)
+    .put("to", to)
+    .put("gap_mm", gap_mm)
+    .put("angle", angle)
+    .finish()
+}
+
+test "a balloon loop can't be ready with a forgotten joint whose ends are 6 mm apart"
+    with scenarios {
+  with_server(() => {
+    show = Show(open_balloon(straight(994)))
+    layout = show.assemble(open_balloon_joints)
+    refused = show.mark_ready(show.bo, show.revision())
+    expect refused.status() == 409 and refused.text_at("error") == "has_problems"
+    expect layout.json_at("problems") == "[{show.missing_joint(6, 0)}]"
+
+    closed = show.send(show.bo, show.revision(), [:connect(show.joint("6.b-0.c"))])
+    expect problem_types(closed) == ["loop_does_not_meet", "reversing_loop"]
+  })
+}
+
+test "open ends that meet exactly need their joint too" with scenarios {
+  with_server(() => {
+    show = Show(open_balloon(straight()))
+    layout = show.assemble(open_balloon_joints)
+    expect problem_types(layout) == ["missing_joint", "reversing_loop"]
+    expect layout.json_at("problems.0") == show.missing_joint(0, 0)
+
+    Joint { from, to, .. } = show.joint("1.a-0.b")
+    gaps: List<Edit> = [:connect(show.joint("6.b|0.c")), :insulate(Insulate { from, to })]
+    expect show.send(show.bo, show.revision(), gaps).json_at("problems") == "[]"
+    expect show.mark_ready(show.bo, show.revision()).json_at("ready") == "true"
+  })
+}
+
+test "open ends nearly meet within 40 mm and 5 degrees, and only in the hall" with scenarios {
+  (length, thousandths, is_near) =
+    each((960, 0, true), (959, 0, false), (1000, 5000, true), (1000, 5001, false))
+  heading = modules.Degrees.units(thousandths)
+  var last = straight(length)
+  last.ends["b"] = at(length, 0, heading)
+  with_server(() => {
+    show = Show(open_balloon(last))
+    expect show.assemble(open_balloon_joints).json_at("problems")
+      == if is_near { "[{show.missing_joint(1000 - length, heading)}]" } else { "[]" }
+
+    lifted = show.send(show.bo, show.revision(), [:lift(Lift { module: show.ids[0] })])
+    expect problem_types(lifted) == ["empty_hall"]
   })
 }
 

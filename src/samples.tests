@@ -101,6 +101,30 @@ pub fn balloon_modules() -> List<Module> {
 
 pub const balloon_joints = "0.b-1.a 1.b-2.a 2.b-3.a 3.b-4.a 4.b-5.a 5.b-0.c"
 
+// A curve on an L-shaped board.
+fn elbow() -> Module {
+  Module {
+    ..curve(),
+    outline: points([(0, -200), (1200, -200), (1200, 1000), (800, 1000), (800, 200), (0, 200)]),
+  }
+}
+
+// A turnout on the same board.
+fn fork() -> Module {
+  Module {
+    ..turnout(),
+    outline: elbow().outline,
+    ends: Map.of_pairs([("a", at(0, 0, 180)), ("b", at(1200, 0, 0)), ("c", at(1000, 1000, 90))]),
+  }
+}
+
+// A balloon loop that lacks its last joint, 6.b-0.c. Those ends meet if `last` is a meter long.
+pub fn open_balloon(last: Module) -> List<Module> {
+  [fork(), straight(800), elbow(), straight(), elbow(), elbow(), last]
+}
+
+pub const open_balloon_joints = "1.a-0.b 2.a-1.b 3.a-2.b 4.a-3.b 5.a-4.b 6.a-5.b"
+
 pub fn hall() -> Hall { Hall { walls: rectangle(0, 0, 20_000, 20_000) } }
 
 // A layout that has the plan of `plan_of`.
