@@ -121,7 +121,7 @@ pub fn Railway.connect(edit self, joint: Joint) {
   @joints.push(joint)
 }
 
-spec fn Railway.is_free(self, end: End) -> Bool {
+pub spec fn Railway.is_free(self, end: End) -> Bool {
   has_end(@modules, end) and every joint in @joints { joint.from != end and joint.to != end }
 }
 

@@ -55,8 +55,28 @@ pub data Survey {
   problems: List<Problem>,
 }
 
+spec fn is_open_in_hall(end: End, railway: Railway, poses: Map<Text, Pose>) -> Bool {
+  poses.has(end.module) and railway.is_free(end)
+}
+
+spec fn are_near(a: Pose, b: Pose) -> Bool { gap_between(a, b) <= 40 and kink_between(a, b) <= 5 }
+
+// No two open ends in the hall nearly meet. A pair is measured from just one of its ends.
+spec fn has_no_missing_joint(railway: Railway, poses: Map<Text, Pose>) -> Bool {
+  every from: End, to: End {
+    if from != to
+        and is_open_in_hall(from, railway, poses)
+        and is_open_in_hall(to, railway, poses) {
+      a = poses[from.module].end(railway.position_of(from))
+      b = poses[to.module].end(railway.position_of(to))
+      not (are_near(a, b) and are_near(b, a))
+    }
+  }
+}
+
 pub fn Survey.of(plan: Plan, hall: Hall) -> Survey {
   claim if result.problems.is_empty() { has_no_uninsulated_reversing_loop(plan.railway) }
+  claim if result.problems.is_empty() { has_no_missing_joint(plan.railway, plan.poses()) }
 
   poses = plan.poses()
   loops = plan.closing_joints().map(joint => closure_at(joint, plan.railway, poses))
