@@ -7,8 +7,9 @@
   A plain dogbone can get this when it needn't: if its main line has more ends than one loop and fewer
   than the other, the list may name both that small loop and the main line, though the main line alone
   would do. The alternative is to search for reversers that never face each other, where there are some.
-- **Should open ends that nearly meet keep a layout from being ready?** Within a loop's tolerance they
-  count for polarity. At 6 mm apart they're just two open ends, even if a planner forgot the joint.
+- **Should the two ends of one very short module count as a missing joint?** They do, since a gap is
+  measured as for a loop, which doesn't ask whether two ends have passed each other. So a crossing of
+  40 mm or less can't be ready with both ends of one line open.
 - **Should a ready mark be taken away when a new release finds a problem?** It stays, so a layout that an
   earlier build passed can be `ready` and list `problems`. That includes a reversing loop through open
   ends. The alternative is to survey every ready layout at startup.
@@ -24,6 +25,7 @@
 8. A planner who last saw two separate sections in the hall never moves or lifts both by naming one.
    Edits of a joint are the exception: a `connect` moves the section of `from` as it is now.
 9. A replacement never moves the neighbor at its first joint, if that neighbor is in the hall.
+10. A layout is never ready while two open ends in the hall nearly meet.
 
 ## Other rules
 - A reversing loop counts as insulated only with two insulated joints, since a train's wheels bridge one.
@@ -63,7 +65,8 @@
 - Power passes through every joint that isn't insulated, and every track, however the turnouts are set.
   Each district needs its own feed. An end's left rail is the one on the left, looking out of the module.
 - Two open ends that meet as closely as a loop has to are wired as a joint that isn't insulated, so they
-  can close a reversing loop. They're still listed as open, and don't make one section of two.
+  can close a reversing loop. They're still listed as open, and don't make one section of two. Ends that
+  only nearly meet pass no power.
 - Only the first 100 overlaps and the first 100 reversing loops are listed.
 - The search for walls, obstacles and overlaps has a limit on its work, and reports `too_crowded` if it
   reaches it. 500 curved modules of 32 corners, packed with no aisles, take under a quarter of it.

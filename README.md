@@ -67,9 +67,14 @@ The organizer is also a planner. A change that the layout refuses gets 409, with
 for an edit its position in `field`.
 
 The problems are `empty_hall`, `separate_sections`, `outside_walls`, `on_obstacle`, `overlap`,
-`too_crowded`, `loop_does_not_meet` and `reversing_loop`. To cure a reversing loop, insulate two joints
-on it. Leaving a joint out doesn't cure one, if its two ends still stand rail to rail. `too_crowded`
-means that so many outlines are heaped or nested that some weren't checked, so spread them out.
+`too_crowded`, `loop_does_not_meet`, `missing_joint` and `reversing_loop`. To cure a reversing loop,
+insulate two joints on it. Leaving a joint out doesn't cure one, if its two ends still stand rail to
+rail. `too_crowded` means that so many outlines are heaped or nested that some weren't checked, so spread
+them out.
+
+A `missing_joint` is two open ends in the hall that nearly meet: their `gap_mm` is at most 40 and their
+`angle` at most 5°, both measured as for a loop. Each pair is listed once, as `from` and `to`, and only the
+first 100 are listed. Ends that are further apart are taken as meant to be open.
 
 ## Edits
 
@@ -101,7 +106,9 @@ Proved:
   by the tracks and reversers that owners declare and the joints that planners make. The proof takes a
   reversing loop to be one with an odd number of tracks and joints (src/wiring.stet says why). That this
   is just when the rails short is tested, against a model of single rails.
-- Withdrawing modules removes just those modules and their joints. Every other joint, and every other
+- No layout is marked ready while two open ends in the hall nearly meet, going by the positions, gaps
+  and angles that the service works out. Working those out is only tested.
+ just those modules and their joints. Every other joint, and every other
   module's measurements, stay as they were.
 - A layout takes a module or a correction unless that would make 501 modules or remove a joined end. It
   then has those measurements, and the other modules keep theirs. A new name or hall changes no plan.
@@ -126,6 +133,7 @@ Only tested, on drawn cases against plain models:
 - Walls, obstacles and overlaps, for concave outlines at any angle (src/clearance.tests).
 - That the assembly list can be built in its order, and that its feeds and reversers leave no short, with
   or without a train on one gap, if no reversing loop is reported (src/assembly.tests).
+- That just the open ends which nearly meet are listed, each pair once (src/survey.tests).
 - That open ends which meet count as a joint would, for reversing loops and feeds (src/assembly.tests).
 - When an old `place`, `turn`, `lift` or `replace` has to be refused, and that a harmless old edit does
   what it would from the latest revision (src/merging.tests).

@@ -12,13 +12,17 @@ import ./wiring { Wiring, has_no_uninsulated_reversing_loop }
 const max_gap_mm = 5
 const max_angle: Degrees = 0.5
 
+// Open ends that are this near would be pushed together in the hall.
+const near_gap_mm = 40
+const near_angle: Degrees = 5
+
 // How far things may press into each other. The first allows for rounded measurements, and the
 // second for the error that a joint may have. Without the extra micrometer, a float's last bits
 // would put a module that's just at the limit over it at some angles.
 const touching_mm = 2.001
 const joined_mm = 10.001
 
-// A heap of modules has a great many overlaps and loops, so only the first of each are listed.
+// A heap of modules has a great many problems of some kinds, so only the first of each are listed.
 const max_listed = 100
 
 // Thin or nested outlines can all be near each other without overlapping, and other writers wait
@@ -40,12 +44,14 @@ pub type Problem =
   | overlap(Involved)
   | too_crowded  // There may be more of the three above, which weren't looked for.
   | loop_does_not_meet(Closure)
+  | missing_joint(MissingJoint)
   | reversing_loop(ReversingLoop)
 
 pub Problem is Json { tag = :member("type") }
 
 pub data Involved { modules: List<Text> }
 pub data Obstructed { obstacle: Text, modules: List<Text> }
+pub data MissingJoint { from: End, to: End, gap_mm: Int, angle: Degrees }
 pub data ReversingLoop { modules: List<Text>, has_one_gap: Bool }
 
 pub data Survey {
@@ -80,7 +86,8 @@ pub fn Survey.of(plan: Plan, hall: Hall) -> Survey {
 
   poses = plan.poses()
   loops = plan.closing_joints().map(joint => closure_at(joint, plan.railway, poses))
-  wiring = Wiring.of(plan.railway, touching_ends(plan.railway, poses))
+  open = open_ends(plan.railway, poses)
+  wiring = Wiring.of(plan.railway, touching_ends(open))
   standing = poses.map((id, pose) => Standing {
     id,
     footprint: Footprint(plan.railway.modules[id].outline, pose),
@@ -89,6 +96,7 @@ pub fn Survey.of(plan: Plan, hall: Hall) -> Survey {
   problems = section_problems(plan)
     + clearance_problems(standing, hall, plan.railway.joints, max_steps)
     + loops.filter(closure => not closure.meets).map(closure => Problem.loop_does_not_meet(closure))
+    + missing_joints(open)
     + reversing_loops(wiring)
 
   Survey { poses, loops, wiring, problems }
@@ -115,24 +123,71 @@ fn ends_meet(a: Pose, b: Pose) -> Bool {
   gap_between(a, b) <= max_gap_mm and kink_between(a, b) <= max_angle
 }
 
+// An end in the hall that has no joint.
+type OpenEnd { end: End, at: Pose }
+
+fn open_ends(railway: Railway, poses: Map<Text, Pose>) -> List<OpenEnd> {
+  claim every end: End {
+    if is_open_in_hall(end, railway, poses) {
+      any open in result { open.end == end }
+    }
+  }
+
+  claim every open in result {
+    identical(open.at, poses[open.end.module].end(railway.position_of(open.end)))
+  }
+
+  joined = Set.of(railway.joints.flat_map(joint => [joint.from, joint.to]))
+  ends = poses.keys()
+    .flat_map(module => railway.modules[module].ends.keys().map(end => End { module, end }))
+  prove every end: End {
+    if is_open_in_hall(end, railway, poses) { not joined.has(end) }
+  }
+
+  prove every end: End {
+    if is_open_in_hall(end, railway, poses) { ends.has(end) }
+  }
+
+  ends
+    .filter(end => not joined.has(end))
+    .map(end => OpenEnd { end, at: poses[end.module].end(railway.position_of(end)) })
+}
+
 // The pairs of open ends that meet. The club would stand them rail to rail, so they can close a
 // reversing loop just as a joint can.
-fn touching_ends(railway: Railway, poses: Map<Text, Pose>) -> List<(End, End)> {
-  joined = Set.of(railway.joints.flat_map(joint => [joint.from, joint.to]))
-  var unpaired = List<(End, Pose)>(), pairs = List<(End, End)>()
-  for module, pose in poses {
-    for label, position in railway.modules[module].ends {
-      (end, at) = (End { module, end: label }, pose.end(position))
-      if joined.has(end) { continue }
-      if unpaired.find_where(((_, other)) => ends_meet(at, other)) is some(index) {
-        pairs.push((unpaired.swap_remove(index).0, end))
-      } else {
-        unpaired.push((end, at))
-      }
+fn touching_ends(open: [OpenEnd]) -> List<(End, End)> {
+  var unpaired = List<OpenEnd>(), pairs = List<(End, End)>()
+  for next in open {
+    if unpaired.find_where(other => ends_meet(next.at, other.at)) is some(index) {
+      pairs.push((unpaired.swap_remove(index).end, next.end))
+    } else {
+      unpaired.push(next)
     }
   }
 
   pairs
+}
+
+fn missing_joints(open: [OpenEnd]) -> List<Problem> {
+  claim if result.is_empty() {
+    every i in 0..open.size {
+      every j in i + 1..open.size { not are_near(open[i].at, open[j].at) }
+    }
+  }
+
+  var problems = List<Problem>()
+  for index, from in open {
+    for to in open[index + 1..] {
+      gap_mm = gap_between(from.at, to.at)
+      if gap_mm > near_gap_mm { continue }
+      angle = kink_between(from.at, to.at)
+      if angle > near_angle { continue }
+      problems.push(:missing_joint(MissingJoint { from: from.end, to: to.end, gap_mm, angle }))
+      if problems.size == max_listed { return problems }
+    }
+  }
+
+  problems
 }
 
 fn section_problems(plan: Plan) -> List<Problem> {

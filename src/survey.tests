@@ -86,14 +86,8 @@ fn drawn_crowd(seed: Int) -> Plan {
   plan
 }
 
-// What a client reads in each `missing_joint`.
-data Reported is Json { from: End, to: End, gap_mm: Int, angle: Degrees }
-
-fn missing_joints_in(plan: Plan) -> List<Reported> {
-  problems_of(plan)
-    .map(problem => json.encode(problem))
-    .filter(text => text.contains(`"type":"missing_joint"`))
-    .map(text => json.decode<Reported>(text))
+fn missing_joints_in(plan: Plan) -> List<MissingJoint> {
+  problems_of(plan).filter_map(problem => if problem is :missing_joint(pair) { pair } else { none })
 }
 
 test "two open ends are listed once, just if joining them would make a loop that nearly meets" (
@@ -110,8 +104,8 @@ test "two open ends are listed once, just if joining them would make a loop that
       Closure { gap_mm, angle, .. } = Survey.of(joined, hall()).loops[0]
       if gap_mm > 40 or angle > 5 { continue }
       near += 1
-      expect listed.has(Reported { from, to, gap_mm, angle })
-        or listed.has(Reported { from: to, to: from, gap_mm, angle })
+      expect listed.has(MissingJoint { from, to, gap_mm, angle })
+        or listed.has(MissingJoint { from: to, to: from, gap_mm, angle })
     }
   }
 
