@@ -286,6 +286,75 @@ test "open ends nearly meet within 40 mm and 5 degrees, and only in the hall" wi
   })
 }
 
+// The data folder of the build at commit 70540d0, on 2027-01-08. Ann had just marked three open
+// balloons ready, at revision 9. Each is named for the length of its last straight, and that name
+// was also the request's idempotency key.
+const earlier_data = embed "../golden/70540d0/"
+const earlier_session = "s_f58bd2dc51fff632cd672b28bacbc2ce"  // It opens only that sample.
+
+fn with_earlier_data(scenario: fn(TestClient)) {
+  scenarios.run(main, autostart: false, () => {
+    for (name, bytes) in earlier_data { scenarios.write_file("data/{name}", bytes) }
+    scenarios.move_clock(scenarios.day * -52)
+    start([])
+    scenario(as_user("ann").with_header("authorization", "Bearer {earlier_session}"))
+  })
+}
+
+// The layout at this position in an organizer's list.
+fn Show.listed_at(ann: TestClient, index: Int) -> Show {
+  path = "/layouts/{ann.get("/layouts").text_at("layouts.{index}.id")}"
+  layout = ann.get(path)
+  ids = List.filled_by(layout.int_at("modules.size"), i => layout.text_at("modules.{i}.id"))
+  Show { ann, bo: ann, cy: ann, path, ids }
+}
+
+test "a layout that an earlier build marked isn't ready if this one finds a problem"
+    with scenarios {
+  with_earlier_data(ann => {
+    for _ in 0..2 {
+      for index, (name, ready) in [("1000", "false"), ("994", "false"), ("959", "true")] {
+        show = Show.listed_at(ann, index)
+        layout = ann.get(show.path)
+        expect layout.text_at("name") == name and layout.json_at("ready") == ready
+        expect ann.get("{show.path}/assembly").json_at("ready") == ready
+        expect ann.get("/layouts").json_at("layouts.{index}.ready") == ready
+        expect layout.int_at("revision") == 9
+        expect layout.json_at("joints")
+          == json.encode(open_balloon_joints.words().map(text => show.joint(text)))
+      }
+
+      power_loss()
+      start([])
+    }
+  })
+}
+
+test "a layout that an earlier build passed can be mended, and is then ready again" with scenarios {
+  with_earlier_data(ann => {
+    show = Show.listed_at(ann, 0)
+    Joint { from, to, .. } = show.joint("1.a-0.b")
+    gaps: List<Edit> = [:connect(show.joint("6.b|0.c")), :insulate(Insulate { from, to })]
+    expect show.send(ann, 9, gaps).json_at("ready") == "false"
+    expect show.mark_ready(ann, 10).json_at("ready") == "true"
+    expect ann.get("/layouts").json_at("layouts.0.ready") == "true"
+  })
+}
+
+test "repeating the request that an earlier build passed doesn't show it as ready" with scenarios {
+  with_earlier_data(ann => {
+    for index, name in ["1000", "994", "959"] {
+      path = "{Show.listed_at(ann, index).path}/ready"
+      repeated = ann.with_header("idempotency-key", name).post(path, `{"revision":9}`)
+      if name == "959" {
+        expect repeated.json_at("ready") == "true"
+      } else {
+        expect repeated.status() == 409 and repeated.text_at("error") == "has_problems"
+      }
+    }
+  })
+}
+
 test "of two planners who want the same end, one gets it, and a correction merges" with scenarios {
   with_server(() => {
     show = Show(List.filled(3, straight()))

@@ -1,0 +1,1 @@
+ŒEyAc»:ŠKå±xÌÿz†“–/‚³z}xÙ‹_b÷
