@@ -29,6 +29,8 @@ pub data Step {
 
 // `owners` has the name of each module's owner.
 pub fn Assembly.of(layout: Layout, owners: Map<Text, Text>) -> Assembly {
+  claim result.ready == (layout.is_ready and result.problems.is_empty())
+
   railway = layout.plan.railway
   survey = layout.survey()
   var steps = Map<Text, Step>(), open_ends = List<End>()

@@ -32,6 +32,8 @@ pub data LayoutView is Json {
 }
 
 pub fn LayoutView.of(id: Str, layout: Layout) -> LayoutView {
+  claim result.ready == (layout.is_ready and result.problems.is_empty())
+
   survey = layout.survey()
   LayoutView {
     id,
