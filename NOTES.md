@@ -10,9 +10,6 @@
 - **Should the two ends of one very short module count as a missing joint?** They do, since a gap is
   measured as for a loop, which doesn't ask whether two ends have passed each other. So a crossing of
   40 mm or less can't be ready with both ends of one line open.
-- **Should a ready mark be taken away when a new release finds a problem?** It stays, so a layout that an
-  earlier build passed can be `ready` and list `problems`. That includes a reversing loop through open
-  ends. The alternative is to survey every ready layout at startup.
 
 ## Rules that always hold
 1. A module appears at most once in a layout.
@@ -26,6 +23,8 @@
    Edits of a joint are the exception: a `connect` moves the section of `from` as it is now.
 9. A replacement never moves the neighbor at its first joint, if that neighbor is in the hall.
 10. A layout is never ready while two open ends in the hall nearly meet.
+11. A layout in which the running program finds a problem is never shown as ready, whichever build
+    marked it. Its revision and plan stay as they were.
 
 ## Other rules
 - A reversing loop counts as insulated only with two insulated joints, since a train's wheels bridge one.
@@ -61,6 +60,8 @@
   leaves layouts ready.
 - The hall is replaced whole, and the last planner to send one wins. Any accepted edit or `PATCH` of a
   layout takes the ready mark away, even one that changes nothing.
+- A repeated `idempotency-key` gets the first reply, which is about the revision that it names. But if
+  that marked a layout which had a problem when the program last started, the request runs again.
 - A buffer stop that has an end's name is that end.
 - Power passes through every joint that isn't insulated, and every track, however the turnouts are set.
   Each district needs its own feed. An end's left rail is the one on the left, looking out of the module.

@@ -76,6 +76,9 @@ A `missing_joint` is two open ends in the hall that nearly meet: their `gap_mm` 
 `angle` at most 5°, both measured as for a loop. Each pair is listed once, as `from` and `to`, and only the
 first 100 are listed. Ends that are further apart are taken as meant to be open.
 
+A layout that has a problem isn't `ready`, even if an earlier build marked it. For the list of layouts,
+the service surveys each marked layout as it starts.
+
 ## Edits
 
 A section is a group of joined modules. Below, `from` and `to` are ends, as in the example.
@@ -120,6 +123,8 @@ Proved:
 - `connect`, `disconnect` and `insulate` never get `moved_since`.
 - A layout can be marked ready just when the planner names its latest revision, and no problem is found
   in it. Any change to its name, hall, modules or joints makes a new revision that isn't ready.
+- A layout and its assembly list say `ready` just when it's marked and they list no problem, whichever
+  build marked it. That the list of layouts agrees is only tested, on an earlier build's data.
 - A change that a layout refuses leaves it as it was.
 
 These proofs stop at the layout. That the routes pass it what was sent, and reply with what it holds, is

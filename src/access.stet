@@ -92,9 +92,17 @@ pub fn State.admit(self, caller: SignedIn<Text>, id: Str) { @permit(caller.id, i
 
 pub data Listing { id: Text, name: Text, role: Role, ready: Bool }
 
-pub fn State.listings(self, caller: SignedIn<Text>, cursor: Str) -> store.Page<Listing> {
+pub fn State.listings(
+  self,
+  caller: SignedIn<Text>,
+  cursor: Str,
+  stale: StaleMarks,
+) -> store.Page<Listing> {
   @roles.all_with_key(it => it.member, caller.id).page(cursor, 100, ((id, _), role) => {
-    @layouts.read(id, layout => Listing { id, name: layout.name, role, ready: layout.is_ready })
+    @layouts.read(id, layout => {
+      ready = layout.is_marked and not stale.has(id, layout.revision)
+      Listing { id, name: layout.name, role, ready }
+    })
   })
 }
 

@@ -29,7 +29,7 @@ pub data Step {
 
 // `owners` has the name of each module's owner.
 pub fn Assembly.of(layout: Layout, owners: Map<Text, Text>) -> Assembly {
-  claim result.ready == (layout.is_ready and result.problems.is_empty())
+  claim result.ready == (layout.is_marked and result.problems.is_empty())
 
   railway = layout.plan.railway
   survey = layout.survey()
@@ -65,7 +65,7 @@ pub fn Assembly.of(layout: Layout, owners: Map<Text, Text>) -> Assembly {
   Assembly {
     name: layout.name,
     revision: layout.revision,
-    ready: layout.is_ready,
+    ready: layout.is_ready(survey),
     problems: survey.problems,
     steps: steps.values(),
     reversing_districts: reversing_districts(in_hall, survey.wiring.feeds),

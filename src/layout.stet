@@ -15,18 +15,18 @@ pub type Layout {
   pub readonly hall: Hall,
   pub readonly plan: Plan,
   pub readonly revision: Int = 1,
-  pub readonly is_ready: Bool = false,
-  last_moved: Map<Text, Int> = Map(),  // the revision at which a planner last moved each module
+  pub readonly is_marked: Bool = false,  // as ready, perhaps by an earlier build
+  last_moved: Map<Text, Int> = Map(),    // the revision at which a planner last moved each module
   sightings: Sightings = Sightings(),
 }
   // No change leaves a layout ready with an uninsulated reversing loop.
   claim every pub method {
-    if succeeds and @is_ready { has_no_uninsulated_reversing_loop(@plan.railway) }
+    if succeeds and @is_marked { has_no_uninsulated_reversing_loop(@plan.railway) }
   }
 
   // Every change makes a new revision, which isn't ready.
   claim every pub method except [mark_ready] {
-    if succeeds { @revision == old @revision + 1 and not @is_ready }
+    if succeeds { @revision == old @revision + 1 and not @is_marked }
   }
 
   // A change that's refused leaves no trace.
@@ -34,21 +34,24 @@ pub type Layout {
     if fails { identical(self, old self) }
   }
 
-pub Layout is store.Row
+pub Layout is store.Row { is_marked as "is_ready" }
 
 pub fn Layout.new(name: Title, hall: Hall) -> Layout {
-  claim not result.is_ready
+  claim not result.is_marked
 
   Layout { name, hall, plan: Plan() }
 }
 
 pub fn Layout.survey(self) -> Survey { Survey.of(@plan, @hall) }
 
+// The build that marked this layout may have missed a problem that its survey now finds.
+pub fn Layout.is_ready(self, survey: Survey) -> Bool { @is_marked and survey.problems.is_empty() }
+
 // This notes the sections of the revision that it ends, so call it before changing them.
 fn Layout.revise(edit self) {
   @sightings.add_revision(@revision, @plan)
   @revision += 1
-  @is_ready = false
+  @is_marked = false
 }
 
 pub fn Layout.describe(edit self, name: Title, hall: Hall) {
@@ -149,9 +152,9 @@ fn has_moved(from: Pose?, to: Pose?) -> Bool {
 
 pub fn Layout.mark_ready(edit self, seen: Int) {
   claim succeeds == (seen == @revision and Survey.of(@plan, @hall).problems.is_empty())
-  claim if succeeds { identical(self, Layout { ..old self, is_ready: true }) }
+  claim if succeeds { identical(self, Layout { ..old self, is_marked: true }) }
 
   if seen != @revision { fail Refusal.changed_since }
   if not @survey().problems.is_empty() { fail Refusal.has_problems }
-  @is_ready = true
+  @is_marked = true
 }

@@ -29,7 +29,7 @@ test "a balloon loop can't be ready until it has two gaps" {
   }
 
   layout.mark_ready(layout.revision)
-  expect layout.is_ready
+  expect layout.is_marked
 }
 
 test "a balloon loop can't be ready by leaving out its last joint" {
@@ -43,7 +43,7 @@ test "a correction takes the mark away, and the old revision can't get it back" 
   seen = layout.revision
   layout.mark_ready(seen)
   layout.put("0", straight(1001))
-  expect not layout.is_ready
+  expect not layout.is_marked
   expect layout.mark_ready(seen) fails :changed_since
 }
 

@@ -1,7 +1,9 @@
 // The routes by which layouts are started, planned and read.
 import error
 import json { Json }
+import settings
 import server/http { Created, Reply, Request, Response, SignedIn }
+import server/rules
 import server/verbs { Verbs }
 import ./accounts
 import ./assembly { Assembly }
@@ -9,7 +11,7 @@ import ./edits { Edit }
 import ./layout { EditRefused, Layout }
 import ./modules { Title }
 import ./refusal { Refusal }
-import ./state { Listing, database }
+import ./state { Listing, StaleMarks, database }
 import ./survey { Hall }
 import ./views { LayoutView }
 
@@ -40,7 +42,7 @@ data LayoutsReply is Json { layouts: List<Listing>, next: Text? }
 
 fn list(caller: SignedIn<Text>, request: Request, paging: Paging) -> LayoutsReply {
   database.read(request, state => {
-    page = state.listings(caller, paging.from)
+    page = state.listings(caller, paging.from, settings.Given<StaleMarks>.get())
     LayoutsReply { layouts: page.items, next: page.next }
   })
 }
@@ -76,10 +78,13 @@ fn plan(
   request: Request,
   id: Str,
   change: pure fn(edit Layout) fails Refusal | error.Error,
+  may_repeat_reply: Bool = true,
 ) -> Response {
   // A repeated idempotency key gets the stored reply, and skips the check inside the change.
   database.state().admit(caller, id)
-  database.write(request, caller, (state, tx) => {
+  var author = rules.caller(caller)
+  if not may_repeat_reply { author = author.ignore_idempotency_key() }
+  database.write(request, author, (state, tx) => {
     http.json_of(200, LayoutView.of(id, state.plan(tx, id, change)))
   })
 }
@@ -107,7 +112,15 @@ fn merge(caller: SignedIn<Text>, request: Request, id: Str, batch: Batch) -> Res
 }
 
 fn mark_ready(caller: SignedIn<Text>, request: Request, id: Str, approval: Approval) -> Response {
-  plan(caller, request, id, layout => layout.mark_ready(approval.revision))
+  // The stored reply to a stale mark says that the layout is ready.
+  is_stale = settings.Given<StaleMarks>.get().has(id, approval.revision)
+  plan(
+    caller,
+    request,
+    id,
+    layout => layout.mark_ready(approval.revision),
+    may_repeat_reply: not is_stale,
+  )
 }
 
 fn show_assembly(caller: SignedIn<Text>, request: Request, id: Str) -> Assembly {

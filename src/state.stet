@@ -50,6 +50,25 @@ fn State.layouts_with(self, module_id: Str) -> List<Text> {
   @layouts.all_with_key(it => it.module, module_id).keys()
 }
 
+// The revisions that an earlier build marked ready, and in which this one finds a problem. A list
+// of layouts has no time to survey each, so these are found once, at the start. Any later mark is
+// this build's own, and any change makes a new revision.
+pub type StaleMarks { revisions: Map<Text, Int> }
+
+pub fn StaleMarks.has(self, id: Str, revision: Int) -> Bool { @revisions.get(id) == revision }
+
+pub fn State.stale_marks(self) -> StaleMarks {
+  var revisions = Map<Text, Int>()
+  for row in @layouts.all() {
+    layout = row.value()
+    if layout.is_marked and not layout.is_ready(layout.survey()) {
+      revisions[row.key()] = layout.revision
+    }
+  }
+
+  StaleMarks { revisions }
+}
+
 pub const database = saved_state.Database<State>.new()
 
 pub State is saved_state.Stored {

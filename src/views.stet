@@ -32,14 +32,14 @@ pub data LayoutView is Json {
 }
 
 pub fn LayoutView.of(id: Str, layout: Layout) -> LayoutView {
-  claim result.ready == (layout.is_ready and result.problems.is_empty())
+  claim result.ready == (layout.is_marked and result.problems.is_empty())
 
   survey = layout.survey()
   LayoutView {
     id,
     name: layout.name,
     revision: layout.revision,
-    ready: layout.is_ready,
+    ready: layout.is_ready(survey),
     problems: survey.problems,
     loops: survey.loops,
     joints: layout.plan.railway.joints,
