@@ -276,3 +276,29 @@ test "rails that meet pass power, whether or not a planner has joined them" (see
     expect_no_short(layout, left_out.flat_map(each => rails_between(each.from, each.to)))
   }
 }
+
+// ## Reversers that face each other
+
+// Two balloons, whose forks 0 and 7 stand back to back. The second is insulated at both ends of its
+// loop, and the first at these joints.
+fn dogbone(gaps: Str) -> Assembly {
+  var first = "{samples.open_balloon_joints} 6.b-0.c"
+  for gap in gaps.words() { first = first.replace(gap.replace("|", "-"), gap) }
+  second = "7.a-0.a 8.a|7.b 9.a-8.b 10.a-9.b 11.a-10.b 12.a-11.b 13.a-12.b 13.b|7.c"
+  balloon = samples.open_balloon(straight())
+  assembly_of(layout_of(balloon + balloon, "{first} {second}"))
+}
+
+test "a dogbone with loops of two sizes gets reversers on its main line, or else on both loops" {
+  assembly = dogbone("2.a|1.b 5.a|4.b")
+  line = assembly.district_at(end("0.a"))
+  loops = [assembly.district_at(end("3.a")), assembly.district_at(end("10.a"))]
+  named = Set.of(assembly.reversing_districts)
+  expect assembly.problems.is_empty()
+  expect named == Set.of([line]) or named == Set.of(loops)
+}
+
+test "a dogbone with two large loops gets one reverser, on its main line" {
+  assembly = dogbone("1.a|0.b 6.b|0.c")
+  expect assembly.reversing_districts == [assembly.district_at(end("0.a"))]
+}
