@@ -302,3 +302,74 @@ test "a dogbone with two large loops gets one reverser, on its main line" {
   assembly = dogbone("1.a|0.b 6.b|0.c")
   expect assembly.reversing_districts == [assembly.district_at(end("0.a"))]
 }
+
+// Junctions that are joined at random, mostly across gaps, so there are many ways to place
+// reversers.
+fn drawn_junctions(seed: Int) -> Layout {
+  var rng = random.new(seed)
+  plans = ["a-b", "a-b a-c", "a-b a-c a-d", "a-b a-d c-b"]
+  count = rng.between(3, 8)
+  var layout = layout_of(List.filled_by(count, _ => with_tracks(draws.one_of(edit rng, plans))), "")
+  for _ in 0..rng.between(count, 2 * count) {
+    made = draws.joint(edit rng, layout.plan.railway) else break
+    layout.merge([:connect(Joint { ..made, insulated: rng.chance(0.9) })], layout.revision)
+  }
+
+  layout
+}
+
+// A joint in the hall between two districts, going by the list's feeds.
+type Border { joint: Joint, sides: [Int; 2], has_opposite_rails: Bool }
+
+fn borders_of(layout: Layout, assembly: Assembly) -> List<Border> {
+  feeds = Map.of(assembly.steps, step => (step.module, step.feeds))
+  layout.plan.railway.joints.filter_map(made => {
+    from = (try feeds.get(made.from.module))[made.from.end]
+    to = feeds[made.to.module][made.to.end]
+    if from.district == to.district { return none }
+    right_rail_positive = not to.left_rail_positive
+    Border {
+      joint: made,
+      sides: [from.district, to.district],
+      has_opposite_rails: from.left_rail_positive != right_rail_positive,
+    }
+  })
+}
+
+fn facing(borders: [Border], named: [Int]) -> List<Joint> {
+  borders.filter(border => border.sides.all(side => named.has(side))).map(border => border.joint)
+}
+
+fn is_a_choice(borders: [Border], named: [Int]) -> Bool {
+  opposed = borders.filter(border => border.has_opposite_rails)
+  opposed.all(border => border.sides.any(side => named.has(side)))
+    and named.all(district => opposed.any(border => border.sides.has(district)))
+}
+
+// At each joint in turn that still needs a reverser, the side with fewer ends, or else `to`.
+fn by_fewer_ends(borders: [Border], assembly: Assembly) -> List<Int> {
+  ends = assembly.steps.flat_map(step => step.feeds.map((_, feed) => feed.district))
+  var named = List<Int>()
+  for Border { sides, has_opposite_rails, .. } in borders {
+    if has_opposite_rails and not sides.any(side => named.has(side)) {
+      named.push(sides.reversed().sorted_by(side => ends.count(district => district == side))[0])
+    }
+  }
+
+  named
+}
+
+test "reversers face each other only if they would in every choice" (seed: Int) {
+  set_time_limit(120s)
+  layout = drawn_junctions(seed)
+  assembly = assembly_of(layout)
+  (borders, named) = (borders_of(layout, assembly), assembly.reversing_districts)
+  expect is_a_choice(borders, named) and Set.of(named).size == named.size
+
+  can_be_apart = settings_of(Set.of(borders.flat_map(border => border.sides)).keys())
+    .any(choice => is_a_choice(borders, choice) and facing(borders, choice).is_empty())
+  expect facing(borders, named).is_empty() == can_be_apart
+
+  usual = by_fewer_ends(borders, assembly)
+  if facing(borders, usual).is_empty() or not can_be_apart { expect named == usual }
+}
