@@ -1,12 +1,6 @@
 # Notes
 
 ## Open questions
-- **May two reversing districts face each other across a gap, and how long must one be?** With several
-  reversing loops, the list can put reversers on both sides of a gap, and the club has to set one to
-  switch first. It also supposes that a train bridges one gap at a time, since it knows no train's length.
-  A plain dogbone can get this when it needn't: if its main line has more ends than one loop and fewer
-  than the other, the list may name both that small loop and the main line, though the main line alone
-  would do. The alternative is to search for reversers that never face each other, where there are some.
 - **Should the two ends of one very short module count as a missing joint?** They do, since a gap is
   measured as for a loop, which doesn't ask whether two ends have passed each other. So a crossing of
   40 mm or less can't be ready with both ends of one line open.
@@ -25,6 +19,8 @@
 10. A layout is never ready while two open ends in the hall nearly meet.
 11. A layout in which the running program finds a problem is never shown as ready, whichever build
     marked it. Its revision and plan stay as they were.
+12. The assembly list never puts reversers face to face when another choice on the same feeds would
+    avoid it.
 
 ## Other rules
 - A reversing loop counts as insulated only with two insulated joints, since a train's wheels bridge one.
@@ -65,6 +61,9 @@
 - A buffer stop that has an end's name is that end.
 - Power passes through every joint that isn't insulated, and every track, however the turnouts are set.
   Each district needs its own feed. An end's left rail is the one on the left, looking out of the module.
+- Going through the joints in order, a reverser goes to the side with fewer ends, unless only the other
+  lets all reversers be apart. If no choice does that for the whole hall, it always goes to that side.
+- A train is supposed to bridge one gap at a time, so a reversing district may be of any length.
 - Two open ends that meet as closely as a loop has to are wired as a joint that isn't insulated, so they
   can close a reversing loop. They're still listed as open, and don't make one section of two. Ends that
   only nearly meet pass no power.

@@ -79,6 +79,13 @@ first 100 are listed. Ends that are further apart are taken as meant to be open.
 A layout that has a problem isn't `ready`, even if an earlier build marked it. For the list of layouts,
 the service surveys each marked layout as it starts.
 
+## Reversers
+
+Wherever opposite rails meet between two districts, `reversing_districts` names at least one of them, to
+be fed through a polarity reverser. Two districts face each other if an insulated joint lies between
+them. Reversers that face each other can both switch at once, and then the short stays, so the list names
+no such pair if any choice on the same feeds has none.
+
 ## Edits
 
 A section is a group of joined modules. Below, `from` and `to` are ends, as in the example.

@@ -2,6 +2,7 @@
 import json { Json }
 import ./layout { Layout }
 import ./railway { End, Joint }
+import ./reversers
 import ./survey { Problem }
 import ./views { PoseView }
 import ./wiring { Feed }
@@ -68,26 +69,8 @@ pub fn Assembly.of(layout: Layout, owners: Map<Text, Text>) -> Assembly {
     ready: layout.is_ready(survey),
     problems: survey.problems,
     steps: steps.values(),
-    reversing_districts: reversing_districts(in_hall, survey.wiring.feeds),
+    reversing_districts: reversers.districts(in_hall, survey.wiring.feeds),
     open_ends,
     spare_modules: railway.modules.keys().filter(id => not steps.has(id)),
   }
-}
-
-// Where opposite rails face each other across a gap, one side needs a reverser. It goes to the
-// district with fewer ends, which is usually the loop and not the main line.
-fn reversing_districts(joints: [Joint], feeds: Map<End, Feed>) -> List<Int> {
-  var sizes = Map<Int, Int>(), chosen = Set<Int>()
-  for _, feed in feeds { sizes.increment(feed.district) }
-  for joint in joints {
-    (from, to) = (feeds[joint.from], feeds[joint.to])
-    if from.district == to.district { continue }  // A reverser would swap both sides at once.
-
-    // The two ends face each other, so one's left rail meets the other's right.
-    if from.left_rail_positive != to.left_rail_positive { continue }
-    if chosen.has(from.district) or chosen.has(to.district) { continue }
-    chosen.add(if sizes[from.district] < sizes[to.district] { from.district } else { to.district })
-  }
-
-  chosen.keys()
 }
