@@ -52,7 +52,7 @@ at both ends, and switches its own polarity. A hall may also have `obstacles`, w
 | `GET`, `PUT`, `PATCH`, `DELETE /modules/:id` | its owner | Changes reach every layout. A patch such as `{"ends":{"east":{"x":1003}}}` keeps the other measurements |
 | `POST`, `GET /layouts` | a member | Start a layout as its organizer, or list yours. Pass `next` as `?from=` for more |
 | `GET /layouts/:id` | any role | Its `revision`, `ready`, `problems`, `loops`, `joints`, and where its `modules` are |
-| `GET /layouts/:id/assembly` | any role | The `steps` in building order, with owners, joints and power feeds, and the `reversing_districts`, `open_ends` and `spare_modules` |
+| `GET /layouts/:id/assembly` | any role | The `steps` in building order, with owners, joints and power feeds, and the `reversing_districts`, `facing_reversers`, `open_ends` and `spare_modules` |
 | `GET /layouts/:id/members` | any role | Who takes part |
 | `PUT /layouts/:id/modules/:module` | its owner, in any role | Bring a module. It's spare until it's placed, or connected to one in the hall |
 | `DELETE /layouts/:id/modules/:module` | its owner, or a planner | Withdraw it |
@@ -85,6 +85,10 @@ Wherever opposite rails meet between two districts, `reversing_districts` names 
 be fed through a polarity reverser. Two districts face each other if an insulated joint lies between
 them. Reversers that face each other can both switch at once, and then the short stays, so the list names
 no such pair if any choice on the same feeds has none.
+
+Otherwise `facing_reversers` has the joints between two named districts, in the form and order of the
+layout's `joints`. **Set one reverser of each such pair to switch first.** They don't keep a layout from
+being ready.
 
 ## Edits
 

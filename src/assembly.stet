@@ -14,6 +14,7 @@ pub data Assembly is Json {
   problems: List<Problem>,
   steps: List<Step>,
   reversing_districts: List<Int>,  // Each has to be fed through a polarity reverser.
+  facing_reversers: List<Joint>,   // One reverser at each of these has to switch first.
   open_ends: List<End>,            // Trains could run off these.
   spare_modules: List<Text>,
 }
@@ -63,14 +64,23 @@ pub fn Assembly.of(layout: Layout, owners: Map<Text, Text>) -> Assembly {
   }
 
   in_hall = railway.joints.filter(joint => steps.has(joint.from.module))
+  reversing_districts = reversers.districts(in_hall, survey.wiring.feeds)
   Assembly {
     name: layout.name,
     revision: layout.revision,
     ready: layout.is_ready(survey),
     problems: survey.problems,
     steps: steps.values(),
-    reversing_districts: reversers.districts(in_hall, survey.wiring.feeds),
+    reversing_districts,
+    facing_reversers: joints_between(Set.of(reversing_districts), in_hall, survey.wiring.feeds),
     open_ends,
     spare_modules: railway.modules.keys().filter(id => not steps.has(id)),
   }
+}
+
+fn joints_between(districts: Set<Int>, joints: [Joint], feeds: Map<End, Feed>) -> List<Joint> {
+  joints.filter(joint => {
+    (from, to) = (feeds[joint.from].district, feeds[joint.to].district)
+    from != to and districts.has(from) and districts.has(to)
+  })
 }

@@ -296,11 +296,37 @@ test "a dogbone with loops of two sizes gets reversers on its main line, or else
   named = Set.of(assembly.reversing_districts)
   expect assembly.problems.is_empty()
   expect named == Set.of([line]) or named == Set.of(loops)
+  expect assembly.facing_reversers.is_empty()
 }
 
 test "a dogbone with two large loops gets one reverser, on its main line" {
   assembly = dogbone("1.a|0.b 6.b|0.c")
   expect assembly.reversing_districts == [assembly.district_at(end("0.a"))]
+  expect assembly.facing_reversers.is_empty()
+}
+
+test "three districts that all reverse against each other have one pair of facing reversers" {
+  junction = Module {
+    ..straight(),
+    ends: Map.of_pairs([
+      ("a", at(0, 0, 180)),
+      ("b", at(1000, 0, 0)),
+      ("c", at(0, 100, 180)),
+      ("d", at(1000, 100, 0)),
+    ]),
+    tracks: with_tracks("a-b a-c a-d").tracks,
+  }
+
+  layout = layout_of(List.filled(3, junction), "1.a|0.b 1.c|0.d 2.a|1.b 2.c|1.d 0.a|2.b 0.c|2.d")
+  assembly = assembly_of(layout)
+  expect assembly.problems is [:loop_does_not_meet(_), :loop_does_not_meet(_)]
+  named = assembly.steps
+    .filter(step => assembly.reversing_districts.has(step.feeds["a"].district))
+    .map(step => step.module)
+  expect assembly.reversing_districts.size == 2 and assembly.facing_reversers.size == 2
+  expect assembly.facing_reversers == layout.plan.railway.joints.filter(
+    made => named.has(made.from.module) and named.has(made.to.module)
+  )
 }
 
 // Junctions that are joined at random, mostly across gaps, so there are many ways to place
@@ -369,6 +395,7 @@ test "reversers face each other only if they would in every choice" (seed: Int) 
   can_be_apart = settings_of(Set.of(borders.flat_map(border => border.sides)).keys())
     .any(choice => is_a_choice(borders, choice) and facing(borders, choice).is_empty())
   expect facing(borders, named).is_empty() == can_be_apart
+  expect assembly.facing_reversers == facing(borders, named)
 
   usual = by_fewer_ends(borders, assembly)
   if facing(borders, usual).is_empty() or not can_be_apart { expect named == usual }

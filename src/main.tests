@@ -451,6 +451,7 @@ test "the assembly list keeps both halves of a line whose middle is withdrawn" w
 
     assembly = show.ann.get("{show.path}/assembly")
     expect assembly.json_at("ready") == "false"
+    expect assembly.json_at("facing_reversers") == "[]"
     expect assembly.text_at("problems.0.type") == "separate_sections"
     expect assembly.json_at("steps.1.joints.0") == json.encode(show.joint("1.a|0.b"))
     expect assembly.json_at("steps.3.joints.0") == json.encode(show.joint("4.a-3.b"))
