@@ -122,7 +122,10 @@ Proved:
   is just when the rails short is tested, against a model of single rails.
 - No layout is marked ready while two open ends in the hall nearly meet, going by the positions, gaps
   and angles that the service works out. Working those out is only tested.
- just those modules and their joints. Every other joint, and every other
+- Each gap where opposite rails meet between two districts has a reverser on at least one side, and each
+  reverser has such a gap. No two face each other, unless some would in every choice. Finding the gaps and
+  their polarity from the joints is only tested.
+- Withdrawing modules removes just those modules and their joints. Every other joint, and every other
   module's measurements, stay as they were.
 - A layout takes a module or a correction unless that would make 501 modules or remove a joined end. It
   then has those measurements, and the other modules keep theirs. A new name or hall changes no plan.
@@ -149,13 +152,14 @@ Only tested, on drawn cases against plain models:
 - Walls, obstacles and overlaps, for concave outlines at any angle (src/clearance.tests).
 - That the assembly list can be built in its order, and that its feeds and reversers leave no short, with
   or without a train on one gap, if no reversing loop is reported (src/assembly.tests).
+- Which side of a gap gets the reverser, and what's in `facing_reversers` (src/assembly.tests).
 - That just the open ends which nearly meet are listed, each pair once (src/survey.tests).
 - That open ends which meet count as a joint would, for reversing loops and feeds (src/assembly.tests).
 - When an old `place`, `turn`, `lift` or `replace` has to be refused, and that a harmless old edit does
   what it would from the latest revision (src/merging.tests).
 
-Only tested, by examples and on a simulated server: when a loop meets, which side of a gap gets the
-reverser, what each role may see and do, that no reply gives away a member's other modules and layouts,
-and that accepted changes survive crashes and power cuts.
+Only tested, by examples and on a simulated server: when a loop meets, what each role may see and do, that
+no reply gives away a member's other modules and layouts, and that accepted changes survive crashes and
+power cuts.
 
 NOTES.md has the tolerances, the limits and the open questions.
