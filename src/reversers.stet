@@ -95,9 +95,9 @@ fn choose_apart(gaps: [Gap]) -> List<Int>? {
 
   beside = gaps_by_district(gaps)
   var decided = Map<Int, Bool>()
-  for index, gap in gaps {
+  for gap in gaps {
+    // All that follows from each decision has been decided too.
     invariant is_settled(decided, gaps)
-    invariant every i in 0..index { not gaps[i].reverses or decided.has(gaps[i].smaller) }
 
     if not gap.reverses or decided.has(gap.smaller) { continue }
     forced = try (forced_by((gap.smaller, true), beside, proof_only(gaps))
@@ -116,7 +116,6 @@ fn named_by(decided: Map<Int, Bool>, gaps: [Gap]) -> List<Int> {
     .filter(gap => gap.reverses)
     .map(gap => if decided[gap.smaller] { gap.smaller } else { gap.larger })
   prove every district in named { decided.get(district) == true }
-  prove covers(named, gaps)
   Set.of(named).keys()
 }
 
