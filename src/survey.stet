@@ -87,7 +87,10 @@ pub fn Survey.of(plan: Plan, hall: Hall) -> Survey {
   poses = plan.poses()
   loops = plan.closing_joints().map(joint => closure_at(joint, plan.railway, poses))
   open = open_ends(plan.railway, poses)
-  wiring = Wiring.of(plan.railway, touching_ends(open))
+  missing = missing_joints(open)
+
+  // Ends that touch are a missing joint too, so a second search of every pair is seldom needed.
+  wiring = Wiring.of(plan.railway, if missing.is_empty() { [] } else { touching_ends(open) })
   standing = poses.map((id, pose) => Standing {
     id,
     footprint: Footprint(plan.railway.modules[id].outline, pose),
@@ -96,7 +99,7 @@ pub fn Survey.of(plan: Plan, hall: Hall) -> Survey {
   problems = section_problems(plan)
     + clearance_problems(standing, hall, plan.railway.joints, max_steps)
     + loops.filter(closure => not closure.meets).map(closure => Problem.loop_does_not_meet(closure))
-    + missing_joints(open)
+    + missing
     + reversing_loops(wiring)
 
   Survey { poses, loops, wiring, problems }
