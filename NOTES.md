@@ -1,9 +1,7 @@
 # Notes
 
 ## Open questions
-- **Should the two ends of one very short module count as a missing joint?** They do, since a gap is
-  measured as for a loop, which doesn't ask whether two ends have passed each other. So a crossing of
-  40 mm or less can't be ready with both ends of one line open.
+None.
 
 ## Rules that always hold
 1. A module appears at most once in a layout.
@@ -19,8 +17,12 @@
 10. A layout is never ready while two open ends in the hall nearly meet.
 11. A layout in which the running program finds a problem is never shown as ready, whichever build
     marked it. Its revision and plan stay as they were.
-12. The assembly list never puts reversers face to face when another choice on the same feeds would
-    avoid it.
+12. The assembly list never puts reversers face to face when another choice of uncramped districts on the
+    same feeds would avoid it.
+13. A ready layout, wired as its list says, has a setting of its reversers that avoids a short, wherever
+    one train of up to `longest_train_mm` stands.
+14. A layout without a `reversing_loop` has `train_too_long` just when `longest_train_mm` exceeds
+    `max_train_mm`.
 
 ## Other rules
 - A reversing loop counts as insulated only with two insulated joints, since a train's wheels bridge one.
@@ -61,12 +63,21 @@
 - A buffer stop that has an end's name is that end.
 - Power passes through every joint that isn't insulated, and every track, however the turnouts are set.
   Each district needs its own feed. An end's left rail is the one on the left, looking out of the module.
-- Going through the joints in order, a reverser goes to the side with fewer ends, unless only the other
-  lets all reversers be apart. If no choice does that for the whole hall, it always goes to that side.
-- A train is supposed to bridge one gap at a time, so a reversing district may be of any length.
+- Going through the joints in order, a reverser goes to the side with fewer ends, unless that's cramped
+  or only the other lets all reversers be apart. If no choice does that for the whole hall, it goes to
+  that side unless it's cramped.
+- Polarities depend on the train only if those for a train of 0 would make opposite rails meet between two
+  cramped districts. Any district's may then change. The districts and their numbers never depend on it.
+- While `train_too_long` or `reversing_loop` is listed, feeds and reversers are those for a train of 0.
+- A run may go along a `has_reverser` track, and may come back over its own track by way of a loop.
+- Reversing loops that share a district may each be listed as `train_too_long`. Those that take the
+  shortest trains come first. A module is listed once, however many of its own reversers are too short.
+- A `length_mm` may be less than the straight distance. A null one is unmeasured, and a null
+  `longest_train_mm` in a `PATCH` keeps the train, as a null `name` keeps the name.
+- The two open ends of one very short module can be a missing joint.
 - Two open ends that meet as closely as a loop has to are wired as a joint that isn't insulated, so they
-  can close a reversing loop. They're still listed as open, and don't make one section of two. Ends that
-  only nearly meet pass no power.
+  can close a reversing loop. They're still listed as open, halt a run, and don't make one section of
+  two. Ends that only nearly meet pass no power.
 - Only the first 100 overlaps and the first 100 reversing loops are listed.
 - The search for walls, obstacles and overlaps has a limit on its work, and reports `too_crowded` if it
   reaches it. 500 curved modules of 32 corners, packed with no aisles, take under a quarter of it.
