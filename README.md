@@ -43,6 +43,9 @@ A module's `tracks` are the ways that a train can run, between its ends or the b
 names in `buffers`. A turnout is two tracks from one end. A track with `"has_reverser":true` is cut off
 at both ends, and switches its own polarity. A hall may also have `obstacles`, which are outlines by name.
 
+A track may have a `length_mm`, from 1 to 1,000,000. A layout has a `longest_train_mm`, from 0 to 30,000,
+which is 0 unless it's given when the layout is started, or a planner sets it.
+
 ## Routes
 
 | Route | Who | What |
@@ -58,7 +61,7 @@ at both ends, and switches its own polarity. A hall may also have `obstacles`, w
 | `DELETE /layouts/:id/modules/:module` | its owner, or a planner | Withdraw it |
 | `POST /layouts/:id/edits` | a planner | Apply all of the `edits` or none, and get the recalculated layout |
 | `POST /layouts/:id/ready` | a planner | Mark the latest `revision` ready, if it has no problems |
-| `PATCH /layouts/:id` | a planner | Replace the `name` or the `hall` |
+| `PATCH /layouts/:id` | a planner | Replace the `name`, the `hall` or the `longest_train_mm`, and keep any that's left out |
 | `POST /layouts/:id/members` | the organizer | Give a member, by `name`, the `role` of `planner` or `exhibitor` |
 | `DELETE /layouts/:id/members/:member` | the organizer, or that member | Remove them, by id, along with their modules |
 | `DELETE /layouts/:id` | the organizer | Delete it |

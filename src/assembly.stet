@@ -11,6 +11,7 @@ pub data Assembly is Json {
   name: Text,
   revision: Int,
   ready: Bool,
+  longest_train_mm: Int,
   problems: List<Problem>,
   steps: List<Step>,
   reversing_districts: List<Int>,  // Each has to be fed through a polarity reverser.
@@ -69,6 +70,7 @@ pub fn Assembly.of(layout: Layout, owners: Map<Text, Text>) -> Assembly {
     name: layout.name,
     revision: layout.revision,
     ready: layout.is_ready(survey),
+    longest_train_mm: layout.longest_train_mm,
     problems: survey.problems,
     steps: steps.values(),
     reversing_districts,

@@ -103,7 +103,12 @@ fn rails_between(a: End, b: End) -> List<Wire> {
 fn wires_of(assembly: Assembly, layout: Layout, swapped: [Int]) -> List<Wire> {
   var wires = List<Wire>()
   for Step { module, joints, feeds, .. } in assembly.steps {
-    for Track { from, to, has_reverser } in layout.plan.railway.modules[module].tracks {
+    for Track {
+      from,
+      to,
+      has_reverser,
+      length_mm: _,
+    } in layout.plan.railway.modules[module].tracks {
       if not has_reverser {
         wires += rails_between(End { module, end: from }, End { module, end: to })
       }

@@ -1,7 +1,7 @@
 // A plan for one hall, which several people edit, and which can be marked ready.
 import server/store
 import ./edits { Edit }
-import ./modules { Module, Title }
+import ./modules { Module, Title, TrainLength }
 import ./plan { Join, Plan }
 import ./pose { Pose }
 import ./railway { Joint }
@@ -18,6 +18,7 @@ pub type Layout {
   pub readonly is_marked: Bool = false,  // as ready, perhaps by an earlier build
   last_moved: Map<Text, Int> = Map(),    // the revision at which a planner last moved each module
   sightings: Sightings = Sightings(),
+  pub readonly longest_train_mm: TrainLength = 0,
 }
   // No change leaves a layout ready with an uninsulated reversing loop.
   claim every pub method {
@@ -29,6 +30,9 @@ pub type Layout {
     if succeeds { @revision == old @revision + 1 and not @is_marked }
   }
 
+  // The train stays as a planner set it.
+  claim every pub method except [describe] { @longest_train_mm == old @longest_train_mm }
+
   // A change that's refused leaves no trace.
   claim every pub method {
     if fails { identical(self, old self) }
@@ -36,10 +40,10 @@ pub type Layout {
 
 pub Layout is store.Row { is_marked as "is_ready" }
 
-pub fn Layout.new(name: Title, hall: Hall) -> Layout {
+pub fn Layout.new(name: Title, hall: Hall, longest_train_mm: TrainLength = 0) -> Layout {
   claim not result.is_marked
 
-  Layout { name, hall, plan: Plan() }
+  Layout { name, hall, plan: Plan(), longest_train_mm }
 }
 
 pub fn Layout.survey(self) -> Survey { Survey.of(@plan, @hall) }
@@ -54,11 +58,12 @@ fn Layout.revise(edit self) {
   @is_marked = false
 }
 
-pub fn Layout.describe(edit self, name: Title, hall: Hall) {
+pub fn Layout.describe(edit self, name: Title, hall: Hall, longest_train_mm: TrainLength) {
   claim identical(@plan, old @plan)
 
   @name = name
   @hall = hall
+  @longest_train_mm = longest_train_mm
   @revise()
 }
 

@@ -9,7 +9,7 @@ import ./accounts
 import ./assembly { Assembly }
 import ./edits { Edit }
 import ./layout { EditRefused, Layout }
-import ./modules { Title }
+import ./modules { Title, TrainLength }
 import ./refusal { Refusal }
 import ./state { Listing, StaleMarks, database }
 import ./survey { Hall }
@@ -28,11 +28,11 @@ pub fn add_routes(edit router: http.Router<Text>) {
   router.read("GET /layouts/:id/assembly", show_assembly)
 }
 
-data Description is Json { name: Title, hall: Hall }
+data Description is Json { name: Title, hall: Hall, longest_train_mm: TrainLength = 0 }
 
 fn create(caller: SignedIn<Text>, request: Request, new: Description) -> Response {
   database.write(request, caller, (state, tx) => {
-    layout = Layout(new.name, new.hall)
+    layout = Layout(new.name, new.hall, new.longest_train_mm)
     Created(LayoutView.of(state.add_layout(edit tx, layout), layout)).respond()
   })
 }
@@ -89,11 +89,15 @@ fn plan(
   })
 }
 
-data NewDescription is Json { name: Title?, hall: Hall? }
+data NewDescription is Json { name: Title?, hall: Hall?, longest_train_mm: TrainLength? }
 
 fn describe(caller: SignedIn<Text>, request: Request, id: Str, new: NewDescription) -> Response {
   plan(caller, request, id, layout => {
-    layout.describe(new.name else layout.name, new.hall else layout.hall)
+    layout.describe(
+      new.name else layout.name,
+      new.hall else layout.hall,
+      new.longest_train_mm else layout.longest_train_mm,
+    )
   })
 }
 

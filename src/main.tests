@@ -293,11 +293,16 @@ const earlier_data = embed "../golden/70540d0/"
 const earlier_session = "s_f58bd2dc51fff632cd672b28bacbc2ce"  // It opens only that sample.
 
 fn with_earlier_data(scenario: fn(TestClient)) {
+  with_data(earlier_data, earlier_session, scenario)
+}
+
+// Starts the server on a data folder from 2027-01-08, in which Ann has this session.
+fn with_data(files: [(Str, [u8])], session: Str, scenario: fn(TestClient)) {
   scenarios.run(main, autostart: false, () => {
-    for (name, bytes) in earlier_data { scenarios.write_file("data/{name}", bytes) }
+    for (name, bytes) in files { scenarios.write_file("data/{name}", bytes) }
     scenarios.move_clock(scenarios.day * -52)
     start([])
-    scenario(as_user("ann").with_header("authorization", "Bearer {earlier_session}"))
+    scenario(as_user("ann").with_header("authorization", "Bearer {session}"))
   })
 }
 
@@ -352,6 +357,86 @@ test "repeating the request that an earlier build passed doesn't show it as read
         expect repeated.status() == 409 and repeated.text_at("error") == "has_problems"
       }
     }
+  })
+}
+
+// The data folder of the build at commit 75e9d02. Ann had just marked a balloon ready, at revision
+// 9, with a gap at each end of its straight of 800.
+const data_without_trains = embed "../golden/75e9d02/"
+const session_without_trains = "s_558cccaecf3860b41417e0293493d905"  // It opens only that sample.
+
+test "a layout that was ready before there were trains still is, with a train of 0" with scenarios {
+  with_data(data_without_trains, session_without_trains, ann => {
+    path = Show.listed_at(ann, 0).path
+    for reply in [ann.get(path), ann.get("{path}/assembly")] {
+      expect reply.json_at("ready") == "true" and reply.int_at("revision") == 9
+      expect reply.int_at("longest_train_mm") == 0 and not reply.contains("length_mm")
+    }
+
+    expect ann.get("/layouts").json_at("layouts.0.ready") == "true"
+  })
+}
+
+fn layout_with_train(length: Str) -> Text {
+  `{"name":"Show","hall":` + json.encode(hall()) + `,"longest_train_mm":` + length + "}"
+}
+
+test "a layout keeps its train through a new name and a restart" with scenarios {
+  with_server(() => {
+    ann = sign_up("ann")
+    path = "/layouts/{ann.post("/layouts", layout_with_train("3000")).text_at("id")}"
+    expect ann.patch(path, `{"name":"Fair"}`).int_at("longest_train_mm") == 3000
+    power_loss()
+    start([])
+    expect ann.get(path).int_at("longest_train_mm") == 3000
+    expect ann.get("{path}/assembly").int_at("longest_train_mm") == 3000
+  })
+}
+
+fn Show.set_train(self, planner: TestClient, length_mm: Int) -> Reply {
+  planner.patch(@path, json.object().put("longest_train_mm", length_mm).finish())
+}
+
+// Its owner measures the one track of the module at this position.
+fn Show.measure(self, index: Int, length: Str) -> Reply {
+  @cy.patch(
+    "/modules/{@ids[index]}",
+    `{"tracks":[{"from":"a","to":"b","length_mm":` + length + "}]}",
+  )
+}
+
+test "a bad length or an exhibitor's train is refused, and changes nothing" with scenarios {
+  with_server(() => {
+    show = Show([straight()])
+    expect show.measure(0, "1").status() == 200
+    expect show.measure(0, "1000000").int_at("module.tracks.0.length_mm") == 1_000_000
+    expect show.set_train(show.bo, 30_000).int_at("longest_train_mm") == 30_000
+    before = show.mark_ready(show.bo, show.assemble("").int_at("revision")).body
+    for length in ["-1", "30001", "1.5"] {
+      expect show.bo.post("/layouts", layout_with_train(length)).status() == 400
+      expect show.bo.patch(show.path, layout_with_train(length)).status() == 400
+    }
+
+    for length in ["0", "1000001", "1.5"] { expect show.measure(0, length).status() == 400 }
+    expect show.set_train(show.cy, 3000).status() == 403
+    expect show.bo.get(show.path).body == before
+      and show.bo.get("/layouts").int_at("layouts.size") == 1
+  })
+}
+
+test "a new train and a new name at once are both kept" with scenarios {
+  with_server(() => {
+    show = Show([])
+    _ = simulate(
+      only: [],
+      () => tasks.all(
+        () => show.set_train(show.bo, 3000),
+        () => show.ann.patch(show.path, `{"name":"Fair"}`),
+      ),
+    )
+
+    layout = show.cy.get(show.path)
+    expect layout.text_at("name") == "Fair" and layout.int_at("longest_train_mm") == 3000
   })
 }
 
@@ -548,14 +633,20 @@ fn set_up_team(name: Str) -> Customer {
   (organizer, exhibitor) = (sign_up(name), sign_up("{name}2"))
   path = start_layout(organizer)
   expect give_role(organizer, path, exhibitor.name, "exhibitor").status() == 204
-  module = Module { ..straight(), name: "{name}'s yard", buffers: ["shed", "dock"] }
+  expect organizer.post("/layouts", layout_with_train("3000")).status() == 201
+  var module = Module { ..straight(), name: "{name}'s yard", buffers: ["shed", "dock"] }
+  module.tracks[0].length_mm = 1050
   ids = [organizer, organizer, exhibitor].map(owner => bring(owner, path, module))
   show = Show { ann: organizer, bo: organizer, cy: exhibitor, path, ids }
   expect organizer.put("/modules/{ids[0]}", json.encode(module)).status() == 200
   expect organizer.patch("/modules/{ids[0]}", json.encode(module)).status() == 200
   expect organizer.patch(
     path,
-    json.object().put("name", "{name}'s fair").put("hall", hall()).finish(),
+    json.object()
+      .put("name", "{name}'s fair")
+      .put("hall", hall())
+      .put("longest_train_mm", 3000)
+      .finish(),
   ).status() == 200
   seen = show.assemble("").int_at("revision")
 

@@ -13,10 +13,20 @@ pub type Angle = Degrees where -360 <= it <= 360
 // A place and a direction, which is counterclockwise from the x axis.
 pub data Position is Json { x: Millimeters, y: Millimeters, heading: Angle }
 
+pub type TrackLength = Int where 1 <= it <= 1_000_000
+pub type TrainLength = Int where 0 <= it <= longest_allowed_train_mm
+
+pub const longest_allowed_train_mm = 30_000
+
 // A way that a train can run, between two ends or buffer stops. A turnout is two tracks from one
 // end, and a balloon loop is a track from an end to itself. A track that `has_reverser` is cut off
 // at both of its ends, and has a polarity reverser of its own.
-pub data Track { from: Label, to: Label, has_reverser: Bool = false }
+pub data Track {
+  from: Label,
+  to: Label,
+  has_reverser: Bool = false,
+  length_mm: TrackLength? = none,
+}
 
 // Each end's heading points out of the module.
 pub type Ends = Map<Label, Position> where 1 <= it.size <= 8, "needs 1 to 8 ends"

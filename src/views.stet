@@ -24,6 +24,7 @@ pub data LayoutView is Json {
   name: Text,
   revision: Int,
   ready: Bool,
+  longest_train_mm: Int,
   problems: List<Problem>,
   loops: List<Closure>,
   joints: List<Joint>,
@@ -40,6 +41,7 @@ pub fn LayoutView.of(id: Str, layout: Layout) -> LayoutView {
     name: layout.name,
     revision: layout.revision,
     ready: layout.is_ready(survey),
+    longest_train_mm: layout.longest_train_mm,
     problems: survey.problems,
     loops: survey.loops,
     joints: layout.plan.railway.joints,

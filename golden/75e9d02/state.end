@@ -1,0 +1,2 @@
+
+115282717 15823 23 2 4163
