@@ -3,7 +3,7 @@ import ./draws
 import ./edits { Place }
 import ./modules { Module, Track }
 import ./samples {
-  at, balloon_joints, balloon_modules, curve, end, joint, layout_of, spot, straight,
+  at, balloon_joints, balloon_modules, curve, end, joint, layout_of, spot, straight, with_tracks,
 }
 
 fn assembly_of(layout: Layout) -> Assembly {
@@ -38,22 +38,6 @@ test "no reverser is offered for a loop that still lacks a gap" {
 }
 
 // ## Drawn layouts
-
-// Reads "a-b a~c", where ~ is a track with a reverser of its own, and `stop` is a buffer stop.
-fn with_tracks(text: Str) -> Module {
-  tracks = text.words().map(word => {
-    (from, to) = word.cut(if word.has('~') { '~' } else { '-' })
-    Track { from, to: to else panic("a track has two ends"), has_reverser: word.has('~') }
-  })
-
-  labels = tracks.flat_map(track => [track.from, track.to]).filter(label => label != "stop")
-  Module {
-    ..straight(),
-    ends: Map.of(labels, label => (label, at(1000, 0, 0))),
-    buffers: ["stop"],
-    tracks,
-  }
-}
 
 // A plain line, a turnout, a crossing, a crossover, a wye's tail, a wye and a balloon.
 const track_plans = [
@@ -287,8 +271,7 @@ test "rails that meet pass power, whether or not a planner has joined them" (see
 // Two balloons, whose forks 0 and 7 stand back to back. The second is insulated at both ends of its
 // loop, and the first at these joints.
 fn dogbone(gaps: Str) -> Assembly {
-  var first = "{samples.open_balloon_joints} 6.b-0.c"
-  for gap in gaps.words() { first = first.replace(gap.replace("|", "-"), gap) }
+  first = samples.balloon_with_gaps(gaps)
   second = "7.a-0.a 8.a|7.b 9.a-8.b 10.a-9.b 11.a-10.b 12.a-11.b 13.a-12.b 13.b|7.c"
   balloon = samples.open_balloon(straight())
   assembly_of(layout_of(balloon + balloon, "{first} {second}"))

@@ -1,10 +1,12 @@
 // Modules and edits that are drawn at random. An edit is drawn to fit a plan, so most are accepted.
 import random { Rng }
 import ./edits { Disconnect, Edit, Insulate, Lift, Place, Replace, Turn }
-import ./modules { Angle, Degrees, Module, Position }
+import ./layout { Layout }
+import ./modules { Angle, Degrees, Module, Position, Track, TrackLength }
 import ./plan { Handover }
 import ./railway { End, Joint, Railway }
-import ./samples { at, turnout }
+import ./samples { at, layout_of, turnout, with_tracks }
+import ./wiring { Wiring }
 
 pub fn one_of<T: Copy>(edit rng: Rng, items: [T]) -> T { items[rng.below(items.size)] }
 
@@ -98,4 +100,35 @@ pub fn any_edit(edit rng: Rng, railway: Railway) -> Edit {
 
     return edit_of_kind(edit rng, railway, kind) else continue
   }
+}
+
+// Its tracks are a few millimeters long, so that runs often tie. Some are unmeasured, and may be 0.
+fn short_junction(edit rng: Rng) -> Module {
+  plain = ["a-b", "a-b a-b", "a-b a-c", "a-b a-c", "a-b a-c a-d", "a-b a-d c-b", "a-b c-d"]
+  odd = ["a-stop b-stop", "a-b a-c b~c", "a-b b~b", "a~b a~b", "a-b b~stop"]
+  junction =
+    with_tracks(if rng.chance(0.85) { one_of(edit rng, plain) } else { one_of(edit rng, odd) })
+  ends = Map.of(junction.ends.keys(), label => (label, at(rng.below(5), rng.below(5), 0)))
+  tracks =
+    junction.tracks.map(track => Track { ..track, length_mm: TrackLength.of(rng.between(-2, 9)) })
+  Module { ..junction, ends, tracks }
+}
+
+// Junctions that are joined at random, mostly across gaps, and seldom so as to short. Some sections
+// may be spare, and there may be two in the hall.
+pub fn short_junctions(edit rng: Rng) -> Layout {
+  count = rng.between(3, 9)
+  var layout = layout_of(List.filled_by(count, _ => short_junction(edit rng)), "")
+  if rng.chance(0.5) {
+    layout.merge([:place(Place { module: "1", at: at(0, 0, 0) })], layout.revision)
+  }
+
+  for _ in 0..rng.between(count, 2 * count) {
+    drawn = joint(edit rng, layout.plan.railway) else break
+    var next = copy layout
+    next.merge([:connect(Joint { ..drawn, insulated: rng.chance(0.8) })], layout.revision)
+    if Wiring.of(next.plan.railway).faults.is_empty() or rng.chance(0.03) { layout = next }
+  }
+
+  layout
 }

@@ -28,6 +28,11 @@ pub data Track {
   length_mm: TrackLength? = none,
 }
 
+// Where a train that takes this track at `start` comes out, or none if the track isn't there.
+pub fn Track.leads_from(self, start: Label) -> Label? {
+  if start == @from { @to } else if start == @to { @from } else { none }
+}
+
 // Each end's heading points out of the module.
 pub type Ends = Map<Label, Position> where 1 <= it.size <= 8, "needs 1 to 8 ends"
 pub type Buffers = List<Label> where it.size <= 8, "can have at most 8 buffer stops"
@@ -38,6 +43,13 @@ pub data Module { name: Title, outline: Polygon, ends: Ends, buffers: Buffers = 
     "needs a track at each end, and each track has to run between its ends or buffers"
 
 pub Module is Json
+
+// The track has to be between two ends, since a buffer stop has no position.
+pub fn Module.length_of(self, track: Track) -> Size {
+  (from, to) = (@ends[track.from], @ends[track.to])
+  (x, y) = (to.x - from.x, to.y - from.y)
+  track.length_mm else (x * x + y * y).isqrt()
+}
 
 // A track that's left out or misspelled could hide a reversing loop.
 fn tracks_fit(ends: Map<Label, Position>, buffers: [Label], tracks: [Track]) -> Bool {

@@ -53,6 +53,22 @@ pub fn turnout() -> Module {
   }
 }
 
+// Reads "a-b a~c", where ~ is a track with a reverser of its own, and `stop` is a buffer stop.
+pub fn with_tracks(text: Str) -> Module {
+  tracks = text.words().map(word => {
+    (from, to) = word.cut(if word.has('~') { '~' } else { '-' })
+    Track { from, to: to else panic("a track has two ends"), has_reverser: word.has('~') }
+  })
+
+  labels = tracks.flat_map(track => [track.from, track.to]).filter(label => label != "stop")
+  Module {
+    ..straight(),
+    ends: Map.of(labels, label => (label, at(1000, 0, 0))),
+    buffers: ["stop"],
+    tracks,
+  }
+}
+
 // Reads a name such as "1.b", which is end b of module 1.
 pub fn end(name: Str) -> End {
   (module, label) = name.cut('.')
@@ -124,6 +140,13 @@ pub fn open_balloon(last: Module) -> List<Module> {
 }
 
 pub const open_balloon_joints = "1.a-0.b 2.a-1.b 3.a-2.b 4.a-3.b 5.a-4.b 6.a-5.b"
+
+// All seven of that balloon's joints, of which these are insulated.
+pub fn balloon_with_gaps(gaps: Str) -> Text {
+  var joints = "{open_balloon_joints} 6.b-0.c"
+  for gap in gaps.words() { joints = joints.replace(gap.replace("|", "-"), gap) }
+  joints
+}
 
 pub fn hall() -> Hall { Hall { walls: rectangle(0, 0, 20_000, 20_000) } }
 
