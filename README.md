@@ -43,9 +43,6 @@ A module's `tracks` are the ways that a train can run, between its ends or the b
 names in `buffers`. A turnout is two tracks from one end. A track with `"has_reverser":true` is cut off
 at both ends, and switches its own polarity. A hall may also have `obstacles`, which are outlines by name.
 
-A track may have a `length_mm`, from 1 to 1,000,000. A layout has a `longest_train_mm`, from 0 to 30,000,
-which is 0 unless it's given when the layout is started, or a planner sets it.
-
 ## Routes
 
 | Route | Who | What |
@@ -54,8 +51,8 @@ which is 0 unless it's given when the layout is started, or a planner sets it.
 | `POST`, `GET /modules` | a member | Register a module, or list your own |
 | `GET`, `PUT`, `PATCH`, `DELETE /modules/:id` | its owner | Changes reach every layout. A patch such as `{"ends":{"east":{"x":1003}}}` keeps the other measurements |
 | `POST`, `GET /layouts` | a member | Start a layout as its organizer, or list yours. Pass `next` as `?from=` for more |
-| `GET /layouts/:id` | any role | Its `revision`, `ready`, `problems`, `loops`, `joints`, and where its `modules` are |
-| `GET /layouts/:id/assembly` | any role | The `steps` in building order, with owners, joints and power feeds, and the `reversing_districts`, `facing_reversers`, `open_ends` and `spare_modules` |
+| `GET /layouts/:id` | any role | Its `revision`, `ready`, `longest_train_mm`, `problems`, `loops`, `joints`, and where its `modules` are |
+| `GET /layouts/:id/assembly` | any role | The `steps` in building order, with owners, joints and power feeds, and the `reversing_districts`, `facing_reversers`, `longest_train_mm`, `max_train_mm`, `open_ends` and `spare_modules` |
 | `GET /layouts/:id/members` | any role | Who takes part |
 | `PUT /layouts/:id/modules/:module` | its owner, in any role | Bring a module. It's spare until it's placed, or connected to one in the hall |
 | `DELETE /layouts/:id/modules/:module` | its owner, or a planner | Withdraw it |
@@ -70,10 +67,10 @@ The organizer is also a planner. A change that the layout refuses gets 409, with
 for an edit its position in `field`.
 
 The problems are `empty_hall`, `separate_sections`, `outside_walls`, `on_obstacle`, `overlap`,
-`too_crowded`, `loop_does_not_meet`, `missing_joint` and `reversing_loop`. To cure a reversing loop,
-insulate two joints on it. Leaving a joint out doesn't cure one, if its two ends still stand rail to
-rail. `too_crowded` means that so many outlines are heaped or nested that some weren't checked, so spread
-them out.
+`too_crowded`, `loop_does_not_meet`, `missing_joint`, `reversing_loop` and `train_too_long`. To cure a
+reversing loop, insulate two joints on it. Leaving a joint out doesn't cure one, if its two ends still
+stand rail to rail. `too_crowded` means that so many outlines are heaped or nested that some weren't
+checked, so spread them out.
 
 A `missing_joint` is two open ends in the hall that nearly meet: their `gap_mm` is at most 40 and their
 `angle` at most 5°, both measured as for a loop. Each pair is listed once, as `from` and `to`, and only the
@@ -81,6 +78,32 @@ first 100 are listed. Ends that are further apart are taken as meant to be open.
 
 A layout that has a problem isn't `ready`, even if an earlier build marked it. For the list of layouts,
 the service surveys each marked layout as it starts.
+
+## The longest train
+
+A train with lit coaches bridges every insulated joint under it at once. So a layout has a
+`longest_train_mm`, from 0 to 30,000. It's 0 unless it's given when the layout is started, or a planner
+sets it by `PATCH`. A track may have a `length_mm`, from 1 to 1,000,000. Without one, it counts as the
+straight distance between its ends, rounded down.
+
+A *run* goes along a track, through the joint at its end, and on along any track of the partner end. It
+never turns back, so it can't go straight from one leg of a turnout to the other. Open ends and buffer
+stops halt it. A *district* is all the track that's connected without a gap, and its *borders* are the
+joints between it and another. It's *cramped* if a run from one of its borders to a different one is
+shorter than the longest train. That run may lie inside or outside the district, and may cross other
+insulated joints. A run exactly as long as the train is long enough.
+
+`train_too_long` is listed for each of these in the hall, with its `modules`, up to 100 in all:
+- A reversing loop that passes through cramped districts alone. Move its insulated joints further apart.
+- A module with a `has_reverser` track that's shorter than the train, and is joined at both ends.
+
+The assembly list's `max_train_mm` is the limit to post in the yards. It's the longest train that would
+get no `train_too_long`, whatever is set now. While a `reversing_loop` is listed, the limit is 0, and no
+`train_too_long` is listed.
+
+**The rule for cramped districts errs on the safe side.** It counts any two borders, even two that a train
+could bridge without a short. **So do unmeasured curves,** which count as shorter than they are. Measuring
+them may raise the limit.
 
 ## Reversers
 

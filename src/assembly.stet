@@ -4,6 +4,7 @@ import ./layout { Layout }
 import ./railway { End, Joint }
 import ./reversers
 import ./survey { Problem }
+import ./trains { TrainLimits }
 import ./views { PoseView }
 import ./wiring { Feed }
 
@@ -12,6 +13,7 @@ pub data Assembly is Json {
   revision: Int,
   ready: Bool,
   longest_train_mm: Int,
+  max_train_mm: Int,  // the longest that wouldn't be too long
   problems: List<Problem>,
   steps: List<Step>,
   reversing_districts: List<Int>,  // Each has to be fed through a polarity reverser.
@@ -64,6 +66,7 @@ pub fn Assembly.of(layout: Layout, owners: Map<Text, Text>) -> Assembly {
     }
   }
 
+  limits = TrainLimits.of(railway, survey.wiring, survey.poses)
   in_hall = railway.joints.filter(joint => steps.has(joint.from.module))
   reversing_districts = reversers.districts(in_hall, survey.wiring.feeds)
   Assembly {
@@ -71,6 +74,7 @@ pub fn Assembly.of(layout: Layout, owners: Map<Text, Text>) -> Assembly {
     revision: layout.revision,
     ready: layout.is_ready(survey),
     longest_train_mm: layout.longest_train_mm,
+    max_train_mm: limits?.max_train_mm() else 0,
     problems: survey.problems,
     steps: steps.values(),
     reversing_districts,

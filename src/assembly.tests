@@ -3,11 +3,8 @@ import ./draws
 import ./edits { Place }
 import ./modules { Module, Track }
 import ./samples {
-  at, balloon_joints, balloon_modules, curve, end, joint, layout_of, spot, straight, with_tracks,
-}
-
-fn assembly_of(layout: Layout) -> Assembly {
-  Assembly.of(layout, Map<Text, Text>.of(layout.plan.railway.modules.keys(), id => (id, "Ann")))
+  assembly_of, at, balloon_joints, balloon_modules, curve, end, joint, layout_of, spot, straight,
+  with_tracks,
 }
 
 test "each step joins what's already standing, and each joint is made once" {

@@ -46,7 +46,7 @@ pub fn Layout.new(name: Title, hall: Hall, longest_train_mm: TrainLength = 0) ->
   Layout { name, hall, plan: Plan(), longest_train_mm }
 }
 
-pub fn Layout.survey(self) -> Survey { Survey.of(@plan, @hall) }
+pub fn Layout.survey(self) -> Survey { Survey.of(@plan, @hall, @longest_train_mm) }
 
 // The build that marked this layout may have missed a problem that its survey now finds.
 pub fn Layout.is_ready(self, survey: Survey) -> Bool { @is_marked and survey.problems.is_empty() }
@@ -156,7 +156,8 @@ fn has_moved(from: Pose?, to: Pose?) -> Bool {
 }
 
 pub fn Layout.mark_ready(edit self, seen: Int) {
-  claim succeeds == (seen == @revision and Survey.of(@plan, @hall).problems.is_empty())
+  claim succeeds
+    == (seen == @revision and Survey.of(@plan, @hall, @longest_train_mm).problems.is_empty())
   claim if succeeds { identical(self, Layout { ..old self, is_marked: true }) }
 
   if seen != @revision { fail Refusal.changed_since }

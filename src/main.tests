@@ -10,7 +10,8 @@ import ./modules { Module }
 import ./plan { Handover }
 import ./railway { Joint }
 import ./samples {
-  at, balloon_joints, balloon_modules, hall, joint, open_balloon, open_balloon_joints, straight,
+  at, balloon_joints, balloon_modules, balloon_with_gaps, hall, joint, open_balloon,
+  open_balloon_joints, straight,
 }
 
 fn with_server(scenario: fn()) { scenarios.run(main, scenario) }
@@ -374,6 +375,7 @@ test "a layout that was ready before there were trains still is, with a train of
     }
 
     expect ann.get("/layouts").json_at("layouts.0.ready") == "true"
+    expect ann.get("{path}/assembly").int_at("max_train_mm") == 800
   })
 }
 
@@ -421,6 +423,43 @@ test "a bad length or an exhibitor's train is refused, and changes nothing" with
     expect show.set_train(show.cy, 3000).status() == 403
     expect show.bo.get(show.path).body == before
       and show.bo.get("/layouts").int_at("layouts.size") == 1
+  })
+}
+
+fn Show.limit(self) -> Int { @cy.get("{@path}/assembly").int_at("max_train_mm") }
+
+test "a balloon with gaps 800 mm apart takes a train of 800, and none longer" with scenarios {
+  with_server(() => {
+    show = Show(open_balloon(straight()))
+    layout = show.assemble(balloon_with_gaps("1.a|0.b 2.a|1.b"))
+    expect layout.int_at("longest_train_mm") == 0 and show.limit() == 800
+    expect show.mark_ready(show.bo, show.revision()).json_at("ready") == "true"
+
+    fitting = show.set_train(show.bo, 800)
+    expect fitting.json_at("ready") == "false" and fitting.json_at("problems") == "[]"
+
+    too_long = show.set_train(show.bo, 801)
+    expect problem_types(too_long) == ["train_too_long"] and show.limit() == 800
+    expect json.decode<List<Text>>(too_long.json_at("problems.0.modules")).sorted()
+      == show.ids.sorted()
+    refused = show.mark_ready(show.bo, show.revision())
+    expect refused.status() == 409 and refused.text_at("error") == "has_problems"
+  })
+}
+
+test "measured curves raise the limit, and a correction can put it below the train" with scenarios {
+  with_server(() => {
+    show = Show(open_balloon(straight()))
+    _ = show.assemble(balloon_with_gaps("1.a|0.b 6.b|0.c"))
+    expect show.limit() == 7042
+    for curve in [2, 4, 5] { expect show.measure(curve, "1571").status() == 200 }
+    expect show.limit() == 7513
+
+    seen = show.set_train(show.bo, 7500).int_at("revision")
+    expect show.mark_ready(show.bo, seen).json_at("ready") == "true"
+    expect show.measure(2, "1500").status() == 200 and show.limit() == 7442
+    layout = show.bo.get(show.path)
+    expect problem_types(layout) == ["train_too_long"] and layout.json_at("ready") == "false"
   })
 }
 

@@ -1,7 +1,8 @@
 // Shapes and modules that the tests share.
+import ./assembly { Assembly }
 import ./edits { Edit, Place }
 import ./layout { Layout }
-import ./modules { Angle, Label, Module, Position, Track }
+import ./modules { Angle, Label, Module, Position, Track, TrainLength }
 import ./plan { Plan }
 import ./pose { Pose, whole_millimeters }
 import ./polygon { Millimeters, Point }
@@ -118,7 +119,7 @@ pub fn balloon_modules() -> List<Module> {
 pub const balloon_joints = "0.b-1.a 1.b-2.a 2.b-3.a 3.b-4.a 4.b-5.a 5.b-0.c"
 
 // A curve on an L-shaped board.
-fn elbow() -> Module {
+pub fn elbow() -> Module {
   Module {
     ..curve(),
     outline: points([(0, -200), (1200, -200), (1200, 1000), (800, 1000), (800, 200), (0, 200)]),
@@ -157,4 +158,13 @@ pub fn layout_of(modules: [Module], joints: Str) -> Layout {
   place = Edit.place(Place { module: "0", at: at(5000, 5000, 0) })
   layout.merge([place] + joints.words().map(text => Edit.connect(joint(text))), layout.revision)
   layout
+}
+
+pub fn with_train(take layout: Layout, length_mm: TrainLength) -> Layout {
+  layout.describe(layout.name, layout.hall, length_mm)
+  layout
+}
+
+pub fn assembly_of(layout: Layout) -> Assembly {
+  Assembly.of(layout, Map<Text, Text>.of(layout.plan.railway.modules.keys(), id => (id, "Ann")))
 }

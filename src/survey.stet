@@ -1,11 +1,12 @@
 // All that's worked out from a plan: positions, loop closure, polarity, and what's wrong with them.
 import json { Json }
 import ./footprint { Budget, Footprint, OverBudget }
-import ./modules { Degrees, Label }
+import ./modules { Degrees, Label, TrainLength }
 import ./plan { Plan }
 import ./polygon { Polygon }
 import ./pose { Pose, whole_millimeters }
 import ./railway { End, Joint, Railway }
+import ./trains { TrainLimits }
 import ./wiring { Wiring, has_no_uninsulated_reversing_loop }
 
 // The most that can be pulled shut where a loop closes.
@@ -46,6 +47,7 @@ pub type Problem =
   | loop_does_not_meet(Closure)
   | missing_joint(MissingJoint)
   | reversing_loop(ReversingLoop)
+  | train_too_long(Involved)
 
 pub Problem is Json { tag = :member("type") }
 
@@ -80,7 +82,7 @@ spec fn has_no_missing_joint(railway: Railway, poses: Map<Text, Pose>) -> Bool {
   }
 }
 
-pub fn Survey.of(plan: Plan, hall: Hall) -> Survey {
+pub fn Survey.of(plan: Plan, hall: Hall, train_mm: TrainLength = 0) -> Survey {
   claim if result.problems.is_empty() { has_no_uninsulated_reversing_loop(plan.railway) }
   claim if result.problems.is_empty() { has_no_missing_joint(plan.railway, plan.poses()) }
 
@@ -101,6 +103,7 @@ pub fn Survey.of(plan: Plan, hall: Hall) -> Survey {
     + loops.filter(closure => not closure.meets).map(closure => Problem.loop_does_not_meet(closure))
     + missing
     + reversing_loops(wiring)
+    + train_problems(plan.railway, wiring, poses, train_mm)
 
   Survey { poses, loops, wiring, problems }
 }
@@ -274,4 +277,16 @@ fn reversing_loops(wiring: Wiring) -> List<Problem> {
       has_one_gap: link.insulated,
     })
   })
+}
+
+fn train_problems(
+  railway: Railway,
+  wiring: Wiring,
+  poses: Map<Text, Pose>,
+  train_mm: TrainLength,
+) -> List<Problem> {
+  if train_mm == 0 { return [] }  // It fits anywhere, so there's no need to search.
+  limits = TrainLimits.of(railway, wiring, poses) else return []
+  limits.too_tight_for(train_mm, max_listed)
+    .map(modules => Problem.train_too_long(Involved { modules }))
 }

@@ -53,6 +53,7 @@ pub data Feed is Json { district: Int, left_rail_positive: Bool }
 fn Feed.swapped(self) -> Feed { Feed { ..self, left_rail_positive: not @left_rail_positive } }
 
 pub data Wiring {
+  links: List<Link>,
   feeds: Map<End, Feed>,
   faults: List<Link>,  // Each closes an uninsulated reversing loop.
   visits: Map<End, Visit<End>>,
@@ -70,7 +71,17 @@ pub fn Wiring.of(railway: Railway, touching: [(End, End)] = []) -> Wiring {
     sound_links_never_reverse(railway, links, feeds)
   }
 
-  Wiring { feeds, faults, visits }
+  Wiring { links, feeds, faults, visits }
+}
+
+// The same districts, with other polarities. From the lowest rank up, each link's rails match
+// unless it closes a reversing loop.
+pub fn Wiring.matched_in_order(self, rank: fn(Link) -> Int) -> Wiring {
+  links = @links.sorted_by(link => (link.insulated, rank(link)))
+  visits = forest.span(@feeds.keys(), links.map(link => (link.from, link.to)))
+  var feeds = feeds_along(visits, links)
+  for end, edit feed in feeds { feed.district = @feeds[end].district }
+  Wiring { links, feeds, faults: @faults, visits }
 }
 
 // The modules around the loop that this link closes.
@@ -143,6 +154,11 @@ fn feeds_along(visits: Map<End, Visit<End>>, links: [Link]) -> Map<End, Feed> {
 fn Link.is_sound(self, feeds: Map<End, Feed>) -> Bool {
   (from, to) = (feeds[@from], feeds[@to])
   to == from.swapped() or (@insulated and to.district != from.district)
+}
+
+// Whether opposite rails meet here.
+pub fn Link.reverses(self, feeds: Map<End, Feed>) -> Bool {
+  feeds[@from].left_rail_positive == feeds[@to].left_rail_positive
 }
 
 // ## Why nothing is missed
