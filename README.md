@@ -110,11 +110,16 @@ them may raise the limit.
 Wherever opposite rails meet between two districts, `reversing_districts` names at least one of them, to
 be fed through a polarity reverser. Two districts face each other if an insulated joint lies between
 them. Reversers that face each other can both switch at once, and then the short stays, so the list names
-no such pair if any choice on the same feeds has none.
+no such pair if any choice of uncramped districts on the same feeds has none.
 
 Otherwise `facing_reversers` has the joints between two named districts, in the form and order of the
 layout's `joints`. **Set one reverser of each such pair to switch first.** They don't keep a layout from
 being ready.
+
+No cramped district is named. The feeds and reversers are those for a train of 0, unless that would name
+one. Other districts then get the reversers, and if opposite rails would meet between two cramped districts,
+polarities change too. **So take a new assembly list after changing the train.** While `train_too_long` or
+`reversing_loop` is listed, feeds and reversers don't allow for the train.
 
 ## Edits
 

@@ -1,6 +1,7 @@
 // The list that the club builds from on the day.
 import json { Json }
 import ./layout { Layout }
+import ./modules { TrainLength }
 import ./railway { End, Joint }
 import ./reversers
 import ./survey { Problem }
@@ -38,13 +39,16 @@ pub fn Assembly.of(layout: Layout, owners: Map<Text, Text>) -> Assembly {
 
   railway = layout.plan.railway
   survey = layout.survey()
+  limits = TrainLimits.of(railway, survey.wiring, survey.poses)
+  in_hall = railway.joints.filter(joint => survey.poses.has(joint.from.module))
+  power = Power.of(in_hall, survey.wiring.feeds, limits, layout.longest_train_mm)
   var steps = Map<Text, Step>(), open_ends = List<End>()
   for id, pose in survey.poses {
     module = railway.modules[id]
     var joints = List<Joint>(), feeds = Map<Text, Feed>()
     for label, _ in module.ends {
       end = End { module: id, end: label }
-      feeds[label] = survey.wiring.feeds[end]
+      feeds[label] = power.feeds[end]
       if railway.joint_at(end) is some(joint) {
         partner = joint.partner_of(end)
         if partner.module == id and joint.to == end { continue }  // It's listed at its other end.
@@ -66,9 +70,6 @@ pub fn Assembly.of(layout: Layout, owners: Map<Text, Text>) -> Assembly {
     }
   }
 
-  limits = TrainLimits.of(railway, survey.wiring, survey.poses)
-  in_hall = railway.joints.filter(joint => steps.has(joint.from.module))
-  reversing_districts = reversers.districts(in_hall, survey.wiring.feeds)
   Assembly {
     name: layout.name,
     revision: layout.revision,
@@ -77,11 +78,35 @@ pub fn Assembly.of(layout: Layout, owners: Map<Text, Text>) -> Assembly {
     max_train_mm: limits?.max_train_mm() else 0,
     problems: survey.problems,
     steps: steps.values(),
-    reversing_districts,
-    facing_reversers: joints_between(Set.of(reversing_districts), in_hall, survey.wiring.feeds),
+    reversing_districts: power.reversing_districts,
+    facing_reversers: joints_between(Set.of(power.reversing_districts), in_hall, power.feeds),
     open_ends,
     spare_modules: railway.modules.keys().filter(id => not steps.has(id)),
   }
+}
+
+data Power { feeds: Map<End, Feed>, reversing_districts: List<Int> }
+
+// This allows for the train only if it fits, and keeps the usual feeds unless they leave a reverser
+// no room.
+fn Power.of(
+  joints: [Joint],
+  usual: Map<End, Feed>,
+  limits: TrainLimits?,
+  train_mm: TrainLength,
+) -> Power {
+  if limits is some(known) and train_mm <= known.max_train_mm() {
+    cramped = known.cramped_for(train_mm)
+    feeds = if reversers.can_be_placed(joints, usual, cramped) {
+      usual
+    } else {
+      known.roomiest.feeds
+    }
+
+    return Power { feeds, reversing_districts: reversers.districts(joints, feeds, cramped) }
+  }
+
+  Power { feeds: usual, reversing_districts: reversers.districts(joints, usual, Set()) }
 }
 
 fn joints_between(districts: Set<Int>, joints: [Joint], feeds: Map<End, Feed>) -> List<Joint> {

@@ -1,11 +1,13 @@
+import graph
 import random
 import ./draws
 import ./edits { Place }
 import ./modules { Module, Track }
 import ./samples {
   assembly_of, at, balloon_joints, balloon_modules, curve, end, joint, layout_of, spot, straight,
-  with_tracks,
+  with_tracks, with_train,
 }
+import ./train_model
 
 test "each step joins what's already standing, and each joint is made once" {
   assembly = assembly_of(layout_of(List.filled(5, curve()), "2.b-3.a 0.b|1.a 3.b-0.a 1.b|2.a"))
@@ -267,11 +269,11 @@ test "rails that meet pass power, whether or not a planner has joined them" (see
 
 // Two balloons, whose forks 0 and 7 stand back to back. The second is insulated at both ends of its
 // loop, and the first at these joints.
-fn dogbone(gaps: Str) -> Assembly {
+fn dogbone(gaps: Str, train_mm: TrainLength = 0) -> Assembly {
   first = samples.balloon_with_gaps(gaps)
   second = "7.a-0.a 8.a|7.b 9.a-8.b 10.a-9.b 11.a-10.b 12.a-11.b 13.a-12.b 13.b|7.c"
   balloon = samples.open_balloon(straight())
-  assembly_of(layout_of(balloon + balloon, "{first} {second}"))
+  assembly_of(with_train(layout_of(balloon + balloon, "{first} {second}"), train_mm))
 }
 
 test "a dogbone with loops of two sizes gets reversers on its main line, or else on both loops" {
@@ -384,4 +386,128 @@ test "reversers face each other only if they would in every choice" (seed: Int) 
 
   usual = by_fewer_ends(borders, assembly)
   if facing(borders, usual).is_empty() or not can_be_apart { expect named == usual }
+}
+
+// ## Reversers for a long train
+
+fn Assembly.feeds(self) -> Map<End, Feed> {
+  Map.of_pairs(
+    @steps.flat_map(
+      step => step.feeds.map((label, feed) => (End { module: step.module, end: label }, feed))
+    )
+  )
+}
+
+fn Assembly.districts(self) -> Map<End, Int> {
+  Map.of_pairs(@feeds().map((fed, feed) => (fed, feed.district)))
+}
+
+test "a dogbone's reversers go on its loops while they hold the train and its main line doesn't" {
+  (train, named) = each((2400, "0.a"), (2401, "3.a 10.a"), (7042, "3.a 10.a"), (7043, "0.a"))
+  assembly = dogbone("1.a|0.b 6.b|0.c", train)
+  expect assembly.max_train_mm == 7042 and assembly.feeds() == dogbone("1.a|0.b 6.b|0.c").feeds()
+  expect assembly.reversing_districts == named.words().map(name => assembly.district_at(end(name)))
+  expect assembly.facing_reversers.is_empty()
+  expect assembly.problems.is_empty() == (train < 7043)
+  expect assembly.problems.all(problem => problem is :train_too_long(_))
+}
+
+fn opposite_rails_in(layout: Layout) -> List<Joint> {
+  borders_of(layout, assembly_of(layout))
+    .filter(border => border.has_opposite_rails)
+    .map(border => border.joint)
+}
+
+test "opposite rails that would meet between two cramped districts meet elsewhere" {
+  joints = "1.a-0.b 2.a|1.b 4.a|3.b 5.a|4.b 6.a-5.b 6.b-0.c 3.a|2.b"
+  layout = layout_of(samples.open_balloon(straight()), joints)
+  usual = assembly_of(layout)
+  expect opposite_rails_in(layout) == [joint("3.a|2.b")]
+  expect usual.reversing_districts == [usual.district_at(end("2.a"))]
+
+  long = assembly_of(with_train(layout, 3000))
+  expect long.problems.is_empty() and long.max_train_mm == 3828
+  expect long.reversing_districts == [long.district_at(end("0.a"))]
+  opposed = opposite_rails_in(with_train(layout, 3000))
+  expect opposed == [joint("2.a|1.b")] or opposed == [joint("5.a|4.b")]
+}
+
+test "no cramped district is named, and feeds and reversers change only if they must" (seed: Int) {
+  set_time_limit(120s)
+  var rng = random.new(seed)
+  layout = draws.short_junctions(edit rng)
+  usual = assembly_of(layout)
+  (districts, limit) = (usual.districts(), min(usual.max_train_mm, 30))
+  for train in [rng.between(0, limit), limit, limit + 1] {
+    assembly = assembly_of(with_train(layout, train))
+    (borders, named) = (borders_of(layout, assembly), assembly.reversing_districts)
+    sides = Set.of(borders.flat_map(border => border.sides)).keys()
+    roomy =
+      sides.filter(side => not train_model.is_cramped(layout.plan.railway, districts, side, train))
+    if train > usual.max_train_mm or usual.reversing_districts.all(side => roomy.has(side)) {
+      expect assembly.steps == usual.steps and named == usual.reversing_districts
+      expect assembly.facing_reversers == usual.facing_reversers
+      continue
+    }
+
+    expect assembly.districts() == districts
+    expect assembly.feeds() == usual.feeds() or borders_of(layout, usual).any(border => {
+      border.has_opposite_rails and not border.sides.any(side => roomy.has(side))
+    })
+
+    expect is_a_choice(borders, named) and Set.of(named).size == named.size
+    expect named.all(side => roomy.has(side))
+    expect assembly.facing_reversers == facing(borders, named)
+    expect assembly.facing_reversers.is_empty() == settings_of(roomy)
+      .any(choice => is_a_choice(borders, choice) and facing(borders, choice).is_empty())
+  }
+}
+
+// A train that's over the joints with these numbers, and reaches `left_mm` beyond the end `entry`.
+data Stand { joints: List<Int>, entry: End, left_mm: Int }
+
+// Each set of joints that one train can bridge. It never spans a track that has its own reverser,
+// so such a track can always be set to match.
+fn joints_under_trains(layout: Layout) -> Set<List<Int>> {
+  railway = layout.plan.railway
+  var starts = List<Stand>()
+  for number, made in railway.joints {
+    for entry in [made.from, made.to] {
+      starts.push(Stand { joints: [number], entry, left_mm: layout.longest_train_mm })
+    }
+  }
+
+  stands = graph.reachable(
+    starts,
+    stand => train_model.legs_from(railway, stand.entry).filter_map(((exit, length)) => {
+      if length >= stand.left_mm { return none }
+      number = try railway.joints.find_where(made => made.has(exit))
+      Stand {
+        joints: Set.of(stand.joints + [number]).keys().sorted(),
+        entry: railway.joints[number].partner_of(exit),
+        left_mm: stand.left_mm - length,
+      }
+    }),
+  )
+
+  Set.of(stands.map(stand => stand.joints))
+}
+
+test "wherever the longest train that fits stands, the reversers can be set to avoid a short" (
+  seed: Int,
+) {
+  set_time_limit(120s)
+  var rng = random.new(seed)
+  drawn = draws.short_junctions(edit rng)
+  if has_reversing_loop(drawn) { return }
+  layout = with_train(drawn, min(assembly_of(drawn).max_train_mm, 30))
+  assembly = assembly_of(layout)
+  wirings =
+    settings_of(assembly.reversing_districts).map(swapped => wires_of(assembly, layout, swapped))
+  for numbers in joints_under_trains(layout) {
+    bridged = numbers
+      .map(number => layout.plan.railway.joints[number])
+      .flat_map(made => rails_between(made.from, made.to))
+    expect wirings.any(wires => not shorts(wires + bridged))
+  }
 }

@@ -3,6 +3,8 @@
 // Where opposite rails meet across a gap, one side needs a reverser. But two that face each other
 // can both switch at once, which leaves the short. Each of those rules is about just two districts,
 // so this is 2-SAT: a decision whose consequences agree with each other never has to be taken back.
+//
+// A cramped district gets none, since one train could be on two of its gaps.
 part proofs/reversers
 
 import graph
@@ -34,14 +36,27 @@ spec fn are_apart(named: [Int], gaps: [Gap]) -> Bool {
   every gap in gaps { not (named.has(gap.smaller) and named.has(gap.larger)) }
 }
 
+spec fn are_uncramped(named: [Int], cramped: Set<Int>) -> Bool {
+  every district in named { not cramped.has(district) }
+}
+
 spec fn have_to_face(gaps: [Gap]) -> Bool {
   every named: List<Int> { not (covers(named, gaps) and are_apart(named, gaps)) }
 }
 
 // ## Choosing
 
-pub fn districts(joints: [Joint], feeds: Map<End, Feed>) -> List<Int> {
-  choose(gaps_at(joints, feeds))
+// Whether each gap where opposite rails meet has a side that isn't cramped.
+pub fn can_be_placed(joints: [Joint], feeds: Map<End, Feed>, cramped: Set<Int>) -> Bool {
+  have_room(gaps_at(joints, feeds), cramped)
+}
+
+fn have_room(gaps: [Gap], cramped: Set<Int>) -> Bool {
+  gaps.all(gap => not (gap.reverses and cramped.has(gap.smaller) and cramped.has(gap.larger)))
+}
+
+pub fn districts(joints: [Joint], feeds: Map<End, Feed>, cramped: Set<Int>) -> List<Int> {
+  choose(gaps_at(joints, feeds), cramped)
 }
 
 fn gaps_at(joints: [Joint], feeds: Map<End, Feed>) -> List<Gap> {
@@ -60,16 +75,24 @@ fn gaps_at(joints: [Joint], feeds: Map<End, Feed>) -> List<Gap> {
   gaps
 }
 
-fn choose(gaps: [Gap]) -> List<Int> {
-  claim covers(result, gaps) and are_useful(result, gaps)
-  claim are_apart(result, gaps) or have_to_face(gaps)
+// The choice is the same as if no district were cramped, unless that would name one that is.
+fn choose(gaps: [Gap], cramped: Set<Int>) -> List<Int> {
+  require have_room(gaps, cramped)
+  claim covers(result, gaps) and are_useful(result, gaps) and are_uncramped(result, cramped)
+  claim are_apart(result, gaps) or every named: List<Int> {
+    not (covers(named, gaps) and are_uncramped(named, cramped) and are_apart(named, gaps))
+  }
 
-  choose_apart(gaps) else choose_smaller(gaps)
+  // A district that faces itself can't be in a choice whose reversers are apart.
+  ruled_out =
+    cramped.keys().map(district => Gap { smaller: district, larger: district, reverses: false })
+  choose_apart(gaps + ruled_out) else choose_smaller(gaps, cramped)
 }
 
 // The district with fewer ends is usually the loop, and not the main line.
-fn choose_smaller(gaps: [Gap]) -> List<Int> {
-  claim covers(result, gaps) and are_useful(result, gaps)
+fn choose_smaller(gaps: [Gap], cramped: Set<Int>) -> List<Int> {
+  proved require have_room(gaps, cramped)
+  claim covers(result, gaps) and are_useful(result, gaps) and are_uncramped(result, cramped)
 
   var chosen = Set<Int>()
   for index, gap in gaps {
@@ -77,9 +100,13 @@ fn choose_smaller(gaps: [Gap]) -> List<Int> {
       not gaps[i].reverses or chosen.has(gaps[i].smaller) or chosen.has(gaps[i].larger)
     }
 
-    invariant every district in chosen { has_reversing_gap(district, gaps) }
+    invariant every district in chosen {
+      has_reversing_gap(district, gaps) and not cramped.has(district)
+    }
 
-    if gap.reverses and not chosen.has(gap.larger) { chosen.add(gap.smaller) }
+    if gap.reverses and not chosen.has(gap.larger) {
+      chosen.add(if cramped.has(gap.smaller) { gap.larger } else { gap.smaller })
+    }
   }
 
   chosen.keys()

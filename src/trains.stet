@@ -17,7 +17,7 @@ data Bottleneck { place: Place, room_mm: Int }
 // None of this depends on which train is set.
 pub type TrainLimits {
   room: Map<Int, Int>,            // by district
-  roomiest: Wiring,               // Its opposite rails meet where each loop has the most room.
+  pub readonly roomiest: Wiring,  // Its opposite rails meet where each loop has the most room.
   bottlenecks: List<Bottleneck>,  // tightest first
 }
 
@@ -64,6 +64,10 @@ fn own_reversers(railway: Railway, in_hall: [Text]) -> List<Bottleneck> {
 pub fn TrainLimits.max_train_mm(self) -> Int {
   tightest = @bottlenecks.first() else return longest_allowed_train_mm
   min(tightest.room_mm, longest_allowed_train_mm)
+}
+
+pub fn TrainLimits.cramped_for(self, train_mm: TrainLength) -> Set<Int> {
+  Set.of(@room.keys().filter(district => @room[district] < train_mm))
 }
 
 // The modules at each of the first `count` places that this train is too long for.
