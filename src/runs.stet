@@ -64,12 +64,14 @@ fn ways_from(entry: End, module: Module, exits: Map<End, Size>) -> List<Way> {
   ways
 }
 
-// A run is as long either way, so each border only looks for those before it.
+// A run is as long either way, so a border that has been a start needn't be a goal, and the last
+// needn't be a start.
 fn shortest_between(borders: [Size], ways: [List<Way>], horizon_mm: Int) -> Int {
   var shortest = horizon_mm, is_goal = List.filled(ways.size / 2, false)
-  for index, border in borders {
-    if index > 0 { shortest = shortest_from(border, is_goal, ways, shortest) }
-    is_goal[border] = true
+  for border in borders { is_goal[border] = true }
+  for start in borders[..borders.size - 1] {
+    is_goal[start] = false
+    shortest = shortest_from(start, is_goal, ways, shortest)
   }
 
   shortest
