@@ -4,7 +4,7 @@ import ./layout { Layout }
 import ./modules { TrainLength }
 import ./railway { End, Joint }
 import ./reversers
-import ./survey { Problem }
+import ./survey { Problem, lists_long_train, lists_reversing_loop }
 import ./trains { TrainLimits }
 import ./views { PoseView }
 import ./wiring { Feed }
@@ -36,6 +36,13 @@ pub data Step {
 // `owners` has the name of each module's owner.
 pub fn Assembly.of(layout: Layout, owners: Map<Text, Text>) -> Assembly {
   claim result.ready == (layout.is_marked and result.problems.is_empty())
+
+  // The train is too long just when it's over the limit, unless a reversing loop overrides both.
+  claim if lists_reversing_loop(result.problems) {
+    not lists_long_train(result.problems) and result.max_train_mm == 0
+  } else {
+    lists_long_train(result.problems) == (result.longest_train_mm > result.max_train_mm)
+  }
 
   railway = layout.plan.railway
   survey = layout.survey()

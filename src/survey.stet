@@ -82,9 +82,31 @@ spec fn has_no_missing_joint(railway: Railway, poses: Map<Text, Pose>) -> Bool {
   }
 }
 
+pub spec fn lists_reversing_loop(problems: [Problem]) -> Bool {
+  any problem in problems { problem is :reversing_loop(_) }
+}
+
+pub spec fn lists_long_train(problems: [Problem]) -> Bool {
+  any problem in problems { problem is :train_too_long(_) }
+}
+
+spec fn are_about_space(problems: [Problem]) -> Bool {
+  every problem in problems {
+    problem is not :reversing_loop(_) and problem is not :train_too_long(_)
+  }
+}
+
 pub fn Survey.of(plan: Plan, hall: Hall, train_mm: TrainLength = 0) -> Survey {
   claim if result.problems.is_empty() { has_no_uninsulated_reversing_loop(plan.railway) }
   claim if result.problems.is_empty() { has_no_missing_joint(plan.railway, plan.poses()) }
+  claim lists_reversing_loop(result.problems) == not result.wiring.faults.is_empty()
+  claim if train_mm == 0 {
+    not lists_long_train(result.problems)
+  } else {
+    lists_long_train(result.problems)
+      == (TrainLimits.of(plan.railway, result.wiring, result.poses) is some(limits)
+        and train_mm > limits.max_train_mm())
+  }
 
   poses = plan.poses()
   loops = plan.closing_joints().map(joint => closure_at(joint, plan.railway, poses))
@@ -175,6 +197,7 @@ fn touching_ends(open: [OpenEnd]) -> List<(End, End)> {
 }
 
 fn missing_joints(open: [OpenEnd]) -> List<Problem> {
+  claim are_about_space(result)
   claim if result.is_empty() {
     every i in 0..open.size {
       every j in i + 1..open.size { not are_near(open[i].at, open[j].at) }
@@ -210,6 +233,8 @@ fn clearance_problems(
   joints: [Joint],
   steps: Int,
 ) -> List<Problem> {
+  claim are_about_space(result)
+
   var problems = List<Problem>(), budget = Budget { steps }
   {
     add_hall_problems(edit problems, standing, hall, edit budget)

@@ -12,7 +12,7 @@ import ./wiring { Feed, Link, Wiring }
 type Place = reversing_loop(Link) | module(Text)
 
 // Any train that's longer than `room_mm` is too long for this place.
-data Bottleneck { place: Place, room_mm: Int }
+data Bottleneck { place: Place, room_mm: Size }
 
 // None of this depends on which train is set.
 pub type TrainLimits {
@@ -20,9 +20,12 @@ pub type TrainLimits {
   pub readonly roomiest: Wiring,  // Its opposite rails meet where each loop has the most room.
   bottlenecks: List<Bottleneck>,  // tightest first
 }
+  claim every bottleneck in @bottlenecks { @bottlenecks[0].room_mm <= bottleneck.room_mm }
 
 // This is none while there's an uninsulated reversing loop, which no train can use.
 pub fn TrainLimits.of(railway: Railway, wiring: Wiring, in_hall: Map<Text, Pose>) -> TrainLimits? {
+  claim (result is none) == not wiring.faults.is_empty()
+
   if not wiring.faults.is_empty() { return none }
   room = runs.room_by_district(railway, wiring.feeds, longest_allowed_train_mm)
 
@@ -72,6 +75,8 @@ pub fn TrainLimits.cramped_for(self, train_mm: TrainLength) -> Set<Int> {
 
 // The modules at each of the first `count` places that this train is too long for.
 pub fn TrainLimits.too_tight_for(self, train_mm: TrainLength, count: Size) -> List<List<Text>> {
+  claim result.is_empty() == (count == 0 or train_mm <= @max_train_mm())
+
   @bottlenecks.first_items(count)
     .filter(bottleneck => bottleneck.room_mm < train_mm)
     .map(bottleneck => match bottleneck.place {
