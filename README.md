@@ -154,12 +154,19 @@ Proved:
 - No layout is marked ready while two open ends in the hall nearly meet, going by the positions, gaps
   and angles that the service works out. Working those out is only tested.
 - Each gap where opposite rails meet between two districts has a reverser on at least one side, and each
-  reverser has such a gap. No two face each other, unless some would in every choice. Finding the gaps and
-  their polarity from the joints is only tested.
+  reverser has such a gap. No two face each other, unless some would in every choice of uncramped
+  districts. Finding the gaps and their polarity from the joints is only tested. That each such gap has an
+  uncramped side is checked on every call, and tested.
+- Unless it lists `train_too_long` or `reversing_loop`, an assembly list names no district that has a run
+  shorter than the train between two of its borders. That goes by the districts and track lengths that the
+  service works out, which are only tested.
+- An assembly list without a `reversing_loop` has `train_too_long` just when `longest_train_mm` exceeds
+  `max_train_mm`. With one, it has none, and a limit of 0. That the limit is the right one is only tested.
 - Withdrawing modules removes just those modules and their joints. Every other joint, and every other
   module's measurements, stay as they were.
 - A layout takes a module or a correction unless that would make 501 modules or remove a joined end. It
-  then has those measurements, and the other modules keep theirs. A new name or hall changes no plan.
+  then has those measurements, and the other modules keep theirs. A new name, hall or train changes no
+  plan, and nothing else changes the train.
 - An edit that's accepted does just this to the joints. `place`, `turn` and `lift` change none, and nor
   does a correction. `connect` adds its joint, `disconnect` removes its joint, and `insulate` sets that
   joint's insulation. `replace` joins each neighbor to its new end, with the insulation that it had.
@@ -167,7 +174,7 @@ Proved:
   names, and changes no module. That it then makes all of its edits, in order, is only tested.
 - `connect`, `disconnect` and `insulate` never get `moved_since`.
 - A layout can be marked ready just when the planner names its latest revision, and no problem is found
-  in it. Any change to its name, hall, modules or joints makes a new revision that isn't ready.
+  in it. Any change to its name, hall, train, modules or joints makes a new revision that isn't ready.
 - A layout and its assembly list say `ready` just when it's marked and they list no problem, whichever
   build marked it. That the list of layouts agrees is only tested, on an earlier build's data.
 - A change that a layout refuses leaves it as it was.
@@ -183,6 +190,11 @@ Only tested, on drawn cases against plain models:
 - Walls, obstacles and overlaps, for concave outlines at any angle (src/clearance.tests).
 - That the assembly list can be built in its order, and that its feeds and reversers leave no short, with
   or without a train on one gap, if no reversing loop is reported (src/assembly.tests).
+- That the reversers can be set to avoid a short, wherever the longest train that fits stands
+  (src/assembly.tests). That model leaves out a module's own reversers, whose lengths are tested next.
+- Which loops and modules are listed as `train_too_long`, and what the limit is (src/trains.tests).
+- That a district is taken as cramped only if it is (src/runs.tests), and that a train changes feeds and
+  reversers only if it has to (src/assembly.tests).
 - Which side of a gap gets the reverser, and what's in `facing_reversers` (src/assembly.tests).
 - That just the open ends which nearly meet are listed, each pair once (src/survey.tests).
 - That open ends which meet count as a joint would, for reversing loops and feeds (src/assembly.tests).

@@ -4,6 +4,7 @@ import ./layout { Layout }
 import ./modules { TrainLength }
 import ./railway { End, Joint }
 import ./reversers
+import ./runs
 import ./survey { Problem, lists_long_train, lists_reversing_loop }
 import ./trains { TrainLimits }
 import ./views { PoseView }
@@ -42,6 +43,14 @@ pub fn Assembly.of(layout: Layout, owners: Map<Text, Text>) -> Assembly {
     not lists_long_train(result.problems) and result.max_train_mm == 0
   } else {
     lists_long_train(result.problems) == (result.longest_train_mm > result.max_train_mm)
+  }
+
+  // A train that fits never reaches two borders of a district that has a reverser.
+  claim if not lists_reversing_loop(result.problems) and not lists_long_train(result.problems) {
+    feeds = layout.survey().wiring.feeds
+    every district in result.reversing_districts {
+      not runs.is_cramped(layout.plan.railway, feeds, district, layout.longest_train_mm)
+    }
   }
 
   railway = layout.plan.railway

@@ -25,6 +25,16 @@ pub type TrainLimits {
 // This is none while there's an uninsulated reversing loop, which no train can use.
 pub fn TrainLimits.of(railway: Railway, wiring: Wiring, in_hall: Map<Text, Pose>) -> TrainLimits? {
   claim (result is none) == not wiring.faults.is_empty()
+  claim if result is some(limits) {
+    every district: Int {
+      not runs.is_cramped(
+        railway,
+        wiring.feeds,
+        district,
+        limits.room.get(district) else longest_allowed_train_mm,
+      )
+    }
+  }
 
   if not wiring.faults.is_empty() { return none }
   room = runs.room_by_district(railway, wiring.feeds, longest_allowed_train_mm)
@@ -70,6 +80,10 @@ pub fn TrainLimits.max_train_mm(self) -> Int {
 }
 
 pub fn TrainLimits.cramped_for(self, train_mm: TrainLength) -> Set<Int> {
+  claim every district: Int {
+    result.has(district) == (@room.get(district) is some(room_mm) and room_mm < train_mm)
+  }
+
   Set.of(@room.keys().filter(district => @room[district] < train_mm))
 }
 
