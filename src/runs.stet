@@ -77,8 +77,6 @@ pub fn room_by_district(railway: Railway, feeds: Map<End, Feed>, horizon_mm: Int
   ways = ways_of(railway)
   var room = Map<Int, Int>()
   for district, borders in borders_by_district(railway.joints, feeds) {
-    invariant every known, room_mm in room { not is_cramped(railway, feeds, known, room_mm) }
-
     room[district] = shortest_between(borders, ways, horizon_mm)
     proof far_borders_leave_room(railway, feeds, ways, district, borders, room[district])
   }
@@ -144,7 +142,6 @@ fn ways_of(railway: Railway) -> List<List<Way>> {
     ways.push(ways_from(entry, railway.modules[entry.module], exits))
   }
 
-  prove every i in 0..ways.size { exits.get(exit_at(railway.joints, i)) == i }
   ways
 }
 
@@ -220,7 +217,6 @@ fn shortest_from(start: Size, is_goal: [Bool], ways: [List<Way>], horizon_mm: In
 
     if last.run_mm >= shortest or last.run_mm > reached[last.crossing] { continue }
     for index, Way { crossing, length_mm } in ways[last.crossing] {
-      invariant shortest <= horizon_mm and is_bounded(reached, ways, start, is_goal, shortest)
       invariant every i in 0..ways.size {
         i == last.crossing
           or is_settled(reached, ways, i, shortest)

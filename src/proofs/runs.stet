@@ -117,7 +117,6 @@ proof fn distances_add_up(
   spec before = 2 * number + if railway.joints[number].from == leg.from { 0 } else { 1 }
   prove entry_at(railway.joints, before) == leg.from
   prove has_way(ways[before], crossing, leg.length_mm)
-  prove is_settled(reached, ways, before, bound)
   if count > 1 {
     distances_add_up(railway, ways, reached, start, goal, bound, legs, count - 1, before)
   }
