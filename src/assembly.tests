@@ -432,6 +432,18 @@ test "opposite rails that would meet between two cramped districts meet elsewher
   expect opposed == [joint("2.a|1.b")] or opposed == [joint("5.a|4.b")]
 }
 
+test "of three districts that all reverse against each other, a cramped one is left out" {
+  cramped = each(0..3)
+  junction = with_tracks("a-b a-c a-d")
+  tracks = junction.tracks.map(track => Track { ..track, length_mm: 3000 })
+  var junctions = List.filled(3, Module { ..junction, tracks })
+  junctions[cramped].tracks[0].length_mm = 2999
+  layout = layout_of(junctions, "1.a|0.b 1.c|0.d 2.a|1.b 2.c|1.d 0.a|2.b 0.c|2.d")
+  assembly = assembly_of(with_train(layout, 3000))
+  expect assembly.reversing_districts.size == 2 and assembly.facing_reversers.size == 2
+  expect not assembly.reversing_districts.has(assembly.district_at(end("{cramped}.a")))
+}
+
 test "no cramped district is named, and feeds and reversers change only if they must" (seed: Int) {
   set_time_limit(120s)
   var rng = random.new(seed)
