@@ -1,7 +1,10 @@
 # Notes
 
 ## Open questions
-None.
+- When an open end nearly meets several others, which should `connect_missing` take? The ticket doesn't
+  say, and rule 2 allows one. It takes the pairs in the order in which they'd be listed, and skips one whose
+  end it has already joined, even if that pair is closer. So tracks within 40 mm of each other can be joined
+  crosswise, which then shows as `loop_does_not_meet`.
 
 ## Rules that always hold
 1. A module appears at most once in a layout.
@@ -23,6 +26,8 @@ None.
     one train of up to `longest_train_mm` stands.
 14. A layout without a `reversing_loop` has `train_too_long` just when `longest_train_mm` exceeds
     `max_train_mm`.
+15. `connect_missing` only joins ends that were open, in the hall and nearly meeting just before it.
+16. `connect_missing` keeps every existing joint, with its insulation.
 
 ## Other rules
 - A reversing loop counts as insulated only with two insulated joints, since a train's wheels bridge one.
@@ -42,6 +47,11 @@ None.
 - An old edit also gets `moved_since` if it would take along a section that its planner saw standing
   apart: one that left the hall and was then joined on as a spare, one that's joined to a replacement,
   or one that the same request connects to unknowingly. A `connect` by itself is never refused for that.
+- `connect_missing` chooses all of its pairs first, and then does what a `connect` of each would, in order.
+  So it joins a pair even if an earlier one has pulled it apart, and is itself never refused for being old.
+- From the latest revision, `connect_missing` counts as naming the sections that it joins, so the request
+  may go on to move them. From an old one it joins them unknowingly, whatever has changed since, so a later
+  edit that would take along one that stood apart gets `moved_since`.
 - For a section that was lifted and then joined on, rule 8 wins: a planner who saw it standing gets
   `moved_since`, and one who saw it spare doesn't. Old plans aren't kept, so a harmless old edit can be
   refused too, but only if a module that has been joined on since stood in a hall of several sections at
