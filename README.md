@@ -131,9 +131,15 @@ A section is a group of joined modules. Below, `from` and `to` are ends, as in t
 | `turn` | `module`, `degrees` | Turns its section counterclockwise about the module's origin |
 | `lift` | `module` | Takes its section out of the hall, still joined |
 | `connect` | `from`, `to`, optionally `insulated` | Joins two free ends. The section of `from` moves, unless only it is in the hall |
+| `connect_missing` | optionally `insulated` | Connects the ends of each `missing_joint`, even past the 100 that are listed |
 | `disconnect` | `from`, `to` | Undoes that joint |
 | `insulate` | `from`, `to`, optionally `insulated` | Insulates that joint, or with `false` bridges it again |
 | `replace` | `ends`, a list of `from` and `to` | Cuts a section out at each `from`, and gives those joints to each `to`. The neighbor at the first joint stays still. Swapping a section's own ends turns it end for end |
+
+`connect_missing` goes by the layout at that point in the request. It does what a `connect` of each problem's
+`from` and `to` would, in the order in which they'd be listed, but skips a pair if it has already joined one
+of its ends. Ends that only come near as it moves a section stay open. With nothing to connect, it's still
+accepted.
 
 Edits are merged into the layout as it is now, even if their `revision` is an old one. They're refused
 if an end that they need is no longer free, if a joint that they name is gone, or if they'd place, turn,

@@ -1,6 +1,6 @@
 // Modules and edits that are drawn at random. An edit is drawn to fit a plan, so most are accepted.
 import random { Rng }
-import ./edits { Disconnect, Edit, Insulate, Lift, Place, Replace, Turn }
+import ./edits { ConnectMissing, Disconnect, Edit, Insulate, Lift, Place, Replace, Turn }
 import ./layout { Layout }
 import ./modules { Angle, Degrees, Module, Position, Track, TrackLength }
 import ./plan { Handover }
@@ -67,7 +67,7 @@ fn replacement(edit rng: Rng, railway: Railway) -> Edit? {
   :replace(Replace { ends: List.filled_by(cuts.size, i => Handover { from: from[i], to: to[i] }) })
 }
 
-pub type Kind = place | turn | lift | connect | disconnect | insulate | replace
+pub type Kind = place | turn | lift | connect | connect_missing | disconnect | insulate | replace
 
 // This is none if the railway has no ends or joints for such an edit.
 pub fn edit_of_kind(edit rng: Rng, railway: Railway, kind: Kind) -> Edit? {
@@ -78,6 +78,7 @@ pub fn edit_of_kind(edit rng: Rng, railway: Railway, kind: Kind) -> Edit? {
     :turn => :turn(Turn { module: id, degrees: angle(edit rng) })
     :lift => :lift(Lift { module: id })
     :connect => :connect(try joint(edit rng, railway))
+    :connect_missing => :connect_missing(ConnectMissing { insulated: rng.chance(0.5) })
     :disconnect =>
       :disconnect(Disconnect { from: try joined, to: try partner(railway, try joined) })
     :insulate => :insulate(Insulate {

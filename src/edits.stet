@@ -5,12 +5,14 @@ import ./modules { Angle, Position }
 import ./plan { Handover, Plan, is_handed_over }
 import ./pose { Pose }
 import ./railway { End, Joint }
+import ./survey
 
 pub type Edit =
   | place(Place)
   | turn(Turn)
   | lift(Lift)
   | connect(Joint)
+  | connect_missing(ConnectMissing)
   | disconnect(Disconnect)
   | insulate(Insulate)
   | replace(Replace)
@@ -20,6 +22,7 @@ pub Edit is Json { tag = :member("type") }
 pub data Place { module: Text, at: Position }
 pub data Turn { module: Text, degrees: Angle }
 pub data Lift { module: Text }
+pub data ConnectMissing { insulated: Bool = false }
 pub data Disconnect { from: End, to: End }
 pub data Insulate { from: End, to: End, insulated: Bool = true }
 pub data Replace { ends: Handovers }
@@ -29,7 +32,7 @@ pub type Handovers = List<Handover> where 1 <= it.size <= 32, "needs 1 to 32 end
 // Whether this edit asks for this joint to be made, undone or changed.
 pub spec fn Edit.names(self, joint: Joint) -> Bool {
   match self {
-    :place(_) | :turn(_) | :lift(_) => false
+    :place(_) | :turn(_) | :lift(_) | :connect_missing(_) => false
     :connect(made) => joint == made
     :disconnect(Disconnect { from, to }) | :insulate(Insulate { from, to, .. }) =>
       joint.is_between(from, to)
@@ -44,6 +47,7 @@ spec fn Edit.leaves(self, after: [Joint], before: [Joint]) -> Bool {
   match self {
     :place(_) | :turn(_) | :lift(_) => after == before
     :connect(joint) => after == before + [joint]
+    :connect_missing(_) => after.size >= before.size and after[..before.size] == before
     :disconnect(Disconnect { from, to }) => every joint: Joint {
       after.has(joint) == (before.has(joint) and not joint.is_between(from, to))
     }
@@ -63,6 +67,8 @@ pub fn Edit.apply_to(self, edit plan: Plan) {
     :turn(Turn { module, degrees }) => plan.turn(module, degrees)
     :lift(Lift { module }) => plan.lift(module)
     :connect(joint) => plan.connect(joint)
+    :connect_missing(ConnectMissing { insulated }) =>
+      plan.connect_in_hall(survey.joints_to_make(plan, insulated))
     :disconnect(Disconnect { from, to }) => plan.disconnect(from, to)
     :insulate(Insulate { from, to, insulated }) => plan.insulate(from, to, insulated)
     :replace(Replace { ends }) => plan.replace(ends)
@@ -70,21 +76,21 @@ pub fn Edit.apply_to(self, edit plan: Plan) {
 }
 
 // The modules that the planner means to move from where they last saw them. The edits of a joint
-// have none, since each is refused if its ends are no longer as it expects.
+// have none, since each goes by its ends as they are now.
 pub fn Edit.targets(self) -> List<Text> {
   match self {
     :place(Place { module, .. }) | :turn(Turn { module, .. }) | :lift(Lift { module }) => [module]
     :replace(Replace { ends }) => ends.map(handover => handover.from.module)
-    :connect(_) | :disconnect(_) | :insulate(_) => []
+    :connect(_) | :connect_missing(_) | :disconnect(_) | :insulate(_) => []
   }
 }
 
-// The modules whose sections it moves or joins.
+// The modules that it names, and whose sections it moves or joins.
 pub fn Edit.modules(self) -> List<Text> {
   match self {
     :place(_) | :turn(_) | :lift(_) => @targets()
     :replace(Replace { ends }) => @targets() + ends.map(handover => handover.to.module)
     :connect(Joint { from, to, .. }) => [from.module, to.module]
-    :disconnect(_) | :insulate(_) => []
+    :connect_missing(_) | :disconnect(_) | :insulate(_) => []
   }
 }

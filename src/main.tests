@@ -5,12 +5,12 @@ import server/access_test { Customer }
 import server/request_search
 import server/scenarios { Reply, TestClient, anonymous, as_user, power_loss, start }
 import server/two_worlds
-import ./edits { Disconnect, Edit, Insulate, Lift, Place, Replace, Turn }
+import ./edits { ConnectMissing, Disconnect, Edit, Insulate, Lift, Place, Replace, Turn }
 import ./modules { Module }
 import ./plan { Handover }
 import ./railway { Joint }
 import ./samples {
-  at, balloon_joints, balloon_modules, balloon_with_gaps, hall, joint, open_balloon,
+  at, balloon_joints, balloon_modules, balloon_with_gaps, double, hall, joint, open_balloon,
   open_balloon_joints, straight,
 }
 
@@ -479,6 +479,172 @@ test "a new train and a new name at once are both kept" with scenarios {
   })
 }
 
+fn connect_missing(insulated: Bool = false) -> Edit {
+  :connect_missing(ConnectMissing { insulated })
+}
+
+// Bo sends just that edit, with no `insulated`.
+fn Show.connect_missing(self, seen: Int) -> Reply {
+  @bo.post("{@path}/edits", `{"edits":[{"type":"connect_missing"}],"revision":` + "{seen}}")
+}
+
+fn Show.joints_json(self, joints: Str) -> Text {
+  json.encode(joints.words().map(text => @joint(text)))
+}
+
+// One track of a line of three doubles.
+const first_track = "1.a-0.b 2.a-1.b"
+
+test "connect_missing joins a line's second track, and is accepted with nothing to join"
+    with scenarios {
+  with_server(() => {
+    show = Show(List.filled(3, double()))
+    line = show.assemble(first_track)
+    expect problem_types(line) == ["missing_joint", "missing_joint"]
+
+    joined = show.connect_missing(show.revision())
+    expect joined.json_at("joints") == show.joints_json("{first_track} 0.d-1.c 1.d-2.c")
+    for index in 0..2 {
+      for side in ["from", "to"] {
+        expect joined.json_at("joints.{index + 2}.{side}")
+          == line.json_at("problems.{index}.{side}")
+      }
+    }
+
+    expect joined.json_at("modules") == line.json_at("modules")
+      and joined.json_at("problems") == "[]"
+    seen = show.revision()
+    expect show.mark_ready(show.bo, seen).json_at("ready") == "true"
+
+    again = show.connect_missing(seen)
+    expect again.json_at("joints") == joined.json_at("joints")
+    expect again.int_at("revision") == seen + 1 and again.json_at("ready") == "false"
+  })
+}
+
+test "connect_missing sees the request's earlier edits, and insulates only its own joints"
+    with scenarios {
+  with_server(() => {
+    show = Show(List.filled(3, double()))
+    edits: List<Edit> = [
+      :place(Place { module: show.ids[0], at: at(5000, 5000, 0) }),
+      :connect(show.joint("1.a-0.b")),
+      :connect(show.joint("2.a-1.b")),
+      connect_missing(insulated: true),
+    ]
+
+    joined = show.send(show.bo, show.revision(), edits)
+    expect joined.json_at("joints") == show.joints_json("{first_track} 0.d|1.c 1.d|2.c")
+    expect joined.json_at("problems") == "[]"
+  })
+}
+
+test "connect_missing closes a balloon loop, which shorts unless it's insulated" with scenarios {
+  insulated = each(true, false)
+  with_server(() => {
+    show = Show(open_balloon(straight()))
+    joints = open_balloon_joints.replace("1.a-0.b", "1.a|0.b")
+    seen = show.assemble(joints).int_at("revision")
+    closed = show.send(show.bo, seen, [connect_missing(insulated)])
+    if insulated {
+      expect closed.json_at("joints") == show.joints_json("{joints} 0.c|6.b")
+      expect closed.json_at("problems") == "[]" and show.limit() == 7042
+    } else {
+      expect closed.json_at("joints") == show.joints_json("{joints} 0.c-6.b")
+      expect problem_types(closed) == ["reversing_loop"]
+      refused = show.mark_ready(show.bo, show.revision())
+      expect refused.status() == 409 and refused.text_at("error") == "has_problems"
+    }
+  })
+}
+
+test "connect_missing spans 40 mm in one section without moving it, but not 41" with scenarios {
+  gap_mm = each(40, 41)
+  var short = double()
+  short.ends["c"] = at(gap_mm, 100, 180)
+  with_server(() => {
+    show = Show([double(), short])
+    before = show.assemble("1.a-0.b")
+    after = show.connect_missing(show.revision())
+    expect after.json_at("modules") == before.json_at("modules")
+    if gap_mm == 40 {
+      expect after.json_at("joints") == show.joints_json("1.a-0.b 0.d-1.c")
+      expect problem_types(after) == ["loop_does_not_meet"] and after.int_at("loops.0.gap_mm") == 40
+    } else {
+      expect after.json_at("joints") == before.json_at("joints")
+        and after.json_at("problems") == "[]"
+    }
+  })
+}
+
+test "between two sections, connect_missing moves that of the problem's from" with scenarios {
+  with_server(() => {
+    show = Show([straight(), straight()])
+    seen = show.assemble("").int_at("revision")
+    apart = show.send(show.bo, seen, [:place(Place { module: show.ids[1], at: at(6030, 5000, 0) })])
+    expect problem_types(apart) == ["separate_sections", "missing_joint"]
+    expect apart.text_at("problems.1.to.module") == show.ids[0]
+
+    joined = show.connect_missing(show.revision())
+    expect joined.json_at("joints") == show.joints_json("1.a-0.b")
+      and joined.json_at("problems") == "[]"
+    expect joined.json_at("modules.0.at") == apart.json_at("modules.0.at")
+    expect joined.json_at("modules.1.at") == `{"x":6000,"y":5000,"heading":0.000}`
+  })
+}
+
+test "connect_missing leaves spare modules alone" with scenarios {
+  with_server(() => {
+    show = Show(List.filled(3, double()))
+    seen = show.assemble(first_track).int_at("revision")
+    expect show.send(show.bo, seen, [:lift(Lift { module: show.ids[0] })]).status() == 200
+    expect show.connect_missing(show.revision()).json_at("joints") == show.joints_json(first_track)
+  })
+}
+
+test "connect_missing changes nothing before a bad edit, or from an exhibitor" with scenarios {
+  with_server(() => {
+    show = Show(List.filled(3, double()))
+    before = show.assemble(first_track).body
+    Joint { from, to, .. } = show.joint("0.a-2.b")
+    refused =
+      show.send(show.bo, show.revision(), [connect_missing(), :disconnect(Disconnect { from, to })])
+    expect refused.status() == 409 and refused.text_at("error") == "not_joined"
+    expect refused.text_at("field") == "edits[1]"
+    expect show.send(show.cy, show.revision(), [connect_missing()]).status() == 403
+    expect show.bo.get(show.path).body == before
+  })
+}
+
+test "an old connect_missing keeps the joint that another planner has made since" with scenarios {
+  with_server(() => {
+    show = Show(List.filled(3, double()))
+    seen = show.assemble(first_track).int_at("revision")
+    expect show.send(show.ann, seen, [:connect(show.joint("1.c|0.d"))]).status() == 200
+    expect show.connect_missing(seen).json_at("joints")
+      == show.joints_json("{first_track} 1.c|0.d 1.d-2.c")
+  })
+}
+
+test "of two planners who send connect_missing at once, the first makes every joint"
+    with scenarios {
+  with_server(() => {
+    show = Show(List.filled(3, double()))
+    seen = show.assemble(first_track).int_at("revision")
+    (anns, bos) = simulate(
+      only: [],
+      () => tasks.all(
+        () => show.send(show.ann, seen, [connect_missing(insulated: true)]),
+        () => show.connect_missing(seen),
+      ),
+    )
+
+    is_ann_first = anns.int_at("revision") < bos.int_at("revision")
+    made = if is_ann_first { "0.d|1.c 1.d|2.c" } else { "0.d-1.c 1.d-2.c" }
+    expect show.cy.get(show.path).json_at("joints") == show.joints_json("{first_track} {made}")
+  })
+}
+
 test "of two planners who want the same end, one gets it, and a correction merges" with scenarios {
   with_server(() => {
     show = Show(List.filled(3, straight()))
@@ -696,6 +862,8 @@ fn set_up_team(name: Str) -> Customer {
     :connect(show.joint("0.b-1.a")),
     :replace(Replace { ends: [Handover { from: show.joint("0.b-1.a").to, to }] }),
     :insulate(Insulate { from, to }),
+    :disconnect(Disconnect { from, to }),
+    connect_missing(),
     :disconnect(Disconnect { from, to }),
     :turn(Turn { module: ids[2], degrees: 90 }),
     :lift(Lift { module: ids[2] }),

@@ -214,7 +214,10 @@ test "edits of joints do the same from any revision as from the latest" (seed: I
   (history, _) = drawn_history(edit rng)
   now = history[history.size - 1]
   for saw in history {
-    kinds = rng.sample([draws.Kind.connect, :connect, :disconnect, :insulate], rng.between(1, 3))
+    kinds = rng.sample(
+      [draws.Kind.connect, :connect, :connect_missing, :disconnect, :insulate],
+      rng.between(1, 3),
+    )
     edits = kinds.filter_map(kind => draws.edit_of_kind(edit rng, saw.plan.railway, kind))
     expect outcome_of(now, edits, saw.revision) == outcome_of(now, edits, now.revision)
   }
@@ -256,7 +259,7 @@ fn moved_and_joined(change: Edit) -> (List<Text>, List<Text>) {
     :replace(Replace { ends }) =>
       (ends.map(each => each.from.module), ends.map(each => each.to.module))
     :connect(joint) => ([], [joint.from.module, joint.to.module])
-    :disconnect(_) | :insulate(_) => ([], [])
+    :connect_missing(_) | :disconnect(_) | :insulate(_) => ([], [])
   }
 }
 

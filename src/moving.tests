@@ -157,12 +157,15 @@ test "after any change, each section is laid out from a module that has to stay 
   }
 }
 
-// The modules that a change names.
-fn Change.named(self) -> List<Text> {
-  match self {
+// The modules that a change names, or finds to join.
+fn Step.named(self) -> List<Text> {
+  match @change {
     :planned(:place(Place { module, .. }) | :turn(Turn { module, .. }) | :lift(Lift { module }))
       | :put(module, _) => [module]
     :planned(:connect(joint)) => [joint.from.module, joint.to.module]
+    :planned(:connect_missing(_)) => @after.railway.joints[@before.railway.joints.size..].flat_map(
+      joint => [joint.from.module, joint.to.module]
+    )
     :planned(:disconnect(joint)) => [joint.from.module]
     :planned(:insulate(_)) => []
     :planned(:replace(Replace { ends })) =>
@@ -172,14 +175,15 @@ fn Change.named(self) -> List<Text> {
 }
 
 test "nothing moves in another section, or in one that's only cut and had no loop" (seed: Int) {
-  for Step { before, change, after } in history_of(seed) {
+  for step in history_of(seed) {
+    Step { before, change, after } = step
     (stood, stands, joints) = (spots_of(before), spots_of(after), before.railway.joints)
     for id, spot in stood {
       if not after.railway.modules.has(id) { continue }
       section = section_of(joints, id)
       had_loop = joints.count(joint => section.has(joint.from.module)) >= section.size
       is_cut = change is :withdraw(_) | :planned(:disconnect(_))
-      if not change.named().any(named => section.has(named)) or (is_cut and not had_loop) {
+      if not step.named().any(named => section.has(named)) or (is_cut and not had_loop) {
         expect stands[id].is_at(spot)
       }
     }
@@ -199,7 +203,7 @@ test "a correction or a cut leaves the module that was last placed or turned whe
         held.retain(id => not section_of(uncut, module).has(id))
         held.push(module)
       }
-      :planned(:connect(_) | :replace(_)) => held.retain(id => {
+      :planned(:connect(_) | :connect_missing(_) | :replace(_)) => held.retain(id => {
         piece = section_of(uncut, id)
         is_fixed = step.fixed_module() is some((fixed, _)) and piece.has(fixed)
         is_fixed or piece == section_of(after.railway.joints, id)

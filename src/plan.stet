@@ -116,6 +116,24 @@ fn Plan.connect_all(edit self, joints: [Joint], still: Text) {
   @anchor_at(@anchors.map((id, pose) => (id, pose)).sorted_by(((id, _)) => not staying.has(id)))
 }
 
+// Does what connecting each in turn would, without finding the sections again for each. Their
+// modules have to be in the hall.
+pub fn Plan.connect_in_hall(edit self, joints: [Joint]) {
+  var anchor_of = Map.of_pairs(@sections_of(@anchors.keys()).map((id, visit) => (id, visit.root)))
+  var stayed = List<Text>()
+  for joint in joints {
+    @railway.connect(joint)
+    (moving, staying) = (anchor_of[joint.from.module], anchor_of[joint.to.module])
+    stayed.push(staying)
+    if moving == staying { continue }
+    for _, edit anchor in anchor_of {
+      if anchor == moving { anchor = staying }
+    }
+  }
+
+  @anchor_at((stayed.reversed() + @anchors.keys()).map(id => (id, @anchors[id])))
+}
+
 // Both sides stay where they stood.
 pub fn Plan.disconnect(edit self, a: End, b: End) {
   standing = @standing()

@@ -26,6 +26,19 @@ pub fn straight(length: Int = 1000) -> Module {
   }
 }
 
+// A straight with a second track, from c to d.
+pub fn double(length: Int = 1000) -> Module {
+  var ends = straight(length).ends
+  ends["c"] = at(0, 100, 180)
+  ends["d"] = at(length, 100, 0)
+  Module {
+    name: "Double",
+    outline: rectangle(0, -200, length, 300),
+    ends,
+    tracks: [Track { from: "a", to: "b" }, Track { from: "c", to: "d" }],
+  }
+}
+
 // A quarter circle with a radius of a meter, which turns left from a to b.
 pub fn curve() -> Module {
   Module {

@@ -151,6 +151,10 @@ fn ends_meet(a: Pose, b: Pose) -> Bool {
   gap_between(a, b) <= max_gap_mm and kink_between(a, b) <= max_angle
 }
 
+fn nearly_meet(a: Pose, b: Pose) -> Bool {
+  gap_between(a, b) <= near_gap_mm and kink_between(a, b) <= near_angle
+}
+
 // An end in the hall that has no joint.
 type OpenEnd { end: End, at: Pose }
 
@@ -207,16 +211,32 @@ fn missing_joints(open: [OpenEnd]) -> List<Problem> {
   var problems = List<Problem>()
   for index, from in open {
     for to in open[index + 1..] {
-      gap_mm = gap_between(from.at, to.at)
-      if gap_mm > near_gap_mm { continue }
-      angle = kink_between(from.at, to.at)
-      if angle > near_angle { continue }
+      if not nearly_meet(from.at, to.at) { continue }
+      (gap_mm, angle) = (gap_between(from.at, to.at), kink_between(from.at, to.at))
       problems.push(:missing_joint(MissingJoint { from: from.end, to: to.end, gap_mm, angle }))
       if problems.size == max_listed { return problems }
     }
   }
 
   problems
+}
+
+// A joint for each missing one, however many there are, in the order in which they'd be listed. An
+// end has only one partner, so a pair is left out if an earlier one has taken either of its ends.
+pub fn joints_to_make(plan: Plan, insulated: Bool) -> List<Joint> {
+  open = open_ends(plan.railway, plan.poses())
+  var joints = List<Joint>(), is_taken = List.filled(open.size, false)
+  for index, from in open {
+    if is_taken[index] { continue }
+    for other in index + 1..open.size {
+      if is_taken[other] or not nearly_meet(from.at, open[other].at) { continue }
+      is_taken[other] = true
+      joints.push(Joint { from: from.end, to: open[other].end, insulated })
+      break
+    }
+  }
+
+  joints
 }
 
 fn section_problems(plan: Plan) -> List<Problem> {
