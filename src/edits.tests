@@ -1,0 +1,89 @@
+// These tests compare connect_missing with copying out each listed problem by hand.
+import random { Rng }
+import ./draws
+import ./modules { Degrees, Module }
+import ./samples { at, double, hall, joint, plan_of, spot, straight }
+import ./survey { Survey }
+
+fn connect_missing(take plan: Plan, insulated: Bool = false) -> Plan {
+  Edit.connect_missing(ConnectMissing { insulated }).apply_to(edit plan)
+  plan
+}
+
+fn connect_by_hand(take plan: Plan, insulated: Bool) -> Plan {
+  problems = Survey.of(plan, hall()).problems
+  expect problems.count(problem => problem is :missing_joint(_)) < 100  // So none is left out.
+  for problem in problems {
+    :missing_joint(survey.MissingJoint { from, to, .. }) = problem else continue
+    plan.connect(Joint { from, to, insulated }) catch :end_in_use { continue }
+  }
+
+  plan
+}
+
+// Near the origin, and facing roughly along this axis or against it.
+fn crowded_position(edit rng: Rng, axis: Degrees = 0) -> Position {
+  heading = Degrees.units(rng.below(2) * -180_000 + rng.between(-3, 3) * 1000 + rng.below(2))
+  at(rng.between(-40, 40), rng.between(-40, 40), axis + heading)
+}
+
+// Several sections, some of them spare, with many ends that nearly meet more than one other.
+fn drawn_crowd(seed: Int) -> Plan {
+  var rng = random.new(seed), plan = Plan()
+  axis = Degrees.units(if rng.chance(0.5) { 0 } else { rng.below(180_000) })
+  for id in 0..rng.between(1, 8) {
+    ends = Map.of(double().ends.keys(), label => (label, crowded_position(edit rng)))
+    plan.put("{id}", Module { ..double(), ends })
+    if rng.chance(0.7) {
+      plan.place("{id}", Pose.of(crowded_position(edit rng, axis)))
+    }
+
+    if rng.chance(0.4) {
+      plan.connect(draws.joint(edit rng, plan.railway) else continue)
+    }
+  }
+
+  plan
+}
+
+test "connect_missing does just what connecting each listed pair in turn does" (
+  seed: Int,
+  insulated: Bool,
+) {
+  plan = drawn_crowd(seed)
+  (actual, wanted) = (connect_missing(plan, insulated), connect_by_hand(plan, insulated))
+  expect actual == wanted and actual.anchors.keys() == wanted.anchors.keys()
+}
+
+test "an end that nearly meets two others is joined to the first that's listed" {
+  var plan = plan_of(List.filled(3, straight()), "")
+  plan.place("1", Pose.of(at(6010, 5000, 0)))
+  plan.place("2", Pose.of(at(6020, 5000, 0)))
+  expect connect_missing(plan).railway.joints == [joint("2.a-0.b")]
+}
+
+test "the pairs are those that nearly met before any section moved" {
+  // Module 1 moves 30 mm toward module 0. Module 2's end was this far beyond 1's other end.
+  (beyond_mm, joints) = each((-60, "1.a-0.b"), (30, "1.a-0.b 1.b-2.a"))
+  var plan = plan_of(List.filled(3, straight()), "")
+  plan.place("2", Pose.of(at(7030 + beyond_mm, 5000, 0)))
+  plan.place("1", Pose.of(at(6030, 5000, 0)))
+  joined = connect_missing(plan)
+  expect joined.railway.joints == joints.words().map(text => joint(text))
+  expect spot(joined, "2") == spot(plan, "2")
+}
+
+test "the two ends of a very short module are joined to each other" {
+  expect connect_missing(plan_of([straight(40)], "")).railway.joints == [joint("0.a-0.b")]
+}
+
+test "connect_missing isn't held to the 100 pairs that are listed" {
+  set_time_limit(120s)
+  room = survey.Hall { walls: samples.rectangle(0, 0, 60_000, 20_000) }
+  line =
+    plan_of(List.filled(500, double(100)), List.filled_by(499, i => "{i + 1}.a-{i}.b").join(" "))
+  expect Survey.of(line, room).problems.count(problem => problem is :missing_joint(_)) == 100
+
+  joined = connect_missing(line)
+  expect joined.railway.joints.size == 998 and Survey.of(joined, room).problems.is_empty()
+}
