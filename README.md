@@ -145,8 +145,8 @@ Edits are merged into the layout as it is now, even if their `revision` is an ol
 if an end that they need is no longer free, if a joint that they name is gone, or if they'd place, turn,
 lift or replace a module that a planner has moved or replaced since (`moved_since`). A `replace` names
 only one end of each joint, and takes whichever neighbor is there now. Joining two sections in the hall
-counts as moving all of both, so a planner who saw them apart can't move both by naming one. NOTES.md has
-the details.
+counts as moving all of both, so a planner who saw them apart can't move both by naming one. Nor can they
+after a `connect_missing` in the same request, unless it's from the latest revision. NOTES.md has the details.
 
 ## What's proved, and what's tested
 

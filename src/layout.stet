@@ -108,7 +108,7 @@ pub fn Layout.merge(edit self, edits: [Edit], seen: Int) {
 
   if not 1 <= seen <= @revision { fail Refusal.no_such_revision }
 
-  grown = @sightings.outgrown(@plan, seen)
+  var grown = @sightings.outgrown(@plan, seen)
   var plan = copy @plan
   var outgrown = List<Text>()  // named so far, and joined to more than the planner saw
   for index, change in edits {
@@ -124,7 +124,18 @@ pub fn Layout.merge(edit self, edits: [Edit], seen: Int) {
       fail EditRefused { index, reason: :moved_since }
     }
 
+    // An old connect_missing may join sections that were nowhere near each other when they were
+    // seen.
+    unjoined: Plan? = if change is :connect_missing(_) and seen < @revision {
+      copy plan
+    } else {
+      none
+    }
+
     change.apply_to(edit plan) catch reason { fail EditRefused { index, reason } }
+    if unjoined is some(before) {
+      for join in plan.joins_since(before) { grown.extend(@sightings.outgrown_in(join, seen)) }
+    }
   }
 
   // A replaced module may stay where it was, or be spare throughout, but an old edit would still

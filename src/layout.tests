@@ -1,11 +1,14 @@
-import ./edits { Disconnect, Insulate, Lift, Place, Replace, Turn }
+import ./edits { ConnectMissing, Disconnect, Insulate, Lift, Place, Replace, Turn }
 import ./plan { Handover }
-import ./samples { at, balloon_joints, balloon_modules, joint, layout_of, spot, straight, turnout }
+import ./samples {
+  at, balloon_joints, balloon_modules, double, joint, layout_of, spot, straight, turnout,
+}
 
 fn place(module: Str, x: Int) -> Edit { :place(Place { module, at: at(x, 5000, 0) }) }
 fn turn(module: Str) -> Edit { :turn(Turn { module, degrees: 90 }) }
 fn lift(module: Str) -> Edit { :lift(Lift { module }) }
 fn connect(text: Str) -> Edit { :connect(joint(text)) }
+fn connect_missing() -> Edit { :connect_missing(ConnectMissing {}) }
 
 fn insulate(text: Str) -> Edit {
   :insulate(Insulate { from: joint(text).from, to: joint(text).to })
@@ -134,6 +137,38 @@ test "an old edit can't carry off a section by making a joint to what it was joi
   }
 
   layout.merge([connect("2.a-1.b")], seen)  // The edit of a joint is accepted by itself.
+}
+
+test "an old edit can't carry off a section that connect_missing has just joined on" {
+  var layout = line()
+  layout.merge([place("3", 9000), place("0", 1000)], layout.revision)
+  seen = layout.revision
+  if each(true, false) {
+    layout.merge([place("3", 4030)], seen)
+  } else {
+    layout.put("2", straight(5970))
+  }
+
+  edits = [connect_missing(), each(place("0", 0), turn("0"), lift("0"), hand_over("1.a-4.a"))]
+  expect layout.merge(edits, seen) fails EditRefused { index: 1, reason: :moved_since }
+
+  // It's accepted by itself, or from a planner who has seen the missing joint.
+  if each(true, false) {
+    layout.merge([connect_missing()], seen)
+  } else {
+    layout.merge(edits, layout.revision)
+  }
+
+  expect layout.plan.share_a_section(["2"], ["3"])
+}
+
+test "an old edit can follow a connect_missing that joins nothing which stood apart" {
+  var layout = layout_of(List.filled(4, double()), "1.a-0.b")
+  layout.merge([place("2", 15_000)], layout.revision)
+  seen = layout.revision
+  layout.merge([place("3", 7010)], seen)
+  layout.merge([connect_missing(), turn("0")], seen)
+  expect layout.plan.railway.joints.size == 4 and spot(layout.plan, "3") == at(5000, 7000, 90)
 }
 
 test "a module that the planner didn't see standing apart can come and go" {

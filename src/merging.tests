@@ -2,7 +2,7 @@
 // every plan that a planner could have seen, which the layout itself doesn't.
 import random { Rng }
 import ./draws
-import ./edits { Disconnect, Edit, Lift, Place, Replace, Turn }
+import ./edits { ConnectMissing, Disconnect, Edit, Lift, Place, Replace, Turn }
 import ./layout { EditRefused, Layout }
 import ./plan { Handover, Plan }
 import ./railway { End, Joint }
@@ -112,6 +112,29 @@ test "a planner who saw two sections in the hall never moves both by naming one"
         expect_no_surprise(saw, now, [edit_of(now.plan, :replace, a, b)], [a, b])
         edits = [edit_of(now.plan, :connect, a, b), edit_of(now.plan, :turn, a, a)]
         expect_no_surprise(saw, now, edits, [a, b])
+      }
+    }
+  }
+}
+
+test "nor do they by way of connect_missing, once the two have been pushed together" (
+  events: Events,
+  pushed: Number,
+  met: Number,
+) {
+  set_time_limit(120s)
+  (history, _) = history_of(events)
+  var now = copy history[history.size - 1]
+
+  // Making a joint and undoing it leaves its ends touching.
+  (from, to) = (end_of(now.plan, ids[pushed], false), end_of(now.plan, ids[met], false))
+  push: List<Edit> = [:connect(Joint { from, to }), :disconnect(Disconnect { from, to })]
+  now.merge(push, now.revision) catch EditRefused { .. } { return }
+  for saw in history {
+    for a in ids {
+      for move in [Kind.place, :turn, :lift] {
+        edits = [Edit.connect_missing(ConnectMissing {}), edit_of(now.plan, move, a, a)]
+        expect_no_surprise(saw, now, edits, [a])
       }
     }
   }

@@ -107,14 +107,17 @@ pub fn Sightings.outgrown(self, plan: Plan, seen: Int) -> Set<Text> {
 
   if groups.is_empty() { return outgrown }
   for section in plan.sections() {
-    parts = section.group_by(id => groups.get(id) else 0)
-    stood = parts.keys().filter(key => parts[key].any(id => @stood_apart(id, seen)))
-    for key, part in parts {
-      if stood.any(other => other != key) { outgrown.extend(part) }
-    }
+    parts = section.group_by(id => groups.get(id) else 0).values()
+    outgrown.extend(@outgrown_in(Join { parts }, seen))
   }
 
   outgrown
+}
+
+// The modules that this joins to one that stood apart at the revision `seen`.
+pub fn Sightings.outgrown_in(self, join: Join, seen: Int) -> List<Text> {
+  stood = join.parts.filter(part => part.any(id => @stood_apart(id, seen)))
+  join.parts.filter(part => stood.any(other => other != part)).flat_map(part => part)
 }
 
 fn Sightings.stood_apart(self, id: Str, revision: Int) -> Bool {
