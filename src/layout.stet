@@ -133,7 +133,7 @@ pub fn Layout.merge(edit self, edits: [Edit], seen: Int) {
     }
 
     change.apply_to(edit plan) catch reason { fail EditRefused { index, reason } }
-    if unjoined is some(before) {
+    if unjoined is some(before) and plan.anchors.size < before.anchors.size {
       for join in plan.joins_since(before) { grown.extend(@sightings.outgrown_in(join, seen)) }
     }
   }

@@ -225,18 +225,51 @@ fn missing_joints(open: [OpenEnd]) -> List<Problem> {
 // end has only one partner, so a pair is left out if an earlier one has taken either of its ends.
 pub fn joints_to_make(plan: Plan, insulated: Bool) -> List<Joint> {
   open = open_ends(plan.railway, plan.poses())
+  by_cell = List.filled_by(open.size, index => index).group_by(index => cell_of(open[index].at))
   var joints = List<Joint>(), is_taken = List.filled(open.size, false)
   for index, from in open {
     if is_taken[index] { continue }
-    for other in index + 1..open.size {
-      if is_taken[other] or not nearly_meet(from.at, open[other].at) { continue }
-      is_taken[other] = true
-      joints.push(Joint { from: from.end, to: open[other].end, insulated })
-      break
+    var first = open.size
+    for cell in cells_facing(from.at) {
+      for other in by_cell.get(cell) else continue {
+        if index < other < first and not is_taken[other] and nearly_meet(from.at, open[other].at) {
+          first = other
+        }
+      }
     }
+
+    to = open.get(first) else continue
+    is_taken[first] = true
+    joints.push(Joint { from: from.end, to: to.end, insulated })
   }
 
   joints
+}
+
+// A request may search 4,000 ends 100 times, so they're grouped by their x, y and heading.
+type Cell = (Int, Int, Int)
+
+// Rounding can put two ends a millimeter further apart.
+const reach_mm = near_gap_mm + 1
+
+fn cell_of(end: Pose, shift_x: Int = 0, shift_y: Int = 0) -> Cell {
+  (
+    (whole_millimeters(end.at.x) + shift_x).floor_div(2 * reach_mm),
+    (whole_millimeters(end.at.y) + shift_y).floor_div(2 * reach_mm),
+    end.heading.units / (2 * near_angle.units),
+  )
+}
+
+// The ends that nearly meet this one lie in a box the size of a cell. These cells have its corners.
+fn cells_facing(end: Pose) -> List<Cell> {
+  var cells = List<Cell>()
+  for facing in [end.turned(180 - near_angle), end.turned(180 + near_angle)] {
+    for x in [-reach_mm, reach_mm] {
+      for y in [-reach_mm, reach_mm] { cells.push(cell_of(facing, x, y)) }
+    }
+  }
+
+  cells
 }
 
 fn section_problems(plan: Plan) -> List<Problem> {

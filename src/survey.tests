@@ -1,4 +1,5 @@
 import random
+import vectors
 import ./draws
 import ./samples {
   at, balloon_joints, balloon_modules, circle, curve, end, hall, plan_of, rectangle, straight,
@@ -110,6 +111,23 @@ test "two open ends are listed once, just if joining them would make a loop that
   }
 
   expect listed.size == near
+}
+
+test "an end that only just nearly meets another is in a cell that's searched" (seed: Int) {
+  var rng = random.new(seed)
+  for _ in 0..200 {
+    from = Pose.of(draws.position(edit rng)).end(draws.position(edit rng))
+    (x, y) = draws.one_of(edit rng, [
+      (40.499, 0.0),
+      (-40.499, 0.0),
+      (0.0, 40.499),
+      (0.0, -40.499),
+      (28.0, -29.0),
+    ])
+    facing = from.turned(Degrees.units(draws.one_of(edit rng, [175_000, 180_000, 185_000])))
+    to = Pose { ..facing, at: from.at + vectors.vec2(x, y) }
+    expect nearly_meet(from, to) and cells_facing(from).has(cell_of(to))
+  }
 }
 
 test "only the first 100 missing joints are listed, even between sections" {
