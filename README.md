@@ -176,9 +176,13 @@ Proved:
 - An edit that's accepted does just this to the joints. `place`, `turn` and `lift` change none, and nor
   does a correction. `connect` adds its joint, `disconnect` removes its joint, and `insulate` sets that
   joint's insulation. `replace` joins each neighbor to its new end, with the insulation that it had.
-- A request of several edits neither makes, undoes, insulates nor bridges a joint that none of them
-  names, and changes no module. That it then makes all of its edits, in order, is only tested.
-- `connect`, `disconnect` and `insulate` never get `moved_since`.
+- `connect_missing` keeps every existing joint, with its insulation, and adds its own after them, insulated
+  as asked. It only joins ends that were open, in the hall and nearly meeting just before it, going by the
+  positions, gaps and angles that the service works out. That it's accepted, and misses none, is only tested.
+- A request of several edits neither undoes, insulates nor bridges a joint that none of them names, and
+  changes no module. Nor does it make such a joint, unless it has a `connect_missing`. That it then makes all
+  of its edits, in order, is only tested.
+- `connect`, `connect_missing`, `disconnect` and `insulate` never get `moved_since`.
 - A layout can be marked ready just when the planner names its latest revision, and no problem is found
   in it. Any change to its name, hall, train, modules or joints makes a new revision that isn't ready.
 - A layout and its assembly list say `ready` just when it's marked and they list no problem, whichever
@@ -203,6 +207,7 @@ Only tested, on drawn cases against plain models:
   reversers only if it has to (src/assembly.tests).
 - Which side of a gap gets the reverser, and what's in `facing_reversers` (src/assembly.tests).
 - That just the open ends which nearly meet are listed, each pair once (src/survey.tests).
+- That `connect_missing` joins and moves just what connecting each listed pair would (src/edits.tests).
 - That open ends which meet count as a joint would, for reversing loops and feeds (src/assembly.tests).
 - When an old `place`, `turn`, `lift` or `replace` has to be refused, and that a harmless old edit does
   what it would from the latest revision (src/merging.tests).

@@ -42,7 +42,12 @@ pub spec fn Edit.names(self, joint: Joint) -> Bool {
   }
 }
 
-// Just what each edit does to the joints.
+// Whether this edit could make this joint without naming it.
+pub spec fn Edit.may_find(self, joint: Joint) -> Bool {
+  self is :connect_missing(ConnectMissing { insulated }) and joint.insulated == insulated
+}
+
+// What each edit does to the joints.
 spec fn Edit.leaves(self, after: [Joint], before: [Joint]) -> Bool {
   match self {
     :place(_) | :turn(_) | :lift(_) => after == before
@@ -61,6 +66,14 @@ spec fn Edit.leaves(self, after: [Joint], before: [Joint]) -> Bool {
 pub fn Edit.apply_to(self, edit plan: Plan) {
   claim if succeeds { @leaves(plan.railway.joints, old plan.railway.joints) }
   claim never fails :moved_since
+
+  // connect_missing only joins ends that were open, in the hall and nearly meeting just before it.
+  claim if succeeds and self is :connect_missing(_) {
+    every joint in plan.railway.joints {
+      (old plan.railway.joints).has(joint)
+        or (@may_find(joint) and survey.is_missing(joint, old plan.railway, (old plan).poses()))
+    }
+  }
 
   match self {
     :place(Place { module, at }) => plan.place(module, Pose.of(at))

@@ -93,10 +93,12 @@ pub data EditRefused { index: Size, reason: Refusal }
 // Applies all of these edits or none, on top of whatever has happened since the planner saw the
 // revision `seen`.
 pub fn Layout.merge(edit self, edits: [Edit], seen: Int) {
-  // A joint that no edit names is neither made nor undone, and keeps its insulation.
+  // A joint that no edit names isn't undone, and keeps its insulation. Only connect_missing can
+  // make one.
   claim every joint: Joint {
     @plan.railway.joints.has(joint) == (old @plan.railway.joints).has(joint)
       or any change in edits { change.names(joint) }
+      or (@plan.railway.joints.has(joint) and any change in edits { change.may_find(joint) })
   }
 
   claim identical(@plan.railway.modules, old @plan.railway.modules)
@@ -115,6 +117,7 @@ pub fn Layout.merge(edit self, edits: [Edit], seen: Int) {
     invariant every joint: Joint {
       plan.railway.joints.has(joint) == @plan.railway.joints.has(joint)
         or any i in 0..index { edits[i].names(joint) }
+        or (plan.railway.joints.has(joint) and any i in 0..index { edits[i].may_find(joint) })
     }
 
     (targets, named) = (change.targets(), change.modules())

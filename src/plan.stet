@@ -119,10 +119,15 @@ fn Plan.connect_all(edit self, joints: [Joint], still: Text) {
 // Does what connecting each in turn would, without finding the sections again for each. Their
 // modules have to be in the hall.
 pub fn Plan.connect_in_hall(edit self, joints: [Joint]) {
+  claim if succeeds { @railway.joints == old @railway.joints + joints }
+  claim never fails :moved_since
+
   if joints.is_empty() { return }
   var anchor_of = Map.of_pairs(@sections_of(@anchors.keys()).map((id, visit) => (id, visit.root)))
   var stayed = List<Text>()
-  for joint in joints {
+  for index, joint in joints {
+    invariant @railway.joints == old @railway.joints + joints[..index]
+
     @railway.connect(joint)
     (moving, staying) = (anchor_of[joint.from.module], anchor_of[joint.to.module])
     stayed.push(staying)

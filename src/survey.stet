@@ -69,6 +69,17 @@ spec fn is_open_in_hall(end: End, railway: Railway, poses: Map<Text, Pose>) -> B
 
 spec fn are_near(a: Pose, b: Pose) -> Bool { gap_between(a, b) <= 40 and kink_between(a, b) <= 5 }
 
+// Both of its ends are open and in the hall, and they nearly meet.
+pub spec fn is_missing(joint: Joint, railway: Railway, poses: Map<Text, Pose>) -> Bool {
+  Joint { from, to, .. } = joint
+  is_open_in_hall(from, railway, poses)
+    and is_open_in_hall(to, railway, poses)
+    and are_near(
+      poses[from.module].end(railway.position_of(from)),
+      poses[to.module].end(railway.position_of(to)),
+    )
+}
+
 // No two open ends in the hall nearly meet. A pair is measured from just one of its ends.
 spec fn has_no_missing_joint(railway: Railway, poses: Map<Text, Pose>) -> Bool {
   every from: End, to: End {
@@ -165,6 +176,7 @@ fn open_ends(railway: Railway, poses: Map<Text, Pose>) -> List<OpenEnd> {
     }
   }
 
+  claim every open in result { is_open_in_hall(open.end, railway, poses) }
   claim every open in result {
     identical(open.at, poses[open.end.module].end(railway.position_of(open.end)))
   }
@@ -224,26 +236,47 @@ fn missing_joints(open: [OpenEnd]) -> List<Problem> {
 // A joint for each missing one, however many there are, in the order in which they'd be listed. An
 // end has only one partner, so a pair is left out if an earlier one has taken either of its ends.
 pub fn joints_to_make(plan: Plan, insulated: Bool) -> List<Joint> {
+  claim every joint in result {
+    joint.insulated == insulated and is_missing(joint, plan.railway, plan.poses())
+  }
+
   open = open_ends(plan.railway, plan.poses())
+  pair_off(open).map(((from, to)) => Joint { from: open[from].end, to: open[to].end, insulated })
+}
+
+// Pairs each end's index with that of the first later end that nearly meets it and isn't taken.
+fn pair_off(open: [OpenEnd]) -> List<(Int, Int)> {
+  claim every pair in result { is_near_pair(open, pair.0, pair.1) }
+
   by_cell = List.filled_by(open.size, index => index).group_by(index => cell_of(open[index].at))
-  var joints = List<Joint>(), is_taken = List.filled(open.size, false)
+  var pairs = List<(Int, Int)>(), is_taken = List.filled(open.size, false)
   for index, from in open {
+    invariant every pair in pairs { is_near_pair(open, pair.0, pair.1) }
+
     if is_taken[index] { continue }
     var first = open.size
     for cell in cells_facing(from.at) {
+      invariant first == open.size or is_near_pair(open, index, first)
+
       for other in by_cell.get(cell) else continue {
+        invariant first == open.size or is_near_pair(open, index, first)
+
         if index < other < first and not is_taken[other] and nearly_meet(from.at, open[other].at) {
           first = other
         }
       }
     }
 
-    to = open.get(first) else continue
+    if first == open.size { continue }
     is_taken[first] = true
-    joints.push(Joint { from: from.end, to: to.end, insulated })
+    pairs.push((index, first))
   }
 
-  joints
+  pairs
+}
+
+spec fn is_near_pair(open: [OpenEnd], from: Int, to: Int) -> Bool {
+  0 <= from < to < open.size and are_near(open[from].at, open[to].at)
 }
 
 // A request may search 4,000 ends 100 times, so they're grouped by their x, y and heading.
