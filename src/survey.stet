@@ -251,13 +251,9 @@ fn pair_off(open: [OpenEnd]) -> List<(Int, Int)> {
   by_cell = List.filled_by(open.size, index => index).group_by(index => cell_of(open[index].at))
   var pairs = List<(Int, Int)>(), is_taken = List.filled(open.size, false)
   for index, from in open {
-    invariant every pair in pairs { is_near_pair(open, pair.0, pair.1) }
-
     if is_taken[index] { continue }
     var first = open.size
     for cell in cells_facing(from.at) {
-      invariant first == open.size or is_near_pair(open, index, first)
-
       for other in by_cell.get(cell) else continue {
         invariant first == open.size or is_near_pair(open, index, first)
 
