@@ -150,47 +150,53 @@ after a `connect_missing` in the same request, unless it's from the latest revis
 
 ## What's proved, and what's tested
 
-Proved:
+The proofs go by the positions, gaps, angles, districts and track lengths that the service works out. Working
+those out is only tested. So is that the routes pass a layout what was sent, and reply with what it holds.
+
+Proved, about modules and joints:
 - No end has two partners, and every joint is between two different ends that the layout has. Modules
   are kept by id, so none can appear twice.
-- No change leaves a layout ready with a reversing loop that has fewer than two insulated joints, going
-  by the tracks and reversers that owners declare and the joints that planners make. The proof takes a
-  reversing loop to be one with an odd number of tracks and joints (src/wiring.stet says why). That this
-  is just when the rails short is tested, against a model of single rails.
-- No layout is marked ready while two open ends in the hall nearly meet, going by the positions, gaps
-  and angles that the service works out. Working those out is only tested.
-- Each gap where opposite rails meet between two districts has a reverser on at least one side, and each
-  reverser has such a gap. No two face each other, unless some would in every choice of uncramped
-  districts. Finding the gaps and their polarity from the joints is only tested. That each such gap has an
-  uncramped side is checked on every call, and tested.
-- Unless it lists `train_too_long` or `reversing_loop`, an assembly list names no district that has a run
-  shorter than the train between two of its borders. That goes by the districts and track lengths that the
-  service works out, which are only tested.
-- An assembly list without a `reversing_loop` has `train_too_long` just when `longest_train_mm` exceeds
-  `max_train_mm`. With one, it has none, and a limit of 0. That the limit is the right one is only tested.
 - Withdrawing modules removes just those modules and their joints. Every other joint, and every other
   module's measurements, stay as they were.
 - A layout takes a module or a correction unless that would make 501 modules or remove a joined end. It
-  then has those measurements, and the other modules keep theirs. A new name, hall or train changes no
-  plan, and nothing else changes the train.
+  then has those measurements, and the other modules keep theirs.
+- A new name, hall or train changes no module, joint or position. No other change alters the train.
+- A change that a layout refuses leaves it as it was.
+
+Proved, about edits:
 - An edit that's accepted does just this to the joints. `place`, `turn` and `lift` change none, and nor
   does a correction. `connect` adds its joint, `disconnect` removes its joint, and `insulate` sets that
   joint's insulation. `replace` joins each neighbor to its new end, with the insulation that it had.
 - `connect_missing` keeps every existing joint, with its insulation, and adds its own after them, insulated
-  as asked. It only joins ends that were open, in the hall and nearly meeting just before it, going by the
-  positions, gaps and angles that the service works out. That it's accepted, and misses none, is only tested.
-- A request of several edits neither undoes, insulates nor bridges a joint that none of them names, and
-  changes no module. Nor does it make such a joint, unless it has a `connect_missing`. That it then makes all
-  of its edits, in order, is only tested.
+  as asked. It only joins ends that were open, in the hall and nearly meeting just before it. That it misses
+  none, and which of several near ends it takes, is only tested. **It may not take the closest.**
+- A request of several edits changes no measurements, and keeps every joint that none of its edits names,
+  with its insulation. Unless it has a `connect_missing`, it makes only the joints that it asks for.
 - `connect`, `connect_missing`, `disconnect` and `insulate` never get `moved_since`.
+
+That a valid request is accepted, and makes all of its edits in order, is only tested.
+
+Proved, about being ready:
 - A layout can be marked ready just when the planner names its latest revision, and no problem is found
   in it. Any change to its name, hall, train, modules or joints makes a new revision that isn't ready.
+- No change leaves a layout ready with a reversing loop that has fewer than two insulated joints, going
+  by the tracks and reversers that owners declare and the joints that planners make. The proof takes a
+  reversing loop to be one with an odd number of tracks and joints (src/wiring.stet says why). That these
+  are just the loops that short is only tested, against a model of single rails.
+- No layout is marked ready while two open ends in the hall nearly meet.
 - A layout and its assembly list say `ready` just when it's marked and they list no problem, whichever
   build marked it. That the list of layouts agrees is only tested, on an earlier build's data.
-- A change that a layout refuses leaves it as it was.
 
-These proofs stop at the layout. That the routes pass it what was sent, and reply with what it holds, is
-only tested.
+Proved, about reversers and trains:
+- The service chooses a reverser for at least one side of each joint where opposite rails meet between two
+  districts, and none for a district without such a joint. No two face each other, unless some would in every
+  choice of uncramped districts on the same feeds. Finding those joints is only tested, and so is that the
+  assembly list shows this choice with the feeds that it was made for. That each such joint has an uncramped
+  side is checked on every call.
+- Unless it lists `train_too_long` or `reversing_loop`, an assembly list gives no cramped district a reverser.
+- An assembly list without a `reversing_loop` has `train_too_long` just when `longest_train_mm` exceeds
+  `max_train_mm`. With a `reversing_loop`, it has no `train_too_long`, and a limit of 0. That the limit is
+  otherwise the right one is only tested.
 
 Checked before every save: only its owner changes a module, every layout has the latest measurements,
 only those who take part change a layout, and only its organizer gives out roles.
