@@ -56,3 +56,70 @@ All of it was over HTTP, against the built program.
   counted just once. A second process on the same data, and a journal cut short, are refused with a clear message.
 - A stranger, an exhibitor and a dismissed member. Misspelled, null, repeated and out-of-range fields, odd names,
   and outlines with no area.
+
+## 2027-01-08, second review, at cb3f6be
+
+Two bugs. The hall and modules are as above, and the curve and fork are those of TICKET.md. Ann and Bob are planners.
+
+### Bug 1: the assembly list needlessly puts a reverser face to face with a module's own, and doesn't warn
+
+- **Input.** In a layout with a train of 3000, T is a fork, A a straight of 800, C and F straights, and B, D and E
+  curves. R is a straight of 3000 whose track has `"has_reverser":true`. Place T at (5000, 5000, 0). Connect A.a to
+  T.b, insulated, then B.a to A.b, C.a to B.b, D.a to C.b, E.a to D.b, F.a to E.b, then F.b to T.c, insulated, and
+  R.b to T.a. Mark it ready, and get the assembly list.
+- **Right answer.** `reversing_districts` is `[2]`, the loop from A to F, which isn't cramped and is beside no
+  reverser. Rule 12 says that the list never puts reversers face to face when another choice on the same feeds would
+  avoid it. README.md says why: both can switch at once, and the short stays.
+- **What it did.** `reversing_districts` is `[1]`, which is T and the end R.b, so only R's own gap lies between the
+  two reversers. The layout is ready and `facing_reversers` is empty, so nobody is told to set one to switch first.
+  With a train of 0 it's the same, even if R.b to T.a is insulated.
+- Two modules' own reversers get no warning either: use that loop without R or insulation, with a train of 1000, and
+  give E and F `has_reverser`.
+- README.md defines facing only between districts, and that much holds. If the owner meant rule 12 to leave out a
+  module's own reversers, both files have to say so.
+
+### Bug 2: an old request with a plain `connect` also lifts a section that another planner has placed since
+
+This is the first review's bug without `connect_missing`, so mending only that edit would leave it.
+- **Input.** The straight A is at (5000, 5000, 0), and the straight B is spare. Ann reads revision 4. Bob brings the
+  straight C, places it at (20000, 9000, 0), and connects B.b to C.a. Ann sends revision 4 with two edits: connect
+  B.a to A.b, and lift A.
+- **Right answer.** 409 `moved_since` at `edits[1]`, with nothing changed. README.md says that edits are refused if
+  they'd lift a module that a planner has moved since. Bob has put both B and C in the hall, and Ann never saw C.
+  Sent in a second request from revision 4, the same `lift` does get `moved_since`.
+- **What it did.** 200, with all three modules spare and the problem `empty_hall`.
+
+### For the owner to decide
+
+README.md and NOTES.md allow these, or don't clearly rule them out, but they could hurt a user. Each was seen.
+
+1. **Should an old `disconnect` and `lift` be refused if a newer joint still holds the module?** Ann sees the doubles
+   X, Y and Z in a line, joined on one track. Bob sends `connect_missing`. To take out Z, Ann disconnects Z.a from
+   Y.b and lifts Z, from her old revision. The whole line is lifted, and the hall is empty. The same happens if Bob
+   has closed a ring with a spare module.
+2. **Should an old `replace` be refused if it undoes newer work?** Ann sees the straights N and M joined in the hall,
+   and S spare. From that revision, she replaces M.a by S.a. Each of these is accepted, and lists no problem.
+   - Bob has since placed X at (20000, 9000, 90) and connected S.b to X.a. X is dragged to (7000, 5000, 0).
+   - Bob has instead connected two spare modules on from M.b. Both leave the hall with M.
+3. **Should a replacement's other neighbors stay still too?** N, M, O and P are a line from (5000, 5000, 0), S is spare,
+   and T is at (30000, 9000, 90). Replace M.a by S.a and M.b by T.b, in one edit. If T was placed after the line, O and
+   P jump 23 m to meet it. If it was placed before, T moves to them.
+4. **Should an end have to be near its module's outline?** B.a is joined to A.b. A's owner corrects b's x to 10003,
+   meaning 1003. That leaves 9 m of bare floor between the two, no problem is listed, and the layout can be marked ready.
+
+NOTES.md says that a reply of up to 1 MiB is kept for a day. Once kept replies had filled half of the memory limit
+(about 400 replies of 240 KB under `STET_MEMORY=256M`), a repeat got 409 `already_done`. The edit wasn't made twice.
+
+### What else was tried, with no bug found
+
+All of it was over HTTP, against the built program.
+- Rule 13 with modules' own reversers, which the tests' model leaves out. In 13,000 drawn railways with no reversing
+  loop listed, a separate model found no place where a train of `max_train_mm` has to short.
+- About 11,600 drawn outlines, concave, thin or with corners in line, and 14,800 placings, most of them aimed at
+  the edge of a wall or an obstacle. Separate geometry found no answer that NOTES.md rules out.
+- Upgrades of 80 drawn layouts each from the builds at 5779f4e, 47bde17 and b391920, and then old edits on them.
+- The data folder reached through a link, and swapped for a copy while in use: writes then get 503.
+- 1,000 of the largest modules, a restart with 20 of the largest layouts marked ready (5 s), 100 replacements of
+  eight ends in one request (0.2 s), and a repeat whose reply was over 1 MiB.
+- Paging through 300 layouts, another member's cursor, member names that differ by case or accent form, a logout
+  followed by a restart, and patches of ends with odd names.
