@@ -62,6 +62,26 @@ test "an end that nearly meets two others is joined to the first that's listed" 
   expect connect_missing(plan).railway.joints == [joint("2.a-0.b")]
 }
 
+test "of two tracks 33 mm apart, the one that stands rail to rail is joined" {
+  (module, place, joints) = each(
+    (straight(), at(6000, 5033, 0), "1.a-0.d"),
+    (double(spacing: 33), at(7000, 5033, 180), "1.b-0.d 1.d-0.b"),
+  )
+
+  var plan = plan_of([double(spacing: 33), module], "")
+  plan.place("1", Pose.of(place))
+  joined = connect_missing(plan)
+  expect joined.railway.joints == joints.words().map(text => joint(text))
+  expect spot(joined, "0") == spot(plan, "0") and spot(joined, "1") == place
+  expect Survey.of(joined, hall()).problems.is_empty()
+}
+
+test "a very short module between two others is joined to them, and not to itself" {
+  joined = connect_missing(plan_of([double(each(30, 4)), double(), double()], "1.b-0.a 2.a-0.b"))
+  expect joined.railway.joints[2..] == [joint("0.c-1.d"), joint("0.d-2.c")]
+  expect Survey.of(joined, hall()).problems.is_empty()
+}
+
 test "the pairs are those that nearly met before any section moved" {
   // Module 1 moves 30 mm toward module 0. Module 2's end was this far beyond 1's other end.
   (beyond_mm, joints) = each((-60, "1.a-0.b"), (30, "1.a-0.b 1.b-2.a"))

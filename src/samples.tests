@@ -27,10 +27,10 @@ pub fn straight(length: Int = 1000) -> Module {
 }
 
 // A straight with a second track, from c to d.
-pub fn double(length: Int = 1000) -> Module {
+pub fn double(length: Int = 1000, spacing: Int = 100) -> Module {
   var ends = straight(length).ends
-  ends["c"] = at(0, 100, 180)
-  ends["d"] = at(length, 100, 0)
+  ends["c"] = at(0, spacing, 180)
+  ends["d"] = at(length, spacing, 0)
   Module {
     name: "Double",
     outline: rectangle(0, -200, length, 300),
