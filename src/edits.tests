@@ -3,18 +3,22 @@ import random { Rng }
 import ./draws
 import ./modules { Degrees, Module }
 import ./samples { at, double, hall, joint, plan_of, spot, straight }
-import ./survey { Survey }
+import ./survey { MissingJoint, Survey }
 
 fn connect_missing(take plan: Plan, insulated: Bool = false) -> Plan {
   Edit.connect_missing(ConnectMissing { insulated }).apply_to(edit plan)
   plan
 }
 
+fn listed_pairs(plan: Plan) -> List<MissingJoint> {
+  pairs = Survey.of(plan, hall()).problems
+    .filter_map(problem => if problem is :missing_joint(pair) { pair } else { none })
+  expect pairs.size < 100  // So none is left out.
+  pairs
+}
+
 fn connect_by_hand(take plan: Plan, insulated: Bool) -> Plan {
-  problems = Survey.of(plan, hall()).problems
-  expect problems.count(problem => problem is :missing_joint(_)) < 100  // So none is left out.
-  for problem in problems {
-    :missing_joint(survey.MissingJoint { from, to, .. }) = problem else continue
+  for MissingJoint { from, to, .. } in listed_pairs(plan) {
     plan.connect(Joint { from, to, insulated }) catch :end_in_use { continue }
   }
 
@@ -53,6 +57,18 @@ test "connect_missing does just what connecting each listed pair in turn does" (
   plan = drawn_crowd(seed)
   (actual, wanted) = (connect_missing(plan, insulated), connect_by_hand(plan, insulated))
   expect actual == wanted and actual.anchors.keys() == wanted.anchors.keys()
+}
+
+test "a pair is passed over only for one that shares an end and is at least as close" (seed: Int) {
+  plan = drawn_crowd(seed)
+  (listed, joints) = (listed_pairs(plan), connect_missing(plan).railway.joints)
+  made = listed.filter(pair => joints.has(Joint { from: pair.from, to: pair.to }))
+  for pair in listed {
+    expect made.any(other => {
+      [other.from, other.to].any(end => end == pair.from or end == pair.to)
+        and (other.gap_mm, other.angle) <= (pair.gap_mm, pair.angle)
+    })
+  }
 }
 
 test "an end that nearly meets two others is joined to the first that's listed" {
