@@ -1,10 +1,7 @@
 # Notes
 
 ## Open questions
-- When an open end nearly meets several others, which should `connect_missing` take? The ticket doesn't
-  say, and rule 2 allows one. It takes the pairs in the order in which they'd be listed, and skips one whose
-  end it has already joined, even if that pair is closer. So tracks within 40 mm of each other can be joined
-  crosswise, which then shows as `loop_does_not_meet`.
+None.
 
 ## Rules that always hold
 1. A module appears at most once in a layout.
@@ -28,6 +25,7 @@
     `max_train_mm`.
 15. `connect_missing` only joins ends that were open, in the hall and nearly meeting just before it.
 16. `connect_missing` keeps every existing joint, with its insulation.
+17. `connect_missing` passes over a pair only for one that shares an end with it and is at least as close.
 
 ## Other rules
 - A reversing loop counts as insulated only with two insulated joints, since a train's wheels bridge one.

@@ -136,10 +136,12 @@ A section is a group of joined modules. Below, `from` and `to` are ends, as in t
 | `insulate` | `from`, `to`, optionally `insulated` | Insulates that joint, or with `false` bridges it again |
 | `replace` | `ends`, a list of `from` and `to` | Cuts a section out at each `from`, and gives those joints to each `to`. The neighbor at the first joint stays still. Swapping a section's own ends turns it end for end |
 
-`connect_missing` goes by the layout at that point in the request. It does what a `connect` of each problem's
-`from` and `to` would, in the order in which they'd be listed, but skips a pair if it has already joined one
-of its ends. Ends that only come near as it moves a section stay open. With nothing to connect, it's still
-accepted.
+`connect_missing` goes by the layout at that point in the request. It chooses pairs by smallest `gap_mm`, then
+smallest `angle`, then listed order, and skips any with an end that's already taken. It then does what a
+`connect` of each chosen `from` and `to` would, in listed order. So the section of `from` moves, even if it's
+the larger. Ends that only come near as it moves a section stay open. With nothing to connect, it's still
+accepted. **Roughly placed modules can still be joined to the wrong track,** if that one is closer, so check
+the joints where tracks lie close together.
 
 Edits are merged into the layout as it is now, even if their `revision` is an old one. They're refused
 if an end that they need is no longer free, if a joint that they name is gone, or if they'd place, turn,
@@ -169,7 +171,7 @@ Proved, about edits:
   joint's insulation. `replace` joins each neighbor to its new end, with the insulation that it had.
 - `connect_missing` keeps every existing joint, with its insulation, and adds its own after them, insulated
   as asked. It only joins ends that were open, in the hall and nearly meeting just before it. That it misses
-  none, and which of several near ends it takes, is only tested. **It may not take the closest.**
+  none, and takes the closest of several near ends, is only tested.
 - A request of several edits changes no measurements, and keeps every joint that none of its edits names,
   with its insulation. Unless it has a `connect_missing`, it makes only the joints that it asks for.
 - `connect`, `connect_missing`, `disconnect` and `insulate` never get `moved_since`.
@@ -213,7 +215,8 @@ Only tested, on drawn cases against plain models:
   reversers only if it has to (src/assembly.tests).
 - Which side of a gap gets the reverser, and what's in `facing_reversers` (src/assembly.tests).
 - That just the open ends which nearly meet are listed, each pair once (src/survey.tests).
-- That `connect_missing` joins and moves just what connecting each listed pair would (src/edits.tests).
+- That `connect_missing` passes over a pair only for one that shares an end with it and is at least as close,
+  and joins and moves just what connecting the chosen pairs would (src/edits.tests).
 - That open ends which meet count as a joint would, for reversing loops and feeds (src/assembly.tests).
 - When an old `place`, `turn`, `lift` or `replace` has to be refused, and that a harmless old edit does
   what it would from the latest revision (src/merging.tests).

@@ -1,4 +1,4 @@
-// These tests compare connect_missing with copying out each listed problem by hand.
+// These tests compare connect_missing with copying out the listed problems by hand.
 import random { Rng }
 import ./draws
 import ./modules { Degrees, Module }
@@ -18,8 +18,18 @@ fn listed_pairs(plan: Plan) -> List<MissingJoint> {
 }
 
 fn connect_by_hand(take plan: Plan, insulated: Bool) -> Plan {
-  for MissingJoint { from, to, .. } in listed_pairs(plan) {
-    plan.connect(Joint { from, to, insulated }) catch :end_in_use { continue }
+  listed = listed_pairs(plan)
+  var chosen = List<MissingJoint>(), taken = List<End>()
+  for pair in listed.sorted_by(pair => (pair.gap_mm, pair.angle)) {
+    if taken.has(pair.from) or taken.has(pair.to) { continue }
+    chosen.push(pair)
+    taken += [pair.from, pair.to]
+  }
+
+  for pair in listed {
+    if chosen.has(pair) {
+      plan.connect(Joint { from: pair.from, to: pair.to, insulated })
+    }
   }
 
   plan
@@ -50,7 +60,7 @@ fn drawn_crowd(seed: Int) -> Plan {
   plan
 }
 
-test "connect_missing does just what connecting each listed pair in turn does" (
+test "connect_missing does just what connecting the closest listed pairs in turn does" (
   seed: Int,
   insulated: Bool,
 ) {
@@ -71,11 +81,18 @@ test "a pair is passed over only for one that shares an end and is at least as c
   }
 }
 
-test "an end that nearly meets two others is joined to the first that's listed" {
+test "an end that nearly meets two others goes by the gap, then the angle, then the list" {
+  // Module 2 is listed first, with a gap of 20 mm and an angle of 1 degree.
+  (place, made) = each(
+    (at(6019, 5000, 5), "1.a-0.b"),
+    (at(6020, 5001, 0.999), "1.a-0.b"),
+    (at(6014, 5014, -1), "2.a-0.b"),
+  )
+
   var plan = plan_of(List.filled(3, straight()), "")
-  plan.place("1", Pose.of(at(6010, 5000, 0)))
-  plan.place("2", Pose.of(at(6020, 5000, 0)))
-  expect connect_missing(plan).railway.joints == [joint("2.a-0.b")]
+  plan.place("1", Pose.of(place))
+  plan.place("2", Pose.of(at(6020, 5000, 1)))
+  expect connect_missing(plan).railway.joints == [joint(made)]
 }
 
 test "of two tracks 33 mm apart, the one that stands rail to rail is joined" {

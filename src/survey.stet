@@ -234,7 +234,7 @@ fn missing_joints(open: [OpenEnd]) -> List<Problem> {
 }
 
 // A joint for each missing one, however many there are, in the order in which they'd be listed. An
-// end has only one partner, so a pair is left out if an earlier one has taken either of its ends.
+// end has only one partner, so a pair is left out if a closer one has taken either of its ends.
 pub fn joints_to_make(plan: Plan, insulated: Bool) -> List<Joint> {
   claim every joint in result {
     joint.insulated == insulated and is_missing(joint, plan.railway, plan.poses())
@@ -244,31 +244,61 @@ pub fn joints_to_make(plan: Plan, insulated: Bool) -> List<Joint> {
   pair_off(open).map(((from, to)) => Joint { from: open[from].end, to: open[to].end, insulated })
 }
 
-// Pairs each end's index with that of the first later end that nearly meets it and isn't taken.
+// The indexes of the pairs that result from always taking the closest that's left.
+//
+// A heap of modules has millions of near pairs, which are too many to sort. But two ends that are
+// each other's closest would be paired whatever became of the rest. So this follows a chain from
+// each end to its closest, in ever shorter steps, until it finds two such ends.
 fn pair_off(open: [OpenEnd]) -> List<(Int, Int)> {
   claim every pair in result { is_near_pair(open, pair.0, pair.1) }
 
   by_cell = List.filled_by(open.size, index => index).group_by(index => cell_of(open[index].at))
-  var pairs = List<(Int, Int)>(), is_taken = List.filled(open.size, false)
-  for index, from in open {
-    if is_taken[index] { continue }
-    var first = open.size
-    for cell in cells_facing(from.at) {
-      for other in by_cell.get(cell) else continue {
-        invariant first == open.size or is_near_pair(open, index, first)
-
-        if index < other < first and not is_taken[other] and nearly_meet(from.at, open[other].at) {
-          first = other
+  var pairs = List<(Int, Int)>(), is_settled = List.filled(open.size, false), chain = List<Int>()
+  for start in 0..open.size {
+    if not is_settled[start] { chain.push(start) }
+    while chain.pop() is some(index) {
+      match closest_to(index, open, by_cell, is_settled) {
+        none => is_settled[index] = true
+        some(other) if chain.last() == other => {
+          _ = chain.pop()
+          is_settled[index] = true
+          is_settled[other] = true
+          pairs.push((min(index, other), max(index, other)))
         }
+        some(other) => chain += [index, other]
       }
     }
-
-    if first == open.size { continue }
-    is_taken[first] = true
-    pairs.push((index, first))
   }
 
-  pairs
+  pairs.sorted()
+}
+
+// Of the unsettled ends that nearly meet this one, the one with the smallest gap, then the smallest
+// angle, and then the lowest index, whose pair is listed first.
+fn closest_to(
+  index: Int,
+  open: [OpenEnd],
+  by_cell: Map<Cell, List<Int>>,
+  is_settled: [Bool],
+) -> Int? {
+  claim if result is some(other) { is_near_pair(open, min(index, other), max(index, other)) }
+
+  var closest: (Int, Degrees, Int)? = none
+  for cell in cells_facing(open[index].at) {
+    for other in by_cell.get(cell) else continue {
+      invariant if closest is some((_, _, found)) {
+        is_near_pair(open, min(index, found), max(index, found))
+      }
+
+      if other == index or is_settled[other] { continue }
+      (from, to) = (open[min(index, other)].at, open[max(index, other)].at)
+      if not nearly_meet(from, to) { continue }
+      rank: (Int, Degrees, Int) = (gap_between(from, to), kink_between(from, to), other)
+      closest = min(closest else rank, rank)
+    }
+  }
+
+  closest.map(rank => rank.2)
 }
 
 spec fn is_near_pair(open: [OpenEnd], from: Int, to: Int) -> Bool {
