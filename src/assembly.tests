@@ -316,6 +316,38 @@ test "three districts that all reverse against each other have one pair of facin
   )
 }
 
+fn with_reverser(module: Module) -> Module {
+  Module { ..module, tracks: with_tracks("a~b").tracks }
+}
+
+test "a balloon's reverser goes on its loop, if its fork would face a module's own" {
+  (train, lead_in) = (each(0, 3000), each("7.b-0.a", "7.b|0.a"))
+  parts = samples.open_balloon(straight()) + [with_reverser(straight(3000))]
+  layout = layout_of(parts, "{samples.balloon_with_gaps("1.a|0.b 6.b|0.c")} {lead_in}")
+  assembly = assembly_of(with_train(layout, train))
+  expect assembly.reversing_districts == [assembly.district_at(end("1.a"))]
+  expect assembly.facing_reversers.is_empty() and assembly.max_train_mm == 7042
+}
+
+test "where either district would face a module's own reverser, the list warns of it" {
+  var parts = samples.open_balloon(straight()) + List.filled(2, with_reverser(straight(3000)))
+  var ends = straight().ends
+  ends["c"] = at(500, -200, 270)
+  parts[3] = Module { ..straight(), ends, tracks: with_tracks("a-b a-c").tracks }
+  joints = "{samples.balloon_with_gaps("1.a|0.b 6.b|0.c")} 7.b-0.a 8.a-3.c"
+  assembly = assembly_of(layout_of(parts, joints))
+  expect assembly.reversing_districts == [assembly.district_at(end("0.a"))]
+  expect assembly.facing_reversers == [joint("7.b-0.a")] and assembly.problems.is_empty()
+}
+
+test "the list warns of two modules' own reversers that face each other" {
+  var parts = samples.open_balloon(with_reverser(straight()))
+  parts[5] = with_reverser(parts[5])
+  assembly = assembly_of(layout_of(parts, samples.balloon_with_gaps("")))
+  expect assembly.reversing_districts.is_empty() and assembly.problems.is_empty()
+  expect assembly.facing_reversers == [joint("6.a-5.b")]
+}
+
 // Junctions that are joined at random, mostly across gaps, so there are many ways to place
 // reversers.
 fn drawn_junctions(seed: Int) -> Layout {
