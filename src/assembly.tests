@@ -350,9 +350,15 @@ test "the list warns of two modules' own reversers that face each other" {
 
 // Junctions that are joined at random, mostly across gaps, so there are many ways to place
 // reversers.
-fn drawn_junctions(seed: Int) -> Layout {
-  var rng = random.new(seed)
-  plans = ["a-b", "a-b a-c", "a-b a-c a-d", "a-b a-d c-b"]
+fn drawn_junctions(seed: Int, has_own_reversers: Bool) -> Layout {
+  var rng = random.new(seed), plans: List<Str> = ["a-b", "a-b a-c", "a-b a-c a-d", "a-b a-d c-b"]
+  if has_own_reversers {
+    plans += rng.sample(
+      ["a~b", "a~b a~b", "a-b a-c b~c", "a-b b~b", "a-b a-c d~stop", "a-b a~b"],
+      2,
+    )
+  }
+
   count = rng.between(3, 8)
   var layout = layout_of(List.filled_by(count, _ => with_tracks(draws.one_of(edit rng, plans))), "")
   for _ in 0..rng.between(count, 2 * count) {
@@ -385,6 +391,57 @@ fn facing(borders: [Border], named: [Int]) -> List<Joint> {
   borders.filter(border => border.sides.all(side => named.has(side))).map(border => border.joint)
 }
 
+// A track is known by its module and its number.
+type Reverser = district(Int) | track(Text, Int)
+
+fn reversers_at(fed: End, layout: Layout, assembly: Assembly, named: [Int]) -> List<Reverser> {
+  district = assembly.district_at(fed)
+  var found: List<Reverser> = if named.has(district) { [:district(district)] } else { [] }
+  for number, track in layout.plan.railway.modules[fed.module].tracks {
+    if track.has_reverser and [track.from, track.to].has(fed.end) {
+      found.push(:track(fed.module, number))
+    }
+  }
+
+  found
+}
+
+// Two different reversers, one on each side of a joint in the hall.
+data Facing { joint: Joint, sides: [Reverser; 2] }
+
+fn facing_pairs(layout: Layout, assembly: Assembly, named: [Int]) -> List<Facing> {
+  var pairs = List<Facing>()
+  for made in layout.plan.railway.joints {
+    if assembly.spare_modules.has(made.from.module) { continue }
+    for one in reversers_at(made.from, layout, assembly, named) {
+      for other in reversers_at(made.to, layout, assembly, named) {
+        if one != other { pairs.push(Facing { joint: made, sides: [one, other] }) }
+      }
+    }
+  }
+
+  pairs
+}
+
+// None of these districts would face a reverser of either kind.
+fn are_clear(layout: Layout, assembly: Assembly, named: [Int]) -> Bool {
+  facing_pairs(layout, assembly, named).all(pair => pair.sides.all(side => side is :track(_, _)))
+}
+
+// The list warns of just the joints where reversers face. A named district faces another, or faces
+// any reverser at all, only if one would in every choice from `roomy`.
+fn expect_no_needless_facing(layout: Layout, assembly: Assembly, roomy: [Int]) {
+  (borders, named) = (borders_of(layout, assembly), assembly.reversing_districts)
+  joints = facing_pairs(layout, assembly, named).map(pair => pair.joint)
+  expect assembly.facing_reversers == Set.of(joints).keys()
+
+  apart = settings_of(roomy)
+    .filter(choice => is_a_choice(borders, choice) and facing(borders, choice).is_empty())
+  expect facing(borders, named).is_empty() == not apart.is_empty()
+  expect are_clear(layout, assembly, named)
+    == apart.any(choice => are_clear(layout, assembly, choice))
+}
+
 fn is_a_choice(borders: [Border], named: [Int]) -> Bool {
   opposed = borders.filter(border => border.has_opposite_rails)
   opposed.all(border => border.sides.any(side => named.has(side)))
@@ -404,20 +461,26 @@ fn by_fewer_ends(borders: [Border], assembly: Assembly) -> List<Int> {
   named
 }
 
-test "reversers face each other only if they would in every choice" (seed: Int) {
+test "reversers face each other only if they would in every choice" (
+  seed: Int,
+  has_own_reversers: Bool,
+) {
   set_time_limit(120s)
-  layout = drawn_junctions(seed)
+  layout = drawn_junctions(seed, has_own_reversers)
   assembly = assembly_of(layout)
   (borders, named) = (borders_of(layout, assembly), assembly.reversing_districts)
   expect is_a_choice(borders, named) and Set.of(named).size == named.size
+  expect_no_needless_facing(
+    layout,
+    assembly,
+    Set.of(borders.flat_map(border => border.sides)).keys(),
+  )
 
-  can_be_apart = settings_of(Set.of(borders.flat_map(border => border.sides)).keys())
-    .any(choice => is_a_choice(borders, choice) and facing(borders, choice).is_empty())
-  expect facing(borders, named).is_empty() == can_be_apart
-  expect assembly.facing_reversers == facing(borders, named)
-
+  // Only a better choice displaces the usual one.
   usual = by_fewer_ends(borders, assembly)
-  if facing(borders, usual).is_empty() or not can_be_apart { expect named == usual }
+  expect named == usual
+    or (facing(borders, named).is_empty() and not facing(borders, usual).is_empty())
+    or (are_clear(layout, assembly, named) and not are_clear(layout, assembly, usual))
 }
 
 // ## Reversers for a long train
@@ -501,9 +564,7 @@ test "no cramped district is named, and feeds and reversers change only if they 
 
     expect is_a_choice(borders, named) and Set.of(named).size == named.size
     expect named.all(side => roomy.has(side))
-    expect assembly.facing_reversers == facing(borders, named)
-    expect assembly.facing_reversers.is_empty() == settings_of(roomy)
-      .any(choice => is_a_choice(borders, choice) and facing(borders, choice).is_empty())
+    expect_no_needless_facing(layout, assembly, roomy)
   }
 }
 
