@@ -1,7 +1,11 @@
 # Notes
 
 ## Open questions
-None.
+- If a named district has to face a reverser somewhere, should the list still avoid what it can elsewhere?
+  Rule 12 is taken to be about the whole hall, so one such joint can bring back others that could be avoided.
+  All of them are in `facing_reversers`.
+- Does a `has_reverser` track face the district at its own end, as inside a wye? The ticket only has it face
+  the partner end's, so nothing is listed if that end is open, or insulated from a district with no reverser.
 
 ## Rules that always hold
 1. A module appears at most once in a layout.
@@ -18,7 +22,7 @@ None.
 11. A layout in which the running program finds a problem is never shown as ready, whichever build
     marked it. Its revision and plan stay as they were.
 12. The assembly list never puts reversers face to face when another choice of uncramped districts on the
-    same feeds would avoid it.
+    same feeds would avoid it. That includes a named district that faces a `has_reverser` track.
 13. A ready layout, wired as its list says, has a setting of its reversers that avoids a short, wherever
     one train of up to `longest_train_mm` stands.
 14. A layout without a `reversing_loop` has `train_too_long` just when `longest_train_mm` exceeds
@@ -26,6 +30,8 @@ None.
 15. `connect_missing` only joins ends that were open, in the hall and nearly meeting just before it.
 16. `connect_missing` keeps every existing joint, with its insulation.
 17. `connect_missing` passes over a pair only for one that shares an end with it and is at least as close.
+18. A ready layout's assembly list warns of every joint where two reversers face each other, a module's own
+    included.
 
 ## Other rules
 - A reversing loop counts as insulated only with two insulated joints, since a train's wheels bridge one.
@@ -72,8 +78,10 @@ None.
 - Power passes through every joint that isn't insulated, and every track, however the turnouts are set.
   Each district needs its own feed. An end's left rail is the one on the left, looking out of the module.
 - Going through the joints in order, a reverser goes to the side with fewer ends, unless that's cramped
-  or only the other lets all reversers be apart. If no choice does that for the whole hall, it goes to
-  that side unless it's cramped.
+  or only the other keeps every named district from facing a reverser. If no choice does that for the whole
+  hall, modules' own reversers are left out of account. If there's still none, it goes to that side unless
+  it's cramped.
+- A `has_reverser` track whose two ends are joined to each other doesn't face itself.
 - Polarities depend on the train only if those for a train of 0 would make opposite rails meet between two
   cramped districts. Any district's may then change. The districts and their numbers never depend on it.
 - While `train_too_long` or `reversing_loop` is listed, feeds and reversers are those for a train of 0.

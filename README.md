@@ -109,10 +109,15 @@ them may raise the limit.
 
 Wherever opposite rails meet between two districts, `reversing_districts` names at least one of them, to
 be fed through a polarity reverser. Two districts face each other if an insulated joint lies between
-them. Reversers that face each other can both switch at once, and then the short stays, so the list names
-no such pair if any choice of uncramped districts on the same feeds has none.
+them. At any joint in the hall, insulated or not, a `has_reverser` track that ends there faces the partner
+end's district, and any other such track at the partner end.
 
-Otherwise `facing_reversers` has the joints between two named districts, in the form and order of the
+Reversers that face each other can both switch at once, and then the short stays. So no named district faces
+another, or a `has_reverser` track, if any choice of uncramped districts on the same feeds avoids that in the
+whole hall. Failing that, the named districts are still kept from facing each other, if they can be. Two
+`has_reverser` tracks that face each other can't be helped, and don't affect the choice.
+
+`facing_reversers` has each joint where any reversers still face, once, in the form and order of the
 layout's `joints`. **Set one reverser of each such pair to switch first.** They don't keep a layout from
 being ready.
 
@@ -191,10 +196,11 @@ Proved, about being ready:
 
 Proved, about reversers and trains:
 - The service chooses a reverser for at least one side of each joint where opposite rails meet between two
-  districts, and none for a district without such a joint. No two face each other, unless some would in every
-  choice of uncramped districts on the same feeds. Finding those joints is only tested, and so is that the
-  assembly list shows this choice with the feeds that it was made for. That each such joint has an uncramped
-  side is checked on every call.
+  districts, and none for a district without such a joint. No two of those face each other, unless some would
+  in every choice of uncramped districts on the same feeds. None faces a module's own reverser, unless every such
+  choice has a district that faces a reverser of either kind. Finding those joints, and the districts that face
+  a module's own, is only tested. So is that the assembly list shows this choice with the feeds that it was made
+  for. That each joint with opposite rails has an uncramped side is checked on every call.
 - Unless it lists `train_too_long` or `reversing_loop`, an assembly list gives no cramped district a reverser.
 - An assembly list without a `reversing_loop` has `train_too_long` just when `longest_train_mm` exceeds
   `max_train_mm`. With a `reversing_loop`, it has no `train_too_long`, and a limit of 0. That the limit is
@@ -213,7 +219,8 @@ Only tested, on drawn cases against plain models:
 - Which loops and modules are listed as `train_too_long`, and what the limit is (src/trains.tests).
 - That a district is taken as cramped only if it is (src/runs.tests), and that a train changes feeds and
   reversers only if it has to (src/assembly.tests).
-- Which side of a gap gets the reverser, and what's in `facing_reversers` (src/assembly.tests).
+- Which side of a gap gets the reverser, and that `facing_reversers` has just the joints where reversers
+  face, a module's own included (src/assembly.tests).
 - That just the open ends which nearly meet are listed, each pair once (src/survey.tests).
 - That `connect_missing` passes over a pair only for one that shares an end with it and is at least as close,
   and joins and moves just what connecting the chosen pairs would (src/edits.tests).

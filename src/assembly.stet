@@ -2,7 +2,7 @@
 import json { Json }
 import ./layout { Layout }
 import ./modules { TrainLength }
-import ./railway { End, Joint }
+import ./railway { End, Joint, Railway }
 import ./reversers
 import ./runs
 import ./survey { Problem, lists_long_train, lists_reversing_loop }
@@ -57,7 +57,7 @@ pub fn Assembly.of(layout: Layout, owners: Map<Text, Text>) -> Assembly {
   survey = layout.survey()
   limits = TrainLimits.of(railway, survey.wiring, survey.poses)
   in_hall = railway.joints.filter(joint => survey.poses.has(joint.from.module))
-  power = Power.of(in_hall, survey.wiring.feeds, limits, layout.longest_train_mm)
+  power = Power.of(railway, in_hall, survey.wiring.feeds, limits, layout.longest_train_mm)
   var steps = Map<Text, Step>(), open_ends = List<End>()
   for id, pose in survey.poses {
     module = railway.modules[id]
@@ -95,7 +95,7 @@ pub fn Assembly.of(layout: Layout, owners: Map<Text, Text>) -> Assembly {
     problems: survey.problems,
     steps: steps.values(),
     reversing_districts: power.reversing_districts,
-    facing_reversers: joints_between(Set.of(power.reversing_districts), in_hall, power.feeds),
+    facing_reversers: power.facing_reversers(railway, in_hall),
     open_ends,
     spare_modules: railway.modules.keys().filter(id => not steps.has(id)),
   }
@@ -106,11 +106,13 @@ data Power { feeds: Map<End, Feed>, reversing_districts: List<Int> }
 // This allows for the train only if it fits, and keeps the usual feeds unless they leave a reverser
 // no room.
 fn Power.of(
+  railway: Railway,
   joints: [Joint],
   usual: Map<End, Feed>,
   limits: TrainLimits?,
   train_mm: TrainLength,
 ) -> Power {
+  opposed = opposed_districts(railway, joints, usual)
   if limits is some(known) and train_mm <= known.max_train_mm() {
     cramped = known.cramped_for(train_mm)
     feeds = if reversers.can_be_placed(joints, usual, cramped) {
@@ -119,15 +121,35 @@ fn Power.of(
       known.roomiest.feeds
     }
 
-    return Power { feeds, reversing_districts: reversers.districts(joints, feeds, cramped) }
+    return Power {
+      feeds,
+      reversing_districts: reversers.districts(joints, feeds, cramped, opposed),
+    }
   }
 
-  Power { feeds: usual, reversing_districts: reversers.districts(joints, usual, Set()) }
+  Power { feeds: usual, reversing_districts: reversers.districts(joints, usual, Set(), opposed) }
 }
 
-fn joints_between(districts: Set<Int>, joints: [Joint], feeds: Map<End, Feed>) -> List<Joint> {
+// The districts that face a module's own reverser across any of these joints.
+fn opposed_districts(railway: Railway, joints: [Joint], feeds: Map<End, Feed>) -> Set<Int> {
+  var opposed = Set<Int>()
+  for Joint { from, to, .. } in joints {
+    if not railway.reversers_at(from).is_empty() { opposed.add(feeds[to].district) }
+    if not railway.reversers_at(to).is_empty() { opposed.add(feeds[from].district) }
+  }
+
+  opposed
+}
+
+// A district or a track that's on both sides of a joint doesn't face itself.
+fn Power.facing_reversers(self, railway: Railway, joints: [Joint]) -> List<Joint> {
+  named = Set.of(@reversing_districts)
   joints.filter(joint => {
-    (from, to) = (feeds[joint.from].district, feeds[joint.to].district)
-    from != to and districts.has(from) and districts.has(to)
+    (from, to) = (@feeds[joint.from].district, @feeds[joint.to].district)
+    (from_tracks, to_tracks) = (railway.reversers_at(joint.from), railway.reversers_at(joint.to))
+    (from != to and named.has(from) and named.has(to))
+      or (named.has(from) and not to_tracks.is_empty())
+      or (named.has(to) and not from_tracks.is_empty())
+      or from_tracks.any(track => to_tracks.any(other => other != track))
   })
 }

@@ -52,6 +52,18 @@ pub fn Railway.joint_at(self, end: End) -> Joint? { @joints.first_where(joint =>
 // Where an end is on its own module.
 pub fn Railway.position_of(self, end: End) -> Position { @modules[end.module].ends[end.end] }
 
+// The `has_reverser` tracks that end here, each as its module and its number.
+pub fn Railway.reversers_at(self, end: End) -> List<(Text, Size)> {
+  var found = List<(Text, Size)>()
+  for number, track in @modules[end.module].tracks {
+    if track.has_reverser and (track.from == end.end or track.to == end.end) {
+      found.push((end.module, number))
+    }
+  }
+
+  found
+}
+
 // There's room for this module, and it still has each of its ends that's joined.
 pub spec fn Railway.can_take(self, id: Str, module: Module) -> Bool {
   (@modules.has(id) or @modules.size < 500) and every joint in @joints {

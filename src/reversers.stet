@@ -4,7 +4,8 @@
 // can both switch at once, which leaves the short. Each of those rules is about just two districts,
 // so this is 2-SAT: a decision whose consequences agree with each other never has to be taken back.
 //
-// A cramped district gets none, since one train could be on two of its gaps.
+// A cramped district gets none, since one train could be on two of its gaps. An opposed
+// district faces a module's own reverser, so it gets one only if there's no better choice.
 part proofs/reversers
 
 import graph
@@ -36,8 +37,14 @@ spec fn are_apart(named: [Int], gaps: [Gap]) -> Bool {
   every gap in gaps { not (named.has(gap.smaller) and named.has(gap.larger)) }
 }
 
-spec fn are_uncramped(named: [Int], cramped: Set<Int>) -> Bool {
-  every district in named { not cramped.has(district) }
+spec fn avoids(named: [Int], avoided: Set<Int>) -> Bool {
+  every district in named { not avoided.has(district) }
+}
+
+spec fn can_be_apart(gaps: [Gap], avoided: Set<Int>) -> Bool {
+  any named: List<Int> {
+    covers(named, gaps) and avoids(named, avoided) and are_apart(named, gaps)
+  }
 }
 
 spec fn have_to_face(gaps: [Gap]) -> Bool {
@@ -55,8 +62,13 @@ fn have_room(gaps: [Gap], cramped: Set<Int>) -> Bool {
   gaps.all(gap => not (gap.reverses and cramped.has(gap.smaller) and cramped.has(gap.larger)))
 }
 
-pub fn districts(joints: [Joint], feeds: Map<End, Feed>, cramped: Set<Int>) -> List<Int> {
-  choose(gaps_at(joints, feeds), cramped)
+pub fn districts(
+  joints: [Joint],
+  feeds: Map<End, Feed>,
+  cramped: Set<Int>,
+  opposed: Set<Int>,
+) -> List<Int> {
+  choose(gaps_at(joints, feeds), cramped, opposed)
 }
 
 fn gaps_at(joints: [Joint], feeds: Map<End, Feed>) -> List<Gap> {
@@ -76,23 +88,38 @@ fn gaps_at(joints: [Joint], feeds: Map<End, Feed>) -> List<Gap> {
 }
 
 // The choice is the same as if no district were cramped, unless that would name one that is.
-fn choose(gaps: [Gap], cramped: Set<Int>) -> List<Int> {
+fn choose(gaps: [Gap], cramped: Set<Int>, opposed: Set<Int>) -> List<Int> {
   require have_room(gaps, cramped)
-  claim covers(result, gaps) and are_useful(result, gaps) and are_uncramped(result, cramped)
-  claim are_apart(result, gaps) or every named: List<Int> {
-    not (covers(named, gaps) and are_uncramped(named, cramped) and are_apart(named, gaps))
+  claim covers(result, gaps) and are_useful(result, gaps) and avoids(result, cramped)
+  claim are_apart(result, gaps) or not can_be_apart(gaps, cramped)
+  claim (are_apart(result, gaps) and avoids(result, opposed))
+    or not can_be_apart(gaps, cramped.union(opposed))
+
+  choose_apart_avoiding(gaps, cramped.union(opposed))
+    else choose_apart_avoiding(gaps, cramped)
+    else choose_smaller(gaps, cramped)
+}
+
+fn choose_apart_avoiding(gaps: [Gap], avoided: Set<Int>) -> List<Int>? {
+  claim if result is some(named) {
+    covers(named, gaps)
+      and are_useful(named, gaps)
+      and are_apart(named, gaps)
+      and avoids(named, avoided)
+  } else {
+    not can_be_apart(gaps, avoided)
   }
 
   // A district that faces itself can't be in a choice whose reversers are apart.
   ruled_out =
-    cramped.keys().map(district => Gap { smaller: district, larger: district, reverses: false })
-  choose_apart(gaps + ruled_out) else choose_smaller(gaps, cramped)
+    avoided.keys().map(district => Gap { smaller: district, larger: district, reverses: false })
+  choose_apart(gaps + ruled_out)
 }
 
 // The district with fewer ends is usually the loop, and not the main line.
 fn choose_smaller(gaps: [Gap], cramped: Set<Int>) -> List<Int> {
   proved require have_room(gaps, cramped)
-  claim covers(result, gaps) and are_useful(result, gaps) and are_uncramped(result, cramped)
+  claim covers(result, gaps) and are_useful(result, gaps) and avoids(result, cramped)
 
   var chosen = Set<Int>()
   for index, gap in gaps {
