@@ -171,6 +171,55 @@ test "an old edit can follow a connect_missing that joins nothing which stood ap
   expect layout.plan.railway.joints.size == 4 and spot(layout.plan, "3") == at(5000, 7000, 90)
 }
 
+test "an old connect_missing and a move can't carry off a module that has been placed since" {
+  var layout = layout_of(List.filled(4, straight()), "")
+  seen = layout.revision
+  layout.merge([place("1", 6030)], seen)
+  edits = [connect_missing(), each(lift("0"), turn("0"), place("0", 0), place("0", 5000))]
+  expect layout.merge(edits, seen) fails EditRefused { index: 1, reason: :moved_since }
+}
+
+// Module 0 is in the hall, with these joints. Since the revision that's returned, another planner
+// has stood 1 and 2 there as a section of their own.
+fn with_new_section(joints: Str) -> (Layout, Int) {
+  var layout = layout_of(List.filled(4, straight()), joints)
+  seen = layout.revision
+  layout.merge([:place(Place { module: "2", at: at(20_000, 9000, 0) }), connect("1.b-2.a")], seen)
+  (layout, seen)
+}
+
+test "an old connect and a move can't carry off a section that has been placed since" {
+  (now, seen) = with_new_section("")
+  var layout = copy now
+  edits = [connect("1.a-0.b"), each(lift("0"), turn("0"), place("0", 0))]
+  expect layout.merge(edits, seen) fails EditRefused { index: 1, reason: :moved_since }
+
+  (part, revision) = each((edits[..1], seen), (edits[1..], seen), (edits[..], now.revision))
+  expect layout.merge(part, revision) succeeds
+}
+
+test "an old replacement can't drag in a section that has been placed since" {
+  (now, seen) = with_new_section("3.a-0.b")
+  var layout = copy now
+  expect layout.merge([hand_over("3.a-1.a")], seen) fails EditRefused {
+    index: 0,
+    reason: :moved_since,
+  }
+}
+
+test "an old replacement can use a spare module, whatever else has been placed since" {
+  var layout = layout_of(List.filled(4, straight()), "3.a-0.b")
+  seen = layout.revision
+  layout.merge([place("2", 20_000)], seen)
+  expect layout.merge([hand_over("3.a-1.a")], seen) succeeds
+}
+
+test "an old replacement can follow a connect of a new section, if that stays still" {
+  (now, seen) = with_new_section("3.a-0.b")
+  var layout = copy now
+  expect layout.merge([connect("1.a-0.a"), hand_over("3.a-3.b")], seen) succeeds
+}
+
 test "a module that the planner didn't see standing apart can come and go" {
   var layout = line()
   seen = layout.revision
