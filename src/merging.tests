@@ -295,7 +295,39 @@ fn is_harmless(history: [Layout], replaced: Replaced, change: Edit) -> Bool {
     and not (moved + joined).any(id => joined_on(history, id).any(other => apart.has(other)))
 }
 
-test "harmless old edits of any kind do the same as they would from the latest revision" (
+// The position of the first edit that would take along a module which a planner has moved since the
+// first revision, and which now stands in another section than those that the edit is meant to
+// move.
+fn first_to_carry_off(history: [Layout], replaced: Replaced, edits: [Edit]) -> Size? {
+  now = history[history.size - 1].plan
+  var plan = copy now
+  for index, change in edits {
+    (meant, before) = (moved_and_joined(change).0, copy plan)
+    change.apply_to(edit plan) catch _ { return none }
+    if meant.is_empty() { continue }
+    for id, _ in now.poses() {
+      is_taken = spot(before, id) != spot(plan, id)
+        or (change is not :replace(_) and section_of(before, id) == section_of(before, meant[0]))
+      if is_taken
+          and meant.all(own => section_of(now, own) != section_of(now, id))
+          and counts_as_moved(history, replaced, id) {
+        return index
+      }
+    }
+  }
+
+  none
+}
+
+// Edits that are each harmless are refused for their age only if they'd carry off such a module.
+fn outcome_of_harmless(history: [Layout], replaced: Replaced, edits: [Edit]) -> Outcome {
+  now = history[history.size - 1]
+  index =
+    first_to_carry_off(history, replaced, edits) else return outcome_of(now, edits, now.revision)
+  :refused(EditRefused { index, reason: :moved_since })
+}
+
+test "harmless old edits do as they would from the latest revision, unless they carry a module off" (
   seed: Int,
 ) {
   set_time_limit(120s)
@@ -308,7 +340,31 @@ test "harmless old edits of any kind do the same as they would from the latest r
     var requests: List<List<Edit>> = [rng.sample(harmless, 2)]
     for change in harmless { requests.push([change]) }
     for edits in requests {
-      expect outcome_of(now, edits, saw.revision) == outcome_of(now, edits, now.revision)
+      expect outcome_of(now, edits, saw.revision)
+        == outcome_of_harmless(history[index..], replaced, edits)
+    }
+  }
+}
+
+test "no old request carries off a separate section that has been placed or moved since" (
+  seed: Int,
+) {
+  set_time_limit(120s)
+  var rng = random.new(seed)
+  (history, replaced) = drawn_history(edit rng)
+  now = history[history.size - 1]
+  for index, saw in history {
+    for move in [draws.Kind.place, :turn, :lift, :replace] {
+      lead_up = [draws.Kind.connect, :connect, :connect_missing, :disconnect, :replace]
+      edits = (rng.sample(lead_up, rng.between(0, 2)) + [move]).filter_map(
+        kind => draws.edit_of_kind(edit rng, now.plan.railway, kind)
+      )
+      carrier = first_to_carry_off(history[index..], replaced, edits) else continue
+
+      // An earlier edit may be too old for another reason.
+      expect outcome_of(now, edits, saw.revision) is :refused(refusal)
+        and refusal.reason is :moved_since
+        and refusal.index <= carrier
     }
   }
 }
