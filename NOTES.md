@@ -32,6 +32,8 @@
 17. `connect_missing` passes over a pair only for one that shares an end with it and is at least as close.
 18. A ready layout's assembly list warns of every joint where two reversers face each other, a module's own
     included.
+19. An old `place`, `turn`, `lift` or `replace` never carries off a separate section that a planner has put
+    in the hall or moved since.
 
 ## Other rules
 - A reversing loop counts as insulated only with two insulated joints, since a train's wheels bridge one.
@@ -51,6 +53,9 @@
 - An old edit also gets `moved_since` if it would take along a section that its planner saw standing
   apart: one that left the hall and was then joined on as a spare, one that's joined to a replacement,
   or one that the same request connects to unknowingly. A `connect` by itself is never refused for that.
+- For rule 19, a `place`, `turn` or `lift` takes along its whole section, even if it moves nothing. A `replace`
+  takes along just the modules that it moves or lifts, including one that it names in a `to`. The section of
+  any of its `from` ends counts as its own.
 - `connect_missing` chooses all of its pairs first, and then does what a `connect` of each would, in order.
   So it joins a pair even if an earlier one has pulled it apart, and is itself never refused for being old.
 - From the latest revision, `connect_missing` counts as naming the sections that it joins, so the request

@@ -139,7 +139,7 @@ A section is a group of joined modules. Below, `from` and `to` are ends, as in t
 | `connect_missing` | optionally `insulated` | Connects the ends of each `missing_joint`, even past the 100 that are listed |
 | `disconnect` | `from`, `to` | Undoes that joint |
 | `insulate` | `from`, `to`, optionally `insulated` | Insulates that joint, or with `false` bridges it again |
-| `replace` | `ends`, a list of `from` and `to` | Cuts a section out at each `from`, and gives those joints to each `to`. The neighbor at the first joint stays still. Swapping a section's own ends turns it end for end |
+| `replace` | `ends`, a list of `from` and `to` | Cuts a section out at each `from`, and gives those joints to each `to`. Only the neighbor at the first joint is sure to stay still. Swapping a section's own ends turns it end for end |
 
 `connect_missing` goes by the layout at that point in the request. It chooses pairs by smallest `gap_mm`, then
 smallest `angle`, then listed order, and skips any with an end that's already taken. It then does what a
@@ -153,7 +153,13 @@ if an end that they need is no longer free, if a joint that they name is gone, o
 lift or replace a module that a planner has moved or replaced since (`moved_since`). A `replace` names
 only one end of each joint, and takes whichever neighbor is there now. Joining two sections in the hall
 counts as moving all of both, so a planner who saw them apart can't move both by naming one. Nor can they
-after a `connect_missing` in the same request, unless it's from the latest revision. NOTES.md has the details.
+after a `connect_missing` in the same request, unless it's from the latest revision.
+
+An old `place`, `turn`, `lift` or `replace` also gets `moved_since` if it would take along a module that a planner
+has since put in the hall or moved, and that stood in another section when the request arrived. That's any
+section in the hall but that of the edit's `module`, or of a replacement's `from`. **An old edit does take
+along spare modules that have since been joined to its own section. And a `disconnect` and a `lift` take the
+whole section if another joint still holds it.** NOTES.md has the details.
 
 ## What's proved, and what's tested
 

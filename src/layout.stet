@@ -110,6 +110,7 @@ pub fn Layout.merge(edit self, edits: [Edit], seen: Int) {
 
   if not 1 <= seen <= @revision { fail Refusal.no_such_revision }
 
+  anchor_of = @plan.anchors_by_module()
   var grown = @sightings.outgrown(@plan, seen)
   var plan = copy @plan
   var outgrown = List<Text>()  // named so far, and joined to more than the planner saw
@@ -123,7 +124,7 @@ pub fn Layout.merge(edit self, edits: [Edit], seen: Int) {
     (targets, named) = (change.targets(), change.modules())
     outgrown += named.filter(id => grown.has(id))
     takes_more = not targets.is_empty() and plan.share_a_section(named, outgrown)
-    if takes_more or targets.any(id => @last_moved.get(id) is some(moved) and moved > seen) {
+    if takes_more or targets.any(id => @is_moved_since(id, seen)) {
       fail EditRefused { index, reason: :moved_since }
     }
 
@@ -135,7 +136,8 @@ pub fn Layout.merge(edit self, edits: [Edit], seen: Int) {
       none
     }
 
-    change.apply_to(edit plan) catch reason { fail EditRefused { index, reason } }
+    unseen = if targets.is_empty() { [] } else { @moved_elsewhere(targets, seen, anchor_of) }
+    apply_leaving(unseen, change, edit plan) catch reason { fail EditRefused { index, reason } }
     if unjoined is some(before) and plan.anchors.size < before.anchors.size {
       for join in plan.joins_since(before) { grown.extend(@sightings.outgrown_in(join, seen)) }
     }
@@ -150,6 +152,34 @@ pub fn Layout.merge(edit self, edits: [Edit], seen: Int) {
   @revise()
   @plan = plan
   for id in moved { @last_moved[id] = @revision }
+}
+
+fn Layout.is_moved_since(self, id: Str, seen: Int) -> Bool {
+  @last_moved.get(id) is some(moved) and moved > seen
+}
+
+// The modules that a planner has moved since the revision `seen`, and that stand in the hall in a
+// section with none of the `targets`.
+fn Layout.moved_elsewhere(
+  self,
+  targets: [Text],
+  seen: Int,
+  anchor_of: Map<Text, Text>,
+) -> List<Text> {
+  own = targets.filter_map(id => copy anchor_of.get(id))
+  anchor_of.keys().filter(id => @is_moved_since(id, seen) and not own.has(anchor_of[id]))
+}
+
+// Makes an edit, but fails if it takes along any of the `unseen` modules. A replacement takes only
+// those that it moves, and any other edit takes its whole section.
+fn apply_leaving(unseen: [Text], change: Edit, edit plan: Plan) {
+  if not plan.share_a_section(change.modules(), unseen) { return change.apply_to(edit plan) }
+  if change is not :replace(_) { fail Refusal.moved_since }
+
+  before = plan.poses()
+  change.apply_to(edit plan)
+  after = plan.poses()
+  if unseen.any(id => has_moved(before.get(id), after.get(id))) { fail Refusal.moved_since }
 }
 
 // When sections in the hall are joined, even the one that stays still counts as moved, because

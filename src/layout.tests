@@ -162,11 +162,11 @@ test "an old edit can't carry off a section that connect_missing has just joined
   expect layout.plan.share_a_section(["2"], ["3"])
 }
 
-test "an old edit can follow a connect_missing that joins nothing which stood apart" {
+test "an old edit can follow a connect_missing that joins no other section" {
   var layout = layout_of(List.filled(4, double()), "1.a-0.b")
   layout.merge([place("2", 15_000)], layout.revision)
   seen = layout.revision
-  layout.merge([place("3", 7010)], seen)
+  layout.merge([connect("3.a-1.b")], seen)
   layout.merge([connect_missing(), turn("0")], seen)
   expect layout.plan.railway.joints.size == 4 and spot(layout.plan, "3") == at(5000, 7000, 90)
 }
@@ -233,13 +233,24 @@ test "a module that the planner didn't see standing apart can come and go" {
   expect layout.merge([turn("0")], seen) succeeds
 }
 
-test "an old replacement can use a module that has only been moved" {
+test "an old replacement can use a module that stood apart, even if it has been lifted" {
   var layout = line()
   layout.merge([place("3", 5000)], layout.revision)
   seen = layout.revision
-  layout.merge([each(turn("3"), lift("3"), connect("4.a-3.b"))], seen)
+  layout.merge([each(place("4", 9000), lift("3"))], seen)
   layout.merge([hand_over("2.a-3.a")], seen)
   expect spot(layout.plan, "3") == at(3000, 1000, 0)
+}
+
+test "an old replacement can't use a section in the hall that has been moved or extended" {
+  var layout = line()
+  layout.merge([place("3", 5000)], layout.revision)
+  seen = layout.revision
+  layout.merge([each(turn("3"), connect("4.a-3.b"))], seen)
+  expect layout.merge([hand_over("2.a-3.a")], seen) fails EditRefused {
+    index: 0,
+    reason: :moved_since,
+  }
 }
 
 test "a layout that was saved without sightings has them from its latest revision on" {

@@ -35,6 +35,11 @@ pub fn Plan.share_a_section(self, these: [Text], those: [Text]) -> Bool {
   those.any(id => reached.has(id))
 }
 
+// The anchor of each module in the hall.
+pub fn Plan.anchors_by_module(self) -> Map<Text, Text> {
+  Map.of_pairs(@sections_of(@anchors.keys()).map((id, visit) => (id, visit.root)))
+}
+
 // A section, as the groups of modules that it has from each of several earlier ones.
 pub data Join { parts: List<List<Text>> }
 
@@ -123,7 +128,7 @@ pub fn Plan.connect_in_hall(edit self, joints: [Joint]) {
   claim never fails :moved_since
 
   if joints.is_empty() { return }
-  var anchor_of = Map.of_pairs(@sections_of(@anchors.keys()).map((id, visit) => (id, visit.root)))
+  var anchor_of = @anchors_by_module()
   var stayed = List<Text>()
   for index, joint in joints {
     invariant @railway.joints == old @railway.joints + joints[..index]
