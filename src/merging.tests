@@ -319,9 +319,26 @@ fn first_to_carry_off(history: [Layout], replaced: Replaced, edits: [Edit]) -> S
   none
 }
 
-// Edits that are each harmless are refused for their age only if they'd carry off such a module.
+// Whether connect_missing would join a module that stood apart in `saw` to one that a move names.
+fn is_joined_unknowingly(saw: Layout, now: Layout, change: Edit) -> Bool {
+  var plan = copy now.plan
+  Edit.connect_missing(ConnectMissing {}).apply_to(edit plan)
+  (moved, joined) = moved_and_joined(change)
+  not moved.is_empty() and (moved + joined).any(id => standing_apart(saw).any(other => {
+    section_of(now.plan, id) != section_of(now.plan, other)
+      and section_of(plan, id) == section_of(plan, other)
+  }))
+}
+
+// One or two edits that are each harmless are refused for their age in just those two cases.
 fn outcome_of_harmless(history: [Layout], replaced: Replaced, edits: [Edit]) -> Outcome {
   now = history[history.size - 1]
+  if history.size > 1
+      and edits is [:connect_missing(_), next]
+      and is_joined_unknowingly(history[0], now, next) {
+    return :refused(EditRefused { index: 1, reason: :moved_since })
+  }
+
   index =
     first_to_carry_off(history, replaced, edits) else return outcome_of(now, edits, now.revision)
   :refused(EditRefused { index, reason: :moved_since })
