@@ -479,6 +479,30 @@ test "a new train and a new name at once are both kept" with scenarios {
   })
 }
 
+// The members of a hall, as JSON.
+fn walls_to(x: Int) -> Text { `"walls":` + json.encode(samples.rectangle(0, 0, x, 20_000)) }
+
+fn pillar() -> Text {
+  `"obstacles":{"pillar":` + json.encode(samples.rectangle(5400, 4900, 5600, 5100)) + "}"
+}
+
+fn Show.send_hall(self, planner: TestClient, members: Str) -> Reply {
+  planner.patch(@path, `{"hall":{` + members + "}}")
+}
+
+test "correcting the walls keeps another planner's pillar" with scenarios {
+  with_server(() => {
+    show = Show([straight()])
+    _ = show.assemble("")
+    expect problem_types(show.send_hall(show.ann, "{walls_to(60_000)},{pillar()}"))
+      == ["on_obstacle"]
+
+    corrected = show.send_hall(show.bo, walls_to(61_000))
+    expect problem_types(corrected) == ["on_obstacle"]
+    expect corrected.json_at("hall") == "\{{walls_to(61_000)},{pillar()}}"
+  })
+}
+
 fn connect_missing(insulated: Bool = false) -> Edit {
   :connect_missing(ConnectMissing { insulated })
 }
