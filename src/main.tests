@@ -503,6 +503,31 @@ test "correcting the walls keeps another planner's pillar" with scenarios {
   })
 }
 
+test "a layout's patch sets just what it gives, and keeps all that it leaves out" with scenarios {
+  post = pillar().replace("pillar", "post")
+  (name, train) = (each("", `"Fair"`), each("", "0"))
+  (sent_hall, new_hall) = each(
+    ("", "{walls_to(60_000)},{pillar()}"),
+    (walls_to(61_000), "{walls_to(61_000)},{pillar()}"),
+    ("{walls_to(61_000)},{post}", "{walls_to(61_000)},{post}"),
+  )
+
+  var members = List<Text>()
+  if name != "" { members.push(`"name":` + name) }
+  if train != "" { members.push(`"longest_train_mm":` + train) }
+  if sent_hall != "" { members.push(`"hall":{` + sent_hall + "}") }
+  with_server(() => {
+    show = Show([])
+    expect show.send_hall(show.ann, "{walls_to(60_000)},{pillar()}").status() == 200
+    expect show.set_train(show.ann, 3000).status() == 200
+
+    patched = show.bo.patch(show.path, "\{{members.join(",")}}")
+    expect patched.json_at("name") == if name == "" { `"ann's show"` } else { name }
+    expect patched.json_at("longest_train_mm") == if train == "" { "3000" } else { train }
+    expect patched.json_at("hall") == "\{{new_hall}}"
+  })
+}
+
 fn connect_missing(insulated: Bool = false) -> Edit {
   :connect_missing(ConnectMissing { insulated })
 }
