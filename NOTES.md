@@ -75,8 +75,7 @@
   not a loop met before or meets afterward.
 - A correction can't remove an end that's joined in any layout. Saving the same measurements again
   leaves layouts ready.
-- The hall is replaced whole, and the last planner to send one wins. Any accepted edit or `PATCH` of a
-  layout takes the ready mark away, even one that changes nothing.
+- Any accepted edit or `PATCH` of a layout takes the ready mark away, even one that changes nothing.
 - A repeated `idempotency-key` gets the first reply, which is about the revision that it names. But if
   that marked a layout which had a problem when the program last started, the request runs again.
 - A buffer stop that has an end's name is that end.

@@ -66,6 +66,9 @@ at both ends, and switches its own polarity. A hall may also have `obstacles`, w
 The organizer is also a planner. A change that the layout refuses gets 409, with a code in `error`, and
 for an edit its position in `field`.
 
+A `hall` in a `PATCH` needs its `walls`. If it leaves out `obstacles`, the existing ones stay, and if it gives
+them, they replace them all.
+
 The problems are `empty_hall`, `separate_sections`, `outside_walls`, `on_obstacle`, `overlap`,
 `too_crowded`, `loop_does_not_meet`, `missing_joint`, `reversing_loop` and `train_too_long`. To cure a
 reversing loop, insulate two joints on it. Leaving a joint out doesn't cure one, if its two ends still

@@ -10,9 +10,10 @@ import ./assembly { Assembly }
 import ./edits { Edit }
 import ./layout { EditRefused, Layout }
 import ./modules { Title, TrainLength }
+import ./polygon { Polygon }
 import ./refusal { Refusal }
 import ./state { Listing, StaleMarks, database }
-import ./survey { Hall }
+import ./survey { Hall, Obstacles }
 import ./views { LayoutView }
 
 pub fn add_routes(edit router: http.Router<Text>) {
@@ -89,13 +90,20 @@ fn plan(
   })
 }
 
-data NewDescription is Json { name: Title?, hall: Hall?, longest_train_mm: TrainLength? }
+data NewHall { walls: Polygon, obstacles: Obstacles? }
+NewHall is Json { null_is_none = false }
+
+fn NewHall.applied_to(self, hall: Hall) -> Hall {
+  Hall { walls: @walls, obstacles: @obstacles else hall.obstacles }
+}
+
+data NewDescription is Json { name: Title?, hall: NewHall?, longest_train_mm: TrainLength? }
 
 fn describe(caller: SignedIn<Text>, request: Request, id: Str, new: NewDescription) -> Response {
   plan(caller, request, id, layout => {
     layout.describe(
       new.name else layout.name,
-      new.hall else layout.hall,
+      new.hall?.applied_to(layout.hall) else layout.hall,
       new.longest_train_mm else layout.longest_train_mm,
     )
   })
