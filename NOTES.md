@@ -93,7 +93,8 @@
 - Reversing loops that share a district may each be listed as `train_too_long`. Those that take the
   shortest trains come first. A module is listed once, however many of its own reversers are too short.
 - A `length_mm` may be less than the straight distance. A null one is unmeasured, and a null
-  `longest_train_mm` in a `PATCH` keeps the train, as a null `name` keeps the name.
+  `longest_train_mm` in a `PATCH` keeps the train, as a null `name` keeps the name. A null `revision` names
+  none, but null `obstacles` get 400.
 - The two open ends of one very short module can be a missing joint.
 - Two open ends that meet as closely as a loop has to are wired as a joint that isn't insulated, so they
   can close a reversing loop. They're still listed as open, halt a run, and don't make one section of

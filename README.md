@@ -67,7 +67,8 @@ The organizer is also a planner. A change that the layout refuses gets 409, with
 for an edit its position in `field`.
 
 A `hall` in a `PATCH` needs its `walls`. If it leaves out `obstacles`, the existing ones stay, and if it gives
-them, they replace them all.
+them, they replace them all. A layout's `PATCH` may also name a `revision`. If that isn't the latest, it gets 409
+`changed_since`, and changes nothing. Without one, the last planner wins.
 
 The problems are `empty_hall`, `separate_sections`, `outside_walls`, `on_obstacle`, `overlap`,
 `too_crowded`, `loop_does_not_meet`, `missing_joint`, `reversing_loop` and `train_too_long`. To cure a

@@ -97,10 +97,16 @@ fn NewHall.applied_to(self, hall: Hall) -> Hall {
   Hall { walls: @walls, obstacles: @obstacles else hall.obstacles }
 }
 
-data NewDescription is Json { name: Title?, hall: NewHall?, longest_train_mm: TrainLength? }
+data NewDescription is Json {
+  name: Title?,
+  hall: NewHall?,
+  longest_train_mm: TrainLength?,
+  revision: Int?,  // If it's given, it has to be the latest.
+}
 
 fn describe(caller: SignedIn<Text>, request: Request, id: Str, new: NewDescription) -> Response {
   plan(caller, request, id, layout => {
+    if new.revision is some(seen) and seen != layout.revision { fail Refusal.changed_since }
     layout.describe(
       new.name else layout.name,
       new.hall?.applied_to(layout.hall) else layout.hall,

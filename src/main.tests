@@ -528,6 +528,43 @@ test "a layout's patch sets just what it gives, and keeps all that it leaves out
   })
 }
 
+fn Show.send_hall_from(self, planner: TestClient, revision: Int, members: Str) -> Reply {
+  planner.patch(@path, `{"hall":{` + members + `},"revision":` + "{revision}}")
+}
+
+test "a patch that names a revision is accepted only if that's the latest" with scenarios {
+  with_server(() => {
+    show = Show([straight()])
+    seen = show.assemble("").int_at("revision")
+    before = show.send_hall(show.ann, "{walls_to(60_000)},{pillar()}").body
+    cleared = walls_to(61_000) + `,"obstacles":{}`
+    for revision in [0, seen, seen + 2] {
+      refused = show.send_hall_from(show.bo, revision, cleared)
+      expect refused.status() == 409 and refused.text_at("error") == "changed_since"
+    }
+
+    expect show.send_hall(show.bo, cleared.replace(`{}`, "null")).status() == 400
+    expect show.bo.get(show.path).body == before
+    expect show.send_hall_from(show.bo, seen + 1, cleared).json_at("problems") == "[]"
+  })
+}
+
+test "of two patches at once that name the same revision, only one is made" with scenarios {
+  with_server(() => {
+    show = Show([])
+    (anns, bos) = simulate(
+      only: [],
+      () => tasks.all(
+        () => show.send_hall_from(show.ann, 1, "{walls_to(60_000)},{pillar()}"),
+        () => show.send_hall_from(show.bo, 1, walls_to(61_000)),
+      ),
+    )
+
+    (made, refused) = if anns.status() == 200 { (anns, bos) } else { (bos, anns) }
+    expect refused.text_at("error") == "changed_since" and show.cy.get(show.path).body == made.body
+  })
+}
+
 fn connect_missing(insulated: Bool = false) -> Edit {
   :connect_missing(ConnectMissing { insulated })
 }
