@@ -379,6 +379,68 @@ test "a layout that was ready before there were trains still is, with a train of
   })
 }
 
+// Its owner corrects the x of the first module's end b.
+fn Show.move_end(self, x: Int) -> Reply {
+  @cy.patch("/modules/{@ids[0]}", `{"ends":{"b":{"x":` + "{x}}}}")
+}
+
+test "a correction can't put an end more than 100 mm outside its outline" with scenarios {
+  with_server(() => {
+    show = Show([straight(), straight()])
+    before = show.mark_ready(show.bo, show.assemble("1.a-0.b").int_at("revision")).body
+    shorter = json.object().put("outline", straight(899).outline).finish()
+    for refused in [
+      show.move_end(10_003),
+      show.move_end(1101),
+      show.cy.patch("/modules/{show.ids[0]}", shorter),
+    ] {
+      expect refused.status() == 400
+      expect refused.text_at("message") == "ends.b: is more than 100 mm outside the outline"
+    }
+
+    expect show.bo.get(show.path).body == before
+    for x in [1100, 500] { expect show.move_end(x).status() == 200 }
+  })
+}
+
+test "a module can't have an end far out in the hollow of its outline" with scenarios {
+  var hollow = samples.elbow()
+  hollow.ends["b"] = at(400, 700, 90)
+  with_server(() => {
+    (ann, body) = (sign_up("ann"), json.encode(hollow))
+    path = "/modules/{register(ann, samples.elbow())}"
+    before = ann.get("/modules").body
+    expect ann.post("/modules", body).status() == 400 and ann.put(path, body).status() == 400
+    expect ann.get("/modules").body == before
+  })
+}
+
+// The data folder of the build at commit 8c1c4ed. Ann had just marked two joined straights ready,
+// at revision 5, with the first one's end b at an x of 10003.
+const data_with_stray_end = embed "../golden/8c1c4ed/"
+const session_with_stray_end = "s_882f5af4ed8b0387dafcba5be876695d"  // It opens only that sample.
+
+test "a module that was saved with a stray end can be used, but a correction has to mend it"
+    with scenarios {
+  with_data(data_with_stray_end, session_with_stray_end, ann => {
+    show = Show.listed_at(ann, 0)
+    (layout, path) = (ann.get(show.path), "/modules/{show.ids[0]}")
+    expect layout.json_at("ready") == "true" and layout.int_at("revision") == 5
+    expect layout.int_at("modules.1.at.x") == 15_003
+    expect ann.put("{start_layout(ann)}/modules/{show.ids[0]}", "").status() == 204
+    expect show.mark_ready(ann, show.assemble("").int_at("revision")).status() == 200
+
+    expect ann.patch(path, `{"name":"Halt"}`).status() == 400
+    expect show.move_end(10_003).status() == 400
+    if each(true, false) {
+      expect show.move_end(1003).status() == 200
+      expect ann.get(show.path).int_at("modules.1.at.x") == 6003
+    } else {
+      expect ann.delete(path).status() == 204
+    }
+  })
+}
+
 fn layout_with_train(length: Str) -> Text {
   `{"name":"Show","hall":` + json.encode(hall()) + `,"longest_train_mm":` + length + "}"
 }

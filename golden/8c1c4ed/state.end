@@ -1,0 +1,2 @@
+
+2425805185 8755 14 2 4297

@@ -1,0 +1,3 @@
+Π„Cίϊ¥€Ξ”ΤϋS‡
+Jατ§Η¶»Q£
+‰µ"ί¬©
