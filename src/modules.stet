@@ -1,6 +1,6 @@
 // A track module, as its owner measures it, in coordinates of the owner's choosing.
 import json { Json }
-import ./polygon { Millimeters, Polygon }
+import ./polygon { Millimeters, Point, Polygon }
 
 pub type Title = Text where not it.is_blank() and it.char_count() <= 80, "needs 1 to 80 characters"
 
@@ -43,6 +43,18 @@ pub data Module { name: Title, outline: Polygon, ends: Ends, buffers: Buffers = 
     "needs a track at each end, and each track has to run between its ends or buffers"
 
 pub Module is Json
+
+const max_overhang_mm = 100
+
+// The first end that lies too far outside the outline. This isn't in Module's `where`, since an
+// earlier build may have saved such a module, and it still has to open.
+pub fn Module.stray_end(self) -> Label? {
+  for label, Position { x, y, .. } in @ends {
+    if not Point { x, y }.is_near(@outline, max_overhang_mm) { return label }
+  }
+
+  none
+}
 
 // The track has to be between two ends, since a buffer stop has no position.
 pub fn Module.length_of(self, track: Track) -> Size {

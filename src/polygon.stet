@@ -40,6 +40,34 @@ fn is_simple(corners: [Point]) -> Bool {
   true
 }
 
+// Whether this is inside the polygon, or at most `reach` from the nearest point of it.
+pub fn Point.is_near(self, polygon: Polygon, reach: Size) -> Bool {
+  var is_inside = false
+  for i, a in polygon {
+    b = polygon[(i + 1) % polygon.size]
+    if dot(self, a, a) <= reach * reach or @is_beside(a, b, reach) { return true }
+
+    // A ray along the x axis from a point inside crosses an odd number of sides.
+    if (a.y > @y) != (b.y > @y) and (turn(a, b, self) > 0) == (b.y > a.y) {
+      is_inside = not is_inside
+    }
+  }
+
+  is_inside
+}
+
+// Whether a perpendicular of at most `reach` leads from this to a point between a and b.
+fn Point.is_beside(self, a: Point, b: Point, reach: Size) -> Bool {
+  length_squared = dot(a, b, b)
+  0 <= dot(a, b, self) <= length_squared
+    and turn(a, b, self).abs() <= (reach * reach * length_squared).isqrt()
+}
+
+// The dot product of the ways from a to b and from a to c.
+fn dot(a: Point, b: Point, c: Point) -> Int {
+  (b.x - a.x) * (c.x - a.x) + (b.y - a.y) * (c.y - a.y)
+}
+
 // Its corners run counterclockwise.
 pub fn bounding_box(polygon: Polygon) -> [Point; 4] {
   var low = polygon[0], high = polygon[0]

@@ -81,6 +81,9 @@ pub State is saved_state.Stored {
       and modules.all_new_values(before.modules, row => row.owner, owner => owner == tx.user_id)
     tx.guard_rule("only its owner changes a module", only_owner)
 
+    no_stray_ends = modules.all_new_values(before.modules, row => row.module, module => module.stray_end() is none)
+    tx.guard_rule("new measurements have no end far outside the outline", no_stray_ends)
+
     // A layout keeps its own copy of the measurements, so that its claims can be about them.
     layouts_are_current = layouts.all_changes(before.layouts, (_, _, changed) => {
       layout = changed else return true

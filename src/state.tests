@@ -29,6 +29,13 @@ test "only its owner changes a module" {
   expect not is_allowed("bo", state => put_module(edit state, "new", "ann"))
 }
 
+test "new measurements have no end far outside the outline" {
+  (id, x) = (each("m", "new"), each(1100, 1101))
+  module = Module { ..straight(), ends: straight(x).ends }
+  allowed = is_allowed("ann", state => state.modules.put(id, OwnedModule { owner: "ann", module }))
+  expect allowed == (x == 1100)
+}
+
 test "a member has at most 1,000 modules" {
   expect is_allowed("bo", state => for i in 0..1_000 { put_module(edit state, "{i}", "bo") })
   expect not is_allowed("bo", state => for i in 0..1_001 { put_module(edit state, "{i}", "bo") })
