@@ -74,7 +74,7 @@
 - After a replacement, the rest of the section follows from the neighbor at the first joint, whether or
   not a loop met before or meets afterward.
 - A correction can't remove an end that's joined in any layout. Saving the same measurements again
-  leaves layouts ready.
+  leaves layouts ready, though it gets 400 if they have an end too far outside the outline.
 - Any accepted edit or `PATCH` of a layout takes the ready mark away, even one that changes nothing.
 - A repeated `idempotency-key` gets the first reply, which is about the revision that it names. But if
   that marked a layout which had a problem when the program last started, the request runs again.
@@ -104,7 +104,8 @@
   reaches it. 500 curved modules of 32 corners, packed with no aisles, take under a quarter of it.
 - Names aren't verified, even if they look like e-mail addresses. Accounts can't be deleted, and a
   layout's organizer can't leave it.
-- There's no rate limit. A reply of up to 1 MiB is kept for a day for each `idempotency-key`.
+- There's no rate limit. A reply of up to 1 MiB is kept for a day for each `idempotency-key`. When memory
+  is short, a repeat may get 409 `already_done` instead, and isn't made twice.
 - A member has up to 1,000 modules and organizes up to 100 layouts. A layout has up to 500 modules and
   64 obstacles. A module has up to 8 ends, 8 buffer stops and 32 tracks, and is in up to 20 layouts. An
   outline has up to 32 corners, within a kilometer of its origin each way. A request has up to 100

@@ -43,6 +43,10 @@ A module's `tracks` are the ways that a train can run, between its ends or the b
 names in `buffers`. A turnout is two tracks from one end. A track with `"has_reverser":true` is cut off
 at both ends, and switches its own polarity. A hall may also have `obstacles`, which are outlines by name.
 
+An end may lie up to 100 mm outside its module's outline, measured to the nearest point. Registering or
+correcting a module gets 400, and changes nothing, if any end would lie further out. A module that was saved
+before this rule can be used as before, but any correction has to leave all of its ends within the limit.
+
 ## Routes
 
 | Route | Who | What |
@@ -216,11 +220,13 @@ Proved, about reversers and trains:
   `max_train_mm`. With a `reversing_loop`, it has no `train_too_long`, and a limit of 0. That the limit is
   otherwise the right one is only tested.
 
-Checked before every save: only its owner changes a module, every layout has the latest measurements,
-only those who take part change a layout, and only its organizer gives out roles.
+Checked before every save: only its owner changes a module, new measurements have no end more than 100 mm
+outside the outline, every layout has the latest measurements, only those who take part change a layout, and
+only its organizer gives out roles.
 
 Only tested, on drawn cases against plain models:
 - Where every module stands after each kind of edit, a withdrawal or a correction (src/moving.tests).
+- Whether an end is near enough to its outline (src/polygon.tests).
 - Walls, obstacles and overlaps, for concave outlines at any angle (src/clearance.tests).
 - That the assembly list can be built in its order, and that its feeds and reversers leave no short, with
   or without a train on one gap, if no reversing loop is reported (src/assembly.tests).

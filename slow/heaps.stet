@@ -6,10 +6,12 @@
 import exec
 import json { Json }
 import /src/edits { Edit, Place }
-import /src/modules { Position }
+import /src/modules { Label, Position }
 import /src/polygon { Point, Polygon }
 import /src/survey { Hall }
-import /test/client { call, label, register_modules, send, sign_up, start, start_layout }
+import /test/client {
+  call, label, largest_module, register_modules, send, sign_up, start, start_layout,
+}
 
 // A strip with 32 corners, whose lower edge has these heights.
 fn strip(step: Int, thickness: Int, height: fn(Int) -> Int) -> List<Point> {
@@ -29,6 +31,14 @@ fn heaps() -> List<Pile> {
   ]
 }
 
+// The largest module's ends, moved to the two tips of a strip.
+fn ends_on(outline: Polygon) -> Map<Label, Position> {
+  Map.of_pairs(largest_module().ends.map((name, end) => {
+    Point { x, y } = outline[if end.heading == 0 { 15 } else { 0 }]
+    (name, Position { ..end, x, y })
+  }))
+}
+
 // Its walls and all of its obstacles have this outline too.
 fn hall_like(outline: Polygon) -> Hall {
   obstacles = Map.of_pairs(List.filled_by(64, i => (label("pillar", i), copy outline)))
@@ -40,7 +50,7 @@ fn main() {
   api = sign_up()
   ids = register_modules(api)
   for Pile { outline, spacing } in heaps() {
-    patch = json.object().put("outline", outline).finish()
+    patch = json.object().put("outline", outline).put("ends", ends_on(outline)).finish()
     for id in ids { _ = call(api, "PATCH", "/modules/{id}", patch) }
     layout = start_layout(api, ids)
     _ = send(api, layout, 501, List.filled_by(500, i => {

@@ -5,9 +5,18 @@ part of state
 // ## Modules
 
 pub fn State.add_module(edit self, edit tx: Tx, take module: Module) -> Text {
+  check_ends(module)
   id = tx.new_id()
   @modules.insert(id, OwnedModule { owner: tx.user_id, module })
   id
+}
+
+fn check_ends(module: Module) {
+  label = module.stray_end() else return
+  fail error.with_field(
+    error.bad_request("is more than 100 mm outside the outline"),
+    "ends.{label}",
+  )
 }
 
 // Someone else's module gets 404, as if it didn't exist.
@@ -34,6 +43,7 @@ pub fn State.correct_module(
 ) -> Module {
   current = @module_owned_by(tx.user_id, id)
   module = corrected(current)
+  check_ends(module)
   if module == current { return module }  // Its layouts stay ready.
 
   @modules.put(id, OwnedModule { owner: tx.user_id, module })

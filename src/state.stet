@@ -81,7 +81,11 @@ pub State is saved_state.Stored {
       and modules.all_new_values(before.modules, row => row.owner, owner => owner == tx.user_id)
     tx.guard_rule("only its owner changes a module", only_owner)
 
-    no_stray_ends = modules.all_new_values(before.modules, row => row.module, module => module.stray_end() is none)
+    no_stray_ends = modules.all_new_values(
+      before.modules,
+      row => row.module,
+      module => module.stray_end() is none,
+    )
     tx.guard_rule("new measurements have no end far outside the outline", no_stray_ends)
 
     // A layout keeps its own copy of the measurements, so that its claims can be about them.
