@@ -1001,6 +1001,7 @@ fn set_up_team(name: Str) -> Customer {
       .put("longest_train_mm", 3000)
       .finish(),
   ).status() == 200
+  expect show.send_hall_from(organizer, show.revision(), walls_to(20_000)).status() == 200
   seen = show.assemble("").int_at("revision")
 
   // These end where they began, so they can be sent again.
