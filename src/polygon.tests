@@ -1,4 +1,3 @@
-import arrays
 import vectors { vec2 }
 import ./samples { points }
 
@@ -39,8 +38,8 @@ test "the triangles of any outline add up to its area" (wanted: List<(GridLine, 
 }
 
 fn distance_to_triangle(point: Point, triangle: [Point; 3]) -> F64 {
-  [a, b, c] = arrays.map(triangle, corner => vec2(F64(corner.x - point.x), F64(corner.y - point.y)))
-  sides = [(a, b), (b, c), (c, a)]
+  corners = triangle.map(corner => vec2(F64(corner.x - point.x), F64(corner.y - point.y)))
+  sides = List.filled_by(3, i => (corners[i], corners[(i + 1) % 3]))
   if sides.all(((from, to)) => from.cross(to) >= 0) { return 0 }
   distances = sides.map(((from, to)) => {
     from.mix(to, (from.dot(from - to) / (to - from).length_squared()).clamp(0, 1)).length()
