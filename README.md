@@ -248,4 +248,4 @@ Only tested, by examples and on a simulated server: when a loop meets, what each
 no reply gives away a member's other modules and layouts, and that accepted changes survive crashes and
 power cuts.
 
-NOTES.md has the tolerances, the limits and the open questions.
+NOTES.md has the tolerances and the limits.
