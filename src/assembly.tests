@@ -36,6 +36,23 @@ test "no reverser is offered for a loop that still lacks a gap" {
   expect assembly_of(layout_of(balloon_modules(), joints)).reversing_districts.is_empty()
 }
 
+// This straight also has a track from its end a to a buffer stop.
+fn with_spur(module: Module, has_reverser: Bool = false) -> Module {
+  spur = Track { from: "a", to: "p", has_reverser }
+  Module { ..module, buffers: ["p"], tracks: module.tracks + [spur] }
+}
+
+// The districts of these ends.
+fn Assembly.districts_at(self, names: Str) -> List<Int> {
+  names.words().map(name => @district_at(end(name)))
+}
+
+test "a buffer stop counts as an end when the reverser goes to the side with fewer" {
+  (last, named) = each((straight(), "2.a"), (with_spur(straight()), "1.a"))
+  assembly = assembly_of(layout_of([samples.fork(), straight(), last], "1.a|0.b 2.a|0.c 1.b|2.b"))
+  expect assembly.reversing_districts == assembly.districts_at(named)
+}
+
 // ## Drawn layouts
 
 // A plain line, a turnout, a crossing, a crossover, a wye's tail, a wye and a balloon.
@@ -267,13 +284,16 @@ test "rails that meet pass power, whether or not a planner has joined them" (see
 
 // ## Reversers that face each other
 
-// Two balloons, whose forks 0 and 7 stand back to back. The second is insulated at both ends of its
-// loop, and the first at these joints.
+// The joints of a balloon whose fork is module 7. It's insulated at both ends of its loop.
+const second_balloon = "8.a|7.b 9.a-8.b 10.a-9.b 11.a-10.b 12.a-11.b 13.a-12.b 13.b|7.c"
+
+// Two balloons, whose forks 0 and 7 stand back to back. The first is insulated at these joints.
 fn dogbone(gaps: Str, train_mm: TrainLength = 0) -> Assembly {
   first = samples.balloon_with_gaps(gaps)
-  second = "7.a-0.a 8.a|7.b 9.a-8.b 10.a-9.b 11.a-10.b 12.a-11.b 13.a-12.b 13.b|7.c"
   balloon = samples.open_balloon(straight())
-  assembly_of(with_train(layout_of(balloon + balloon, "{first} {second}"), train_mm))
+  assembly_of(
+    with_train(layout_of(balloon + balloon, "{first} 7.a-0.a {second_balloon}"), train_mm)
+  )
 }
 
 test "a dogbone with loops of two sizes gets reversers on its main line, or else on both loops" {
@@ -329,11 +349,45 @@ test "a balloon's reverser goes on its loop, if its fork would face a module's o
   expect assembly.facing_reversers.is_empty() and assembly.max_train_mm == 7042
 }
 
-test "where either district would face a module's own reverser, the list warns of it" {
-  var parts = samples.open_balloon(straight()) + List.filled(2, with_reverser(straight(3000)))
+test "a module's own reverser faces the partner end's district, and not the one at its own end" {
+  (first, named) =
+    each((straight(800), "0.a"), (with_spur(straight(800), has_reverser: true), "1.a"))
+  var parts = samples.open_balloon(straight())
+  parts[1] = first
+  var layout = layout_of(parts, samples.balloon_with_gaps("1.a|0.b 6.b|0.c"))
+  assembly = assembly_of(layout)
+  expect assembly.reversing_districts == assembly.districts_at(named)
+  expect assembly.facing_reversers.is_empty()
+  expect layout.mark_ready(layout.revision) succeeds
+}
+
+// A straight with a branch from a to c, which is on its right side.
+fn branching_straight() -> Module {
   var ends = straight().ends
   ends["c"] = at(500, -200, 270)
-  parts[3] = Module { ..straight(), ends, tracks: with_tracks("a-b a-c").tracks }
+  Module { ..straight(), ends, tracks: with_tracks("a-b a-c").tracks }
+}
+
+test "one facing joint that can't be avoided brings back another, and both are listed" {
+  // Module 14 lies between the two forks, and 15 is spare or on the first loop's branch.
+  (branch, named, listed) = each(("", "1.a 8.a", ""), ("15.a-3.c", "0.a 7.a", "14.b-0.a 7.a-14.a"))
+  balloon = samples.open_balloon(straight())
+  var parts = balloon + balloon + List.filled(2, with_reverser(straight(3000)))
+  parts[3] = branching_straight()
+  first = samples.balloon_with_gaps("1.a|0.b 6.b|0.c")
+  var layout = layout_of(parts, "{first} 14.b-0.a 7.a-14.a {second_balloon} {branch}")
+  layout.describe(layout.name, samples.wide_hall(), 0)
+  layout.merge([:place(Place { module: "0", at: at(20_000, 9000, 0) })], layout.revision)
+
+  assembly = assembly_of(layout)
+  expect assembly.reversing_districts == assembly.districts_at(named)
+  expect assembly.facing_reversers == listed.words().map(text => joint(text))
+  expect layout.mark_ready(layout.revision) succeeds
+}
+
+test "where either district would face a module's own reverser, the list warns of it" {
+  var parts = samples.open_balloon(straight()) + List.filled(2, with_reverser(straight(3000)))
+  parts[3] = branching_straight()
   joints = "{samples.balloon_with_gaps("1.a|0.b 6.b|0.c")} 7.b-0.a 8.a-3.c"
   assembly = assembly_of(layout_of(parts, joints))
   expect assembly.reversing_districts == [assembly.district_at(end("0.a"))]
@@ -501,7 +555,7 @@ test "a dogbone's reversers go on its loops while they hold the train and its ma
   (train, named) = each((2400, "0.a"), (2401, "3.a 10.a"), (7042, "3.a 10.a"), (7043, "0.a"))
   assembly = dogbone("1.a|0.b 6.b|0.c", train)
   expect assembly.max_train_mm == 7042 and assembly.feeds() == dogbone("1.a|0.b 6.b|0.c").feeds()
-  expect assembly.reversing_districts == named.words().map(name => assembly.district_at(end(name)))
+  expect assembly.reversing_districts == assembly.districts_at(named)
   expect assembly.facing_reversers.is_empty()
   expect assembly.problems.is_empty() == (train < 7043)
   expect assembly.problems.all(problem => problem is :train_too_long(_))

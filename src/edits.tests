@@ -132,7 +132,7 @@ test "the two ends of a very short module are joined to each other" {
 
 test "connect_missing isn't held to the 100 pairs that are listed" {
   set_time_limit(120s)
-  room = survey.Hall { walls: samples.rectangle(0, 0, 60_000, 20_000) }
+  room = samples.wide_hall()
   line =
     plan_of(List.filled(500, double(100)), List.filled_by(499, i => "{i + 1}.a-{i}.b").join(" "))
   expect Survey.of(line, room).problems.count(problem => problem is :missing_joint(_)) == 100

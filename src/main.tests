@@ -79,6 +79,24 @@ fn Show.mark_ready(self, planner: TestClient, revision: Int) -> Reply {
   planner.post("{@path}/ready", json.object().put("revision", revision).finish())
 }
 
+fn log_in(name: Str, password: Str) -> Reply {
+  anonymous().post("/login", json.object().put("name", name).put("password", password).finish())
+}
+
+test "logging in gives a second token, and logging out ends just that one" with scenarios {
+  with_server(() => {
+    first = sign_up("ann")
+    expect log_in("ann", "a wrong password").status() == 401
+
+    accepted = log_in("ann", "ann password")
+    expect accepted.status() == 200
+    second = anonymous().with_header("authorization", "Bearer {accepted.text_at("token")}")
+    expect second.get("/modules").status() == 200
+    expect second.post("/logout", "").status() == 204
+    expect second.get("/modules").status() == 401 and first.get("/modules").status() == 200
+  })
+}
+
 test "a member registers a module, if its measurements make sense" with scenarios {
   with_server(() => {
     (ann, body) = (sign_up("ann"), json.encode(straight()))
@@ -124,6 +142,25 @@ test "a new layout is empty, and hidden from other members" with scenarios {
     expect bo.get("/layouts").int_at("layouts.size") == 0
     expect bo.get(path).status() == 404 and bo.delete(path).status() == 404
     expect ann.delete(path).status() == 204 and ann.get(path).status() == 404
+  })
+}
+
+fn listed_paths(page: Reply) -> List<Text> {
+  List.filled_by(page.int_at("layouts.size"), i => "/layouts/{page.text_at("layouts.{i}.id")}")
+}
+
+test "a member's 101 layouts are listed once each, on two pages" with scenarios {
+  set_time_limit(120s)
+  with_server(() => {
+    Show { cy, path, .. } = Show([])
+    var paths: List<Text> = [path]
+    for _ in 0..100 { paths.push(start_layout(cy)) }
+
+    first = cy.get("/layouts")
+    second = cy.get("/layouts?from={first.text_at("next").percent_encode()}")
+    expect listed_paths(first).size == 100 and listed_paths(second).size == 1
+    expect not second.body.contains(`"next"`)
+    expect (listed_paths(first) + listed_paths(second)).sorted() == paths.sorted()
   })
 }
 
@@ -587,6 +624,24 @@ test "a layout's patch sets just what it gives, and keeps all that it leaves out
     expect patched.json_at("name") == if name == "" { `"ann's show"` } else { name }
     expect patched.json_at("longest_train_mm") == if train == "" { "3000" } else { train }
     expect patched.json_at("hall") == "\{{new_hall}}"
+  })
+}
+
+test "a patch of nulls makes a revision that isn't ready, and keeps all else" with scenarios {
+  with_server(() => {
+    show = Show([straight()])
+    _ = show.assemble("")
+    seen = show.set_train(show.bo, 3000).int_at("revision")
+    before = show.mark_ready(show.bo, seen)
+    expect before.json_at("ready") == "true"
+
+    nulls = `{"name":null,"hall":null,"longest_train_mm":null,"revision":null}`
+    patched = show.bo.patch(show.path, nulls)
+    expect patched.status() == 200
+    expect patched.body
+      == before.body
+        .replace(`"revision":` + "{seen}", `"revision":` + "{seen + 1}")
+        .replace(`"ready":true`, `"ready":false`)
   })
 }
 

@@ -140,7 +140,7 @@ pub fn elbow() -> Module {
 }
 
 // A turnout on the same board.
-fn fork() -> Module {
+pub fn fork() -> Module {
   Module {
     ..turnout(),
     outline: elbow().outline,
@@ -163,6 +163,8 @@ pub fn balloon_with_gaps(gaps: Str) -> Text {
 }
 
 pub fn hall() -> Hall { Hall { walls: rectangle(0, 0, 20_000, 20_000) } }
+
+pub fn wide_hall() -> Hall { Hall { walls: rectangle(0, 0, 60_000, 20_000) } }
 
 // A layout that has the plan of `plan_of`.
 pub fn layout_of(modules: [Module], joints: Str) -> Layout {
