@@ -90,7 +90,7 @@ pub fn Edit.apply_to(self, edit plan: Plan) {
 
 // The modules that the planner means to move from where they last saw them. The edits of a joint
 // have none, since each goes by its ends as they are now.
-pub fn Edit.targets(self) -> List<Text> {
+pub fn Edit.modules_to_move(self) -> List<Text> {
   match self {
     :place(Place { module, .. }) | :turn(Turn { module, .. }) | :lift(Lift { module }) => [module]
     :replace(Replace { ends }) => ends.map(handover => handover.from.module)
@@ -98,11 +98,11 @@ pub fn Edit.targets(self) -> List<Text> {
   }
 }
 
-// The modules that it names, and whose sections it moves or joins.
-pub fn Edit.modules(self) -> List<Text> {
+// Those, and any other modules that it names whose sections it joins to something.
+pub fn Edit.modules_to_move_or_join(self) -> List<Text> {
   match self {
-    :place(_) | :turn(_) | :lift(_) => @targets()
-    :replace(Replace { ends }) => @targets() + ends.map(handover => handover.to.module)
+    :place(_) | :turn(_) | :lift(_) => @modules_to_move()
+    :replace(Replace { ends }) => @modules_to_move() + ends.map(handover => handover.to.module)
     :connect(Joint { from, to, .. }) => [from.module, to.module]
     :connect_missing(_) | :disconnect(_) | :insulate(_) => []
   }

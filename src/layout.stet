@@ -1,9 +1,9 @@
 // A plan for one hall, which several people edit, and which can be marked ready.
 import server/store
 import ./edits { Edit }
+import ./merging { Unseen }
 import ./modules { Module, Title, TrainLength }
-import ./plan { Join, Plan }
-import ./pose { Pose }
+import ./plan { Plan }
 import ./railway { Joint }
 import ./refusal { Refusal }
 import ./sightings { Sightings }
@@ -51,7 +51,8 @@ pub fn Layout.survey(self) -> Survey { Survey.of(@plan, @hall, @longest_train_mm
 // The build that marked this layout may have missed a problem that its survey now finds.
 pub fn Layout.is_ready(self, survey: Survey) -> Bool { @is_marked and survey.problems.is_empty() }
 
-// This notes the sections of the revision that it ends, so call it before changing them.
+// Starts a new revision. It notes which modules stood apart in the one that it ends, so call it
+// before anything that joins, parts, places or lifts sections.
 fn Layout.revise(edit self) {
   @sightings.add_revision(@revision, @plan)
   @revision += 1
@@ -75,6 +76,8 @@ pub fn Layout.put(edit self, id: Str, module: Module) {
     railway.has_taken_only(@plan.railway, old @plan.railway, id, module)
   }
 
+  // This comes first because it may be refused. A new module is spare and a correction changes no
+  // joint, so the hall has the same sections afterward.
   @plan.put(id, module)
   @revise()
 }
@@ -110,10 +113,8 @@ pub fn Layout.merge(edit self, edits: [Edit], seen: Int) {
 
   if not 1 <= seen <= @revision { fail Refusal.no_such_revision }
 
-  anchor_of = @plan.anchors_by_module()
-  var grown = @sightings.outgrown(@plan, seen)
+  var unseen = Unseen.since(seen, @revision, @plan, @last_moved, @sightings)
   var plan = copy @plan
-  var outgrown = List<Text>()  // named so far, and joined to more than the planner saw
   for index, change in edits {
     invariant every joint: Joint {
       plan.railway.joints.has(joint) == @plan.railway.joints.has(joint)
@@ -121,82 +122,15 @@ pub fn Layout.merge(edit self, edits: [Edit], seen: Int) {
         or (plan.railway.joints.has(joint) and any i in 0..index { edits[i].may_find(joint) })
     }
 
-    (targets, named) = (change.targets(), change.modules())
-    outgrown += named.filter(id => grown.has(id))
-    takes_more = not targets.is_empty() and plan.share_a_section(named, outgrown)
-    if takes_more or targets.any(id => @is_moved_since(id, seen)) {
-      fail EditRefused { index, reason: :moved_since }
-    }
-
-    // An old connect_missing may join sections that were nowhere near each other when they were
-    // seen.
-    unjoined: Plan? = if change is :connect_missing(_) and seen < @revision {
-      copy plan
-    } else {
-      none
-    }
-
-    unseen = if targets.is_empty() { [] } else { @moved_elsewhere(targets, seen, anchor_of) }
-    apply_leaving(unseen, change, edit plan) catch reason { fail EditRefused { index, reason } }
-    if unjoined is some(before) and plan.anchors.size < before.anchors.size {
-      for join in plan.joins_since(before) { grown.extend(@sightings.outgrown_in(join, seen)) }
-    }
+    unseen.apply_or_refuse(change, edit plan) catch reason { fail EditRefused { index, reason } }
   }
 
-  // A replaced module may stay where it was, or be spare throughout, but an old edit would still
-  // find other neighbors at its ends.
-  replaced = edits.filter(change => change is :replace(_)).flat_map(change => change.targets())
   joins = plan.joins_since(@plan)
-  moved = moved_between(@plan, plan, joins) + replaced
+  moved = merging.moved_by(edits, @plan, plan, joins)
   for join in joins { @sightings.add_join(join, @revision) }
   @revise()
   @plan = plan
   for id in moved { @last_moved[id] = @revision }
-}
-
-fn Layout.is_moved_since(self, id: Str, seen: Int) -> Bool {
-  @last_moved.get(id) is some(moved) and moved > seen
-}
-
-// The modules that a planner has moved since the revision `seen`, and that stand in the hall in a
-// section with none of the `targets`.
-fn Layout.moved_elsewhere(
-  self,
-  targets: [Text],
-  seen: Int,
-  anchor_of: Map<Text, Text>,
-) -> List<Text> {
-  own = targets.filter_map(id => copy anchor_of.get(id))
-  anchor_of.keys().filter(id => @is_moved_since(id, seen) and not own.has(anchor_of[id]))
-}
-
-// Makes an edit, but fails if it takes along any of the `unseen` modules. A replacement takes only
-// those that it moves, and any other edit takes its whole section.
-fn apply_leaving(unseen: [Text], change: Edit, edit plan: Plan) {
-  if not plan.share_a_section(change.modules(), unseen) { return change.apply_to(edit plan) }
-  if change is not :replace(_) { fail Refusal.moved_since }
-
-  before = plan.poses()
-  change.apply_to(edit plan)
-  after = plan.poses()
-  if unseen.any(id => has_moved(before.get(id), after.get(id))) { fail Refusal.moved_since }
-}
-
-// When sections in the hall are joined, even the one that stays still counts as moved, because
-// moving it would now take the others along.
-fn moved_between(before: Plan, after: Plan, joins: [Join]) -> List<Text> {
-  (old_poses, new_poses) = (before.poses(), after.poses())
-  joined_in_hall = joins.filter(join => join.parts.count(part => old_poses.has(part[0])) > 1)
-  after.railway.modules.keys().filter(id => has_moved(old_poses.get(id), new_poses.get(id)))
-    + joined_in_hall.flat_map(join => join.parts.flat_map(part => part))
-}
-
-fn has_moved(from: Pose?, to: Pose?) -> Bool {
-  match (from, to) {
-    (some(a), some(b)) => a.differs_from(b)
-    (none, none) => false
-    else => true
-  }
 }
 
 pub fn Layout.mark_ready(edit self, seen: Int) {
