@@ -6,9 +6,9 @@
 import exec
 import json { Json }
 import /src/edits { Edit, Place }
+import /src/halls { Hall }
 import /src/modules { Label, Position }
 import /src/polygon { Point, Polygon }
-import /src/survey { Hall }
 import /test/client {
   call, label, largest_module, register_modules, send, sign_up, start, start_layout,
 }

@@ -2,10 +2,10 @@
 import json { Json }
 import ./layout { Layout }
 import ./modules { TrainLength }
+import ./problems { Problem, lists_long_train, lists_reversing_loop }
 import ./railway { End, Joint, Railway }
 import ./reversers
 import ./runs
-import ./survey { Problem, lists_long_train, lists_reversing_loop }
 import ./trains { TrainLimits }
 import ./views { PoseView }
 import ./wiring { Feed }

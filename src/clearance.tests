@@ -8,7 +8,7 @@ import ./modules { Degrees, Module, Position }
 import ./polygon { Point, Polygon }
 import ./pose { Pose, whole_millimeters }
 import ./samples { at, hall, joint, plan_of, points, rectangle, straight }
-import ./survey { Hall, Survey }
+import ./survey { Survey }
 
 // What the module is pressed into, and how far it may go.
 table Barrier   | allowed_mm: F64 {
@@ -227,4 +227,52 @@ test "a thin module that goes 8 mm into a corner is reported" {
   needle = points([(0, 1), (200, 1), (200, 0), (98, 0), (0, 0)])
   barrier = each(Barrier.obstacle, :other_module)
   expect Scene { barrier, shape, outline: needle, at: at(8, 101, 180) }.is_reported()
+}
+
+// ## The limit on work
+
+// It has 32 corners, is 1,501 mm long and 401 wide, and bows by 560.
+fn bow() -> Polygon {
+  edge = points(List.filled_by(16, i => (i * 100 + i / 15, i * (15 - i) * 10)))
+  edge + edge.reversed().map(p => Point { ..p, y: p.y + 401 })
+}
+
+// Rows of 20, with no aisles. Each presses a millimeter into all that are around it.
+fn packed_bows(count: Size) -> List<Standing> {
+  outline = bow()
+  List.filled_by(count, i => Standing {
+    id: "{i}",
+    footprint: Footprint(outline, Pose.of(at(i % 20 * 1500, i / 20 * 400, 0))),
+  })
+}
+
+test "a hall that's packed solid with 32-cornered modules takes under a quarter of the steps" {
+  set_time_limit(120s)
+  walls = bow().map(p => Point { x: p.x * 100 - 60_000, y: p.y * 100 - 60_000 })
+  expect problems_among(packed_bows(500), Hall { walls }, [], max_steps / 4).is_empty()
+}
+
+test "a check that runs out of steps says so, and keeps what it has found" {
+  var room = Hall { walls: rectangle(0, 0, 2000, 2000) }
+  room.obstacles["pillar"] = rectangle(600, 600, 800, 800)
+  standing = packed_bows(2) + packed_bows(1)
+  all = problems_among(standing, room, [], max_steps)
+  var counts = Set<Int>()
+  for steps in 0..max_steps by 10 {
+    found = problems_among(standing, room, [], steps)
+    if found == all { break }
+    expect found == all[..found.size - 1] + [Problem.too_crowded]
+    counts.add(found.size - 1)
+  }
+
+  expect all.size == 3 and counts.keys() == [0, 1, 2]
+}
+
+test "a heap of modules that are too thin to overlap is too crowded to check" {
+  set_time_limit(120s)
+  edge = points(List.filled_by(16, i => (i * 200, i % 2 * 3000)))
+  outline = edge + edge.reversed().map(p => Point { ..p, y: p.y + 1 })
+  var plan = plan_of(List.filled(500, Module { ..straight(), outline }), "")
+  for id in 0..500 { plan.place("{id}", Pose.of(at(5000, 5000, 0))) }
+  expect Survey.of(plan, hall()).problems is [:separate_sections(_), :too_crowded]
 }

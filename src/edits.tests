@@ -2,8 +2,9 @@
 import random { Rng }
 import ./draws
 import ./modules { Degrees, Module }
+import ./problems { MissingJoint }
 import ./samples { at, double, hall, joint, plan_of, spot, straight }
-import ./survey { MissingJoint, Survey }
+import ./survey { Survey }
 
 fn connect_missing(take plan: Plan, insulated: Bool = false) -> Plan {
   Edit.connect_missing(ConnectMissing { insulated }).apply_to(edit plan)

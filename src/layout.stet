@@ -1,13 +1,14 @@
 // A plan for one hall, which several people edit, and which can be marked ready.
 import server/store
 import ./edits { Edit }
+import ./halls { Hall }
 import ./merging { Unseen }
 import ./modules { Module, Title, TrainLength }
 import ./plan { Plan }
 import ./railway { Joint }
 import ./refusal { Refusal }
 import ./sightings { Sightings }
-import ./survey { Hall, Survey }
+import ./survey { Survey }
 import ./wiring { has_no_uninsulated_reversing_loop }
 
 pub type Layout {

@@ -8,12 +8,12 @@ import server/verbs { Verbs }
 import ./accounts
 import ./assembly { Assembly }
 import ./edits { Edit }
+import ./halls { Hall, Obstacles }
 import ./layout { EditRefused, Layout }
 import ./modules { Title, TrainLength }
 import ./polygon { Polygon }
 import ./refusal { Refusal }
 import ./state { Listing, StaleMarks, database }
-import ./survey { Hall, Obstacles }
 import ./views { LayoutView }
 
 pub fn add_routes(edit router: http.Router<Text>) {

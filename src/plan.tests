@@ -1,5 +1,6 @@
+import ./problems { Closure }
 import ./samples { at, circle, curve, end, hall, joint, plan_of, points, spot, straight, turnout }
-import ./survey { Closure, Survey }
+import ./survey { Survey }
 
 fn five_straights(joints: Str) -> Plan { plan_of(List.filled(5, straight()), joints) }
 

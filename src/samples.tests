@@ -1,13 +1,13 @@
 // Shapes and modules that the tests share.
 import ./assembly { Assembly }
 import ./edits { Edit, Place }
+import ./halls { Hall }
 import ./layout { Layout }
 import ./modules { Angle, Label, Module, Position, Track, TrainLength }
 import ./plan { Plan }
 import ./pose { Pose, whole_millimeters }
 import ./polygon { Millimeters, Point }
 import ./railway { End, Joint, Railway }
-import ./survey { Hall }
 
 pub fn points(pairs: [(Int, Int)]) -> List<Point> { pairs.map(((x, y)) => Point { x, y }) }
 

@@ -1,10 +1,13 @@
 // All that's worked out from a plan: positions, loop closure, polarity, and what's wrong with them.
-import json { Json }
-import ./footprint { Budget, Footprint, OverBudget }
-import ./modules { Degrees, Label, TrainLength }
+import ./clearance
+import ./halls { Hall }
+import ./modules { Degrees, TrainLength }
 import ./plan { Plan }
-import ./polygon { Polygon }
 import ./pose { Pose, whole_millimeters }
+import ./problems {
+  Closure, Involved, MissingJoint, Problem, ReversingLoop, lists_no_reversing_loop_or_long_train,
+  lists_long_train, lists_reversing_loop, max_listed,
+}
 import ./railway { End, Joint, Railway }
 import ./trains { TrainLimits }
 import ./wiring { Wiring, has_no_uninsulated_reversing_loop }
@@ -16,45 +19,6 @@ const max_angle: Degrees = 0.5
 // Open ends that are this near would be pushed together in the hall.
 const near_gap_mm = 40
 const near_angle: Degrees = 5
-
-// How far things may press into each other. The first allows for rounded measurements, and the
-// second for the error that a joint may have. Without the extra micrometer, a float's last bits
-// would put a module that's just at the limit over it at some angles.
-const touching_mm = 2.001
-const joined_mm = 10.001
-
-// A heap of modules has a great many problems of some kinds, so only the first of each are listed.
-const max_listed = 100
-
-// Thin or nested outlines can all be near each other without overlapping, and other writers wait
-// while they're compared. This is about 150 ms.
-const max_steps = 30_000_000
-
-pub type Obstacles = Map<Label, Polygon> where it.size <= 64, "can have at most 64 obstacles"
-pub data Hall is Json { walls: Polygon, obstacles: Obstacles = Map() }
-
-// How nearly a loop meets, at the joint that closes it.
-pub data Closure is Json { from: End, to: End, gap_mm: Int, angle: Degrees, meets: Bool }
-
-// Any one of these keeps a layout from being ready.
-pub type Problem =
-  | empty_hall
-  | separate_sections(Involved)  // one module from each
-  | outside_walls(Involved)
-  | on_obstacle(Obstructed)
-  | overlap(Involved)
-  | too_crowded  // There may be more of the three above, which weren't looked for.
-  | loop_does_not_meet(Closure)
-  | missing_joint(MissingJoint)
-  | reversing_loop(ReversingLoop)
-  | train_too_long(Involved)
-
-pub Problem is Json { tag = :member("type") }
-
-pub data Involved { modules: List<Text> }
-pub data Obstructed { obstacle: Text, modules: List<Text> }
-pub data MissingJoint { from: End, to: End, gap_mm: Int, angle: Degrees }
-pub data ReversingLoop { modules: List<Text>, has_one_gap: Bool }
 
 pub data Survey {
   poses: Map<Text, Pose>,
@@ -93,20 +57,6 @@ spec fn has_no_missing_joint(railway: Railway, poses: Map<Text, Pose>) -> Bool {
   }
 }
 
-pub spec fn lists_reversing_loop(problems: [Problem]) -> Bool {
-  any problem in problems { problem is :reversing_loop(_) }
-}
-
-pub spec fn lists_long_train(problems: [Problem]) -> Bool {
-  any problem in problems { problem is :train_too_long(_) }
-}
-
-spec fn are_about_space(problems: [Problem]) -> Bool {
-  every problem in problems {
-    problem is not :reversing_loop(_) and problem is not :train_too_long(_)
-  }
-}
-
 pub fn Survey.of(plan: Plan, hall: Hall, train_mm: TrainLength = 0) -> Survey {
   claim if result.problems.is_empty() { has_no_uninsulated_reversing_loop(plan.railway) }
   claim if result.problems.is_empty() { has_no_missing_joint(plan.railway, plan.poses()) }
@@ -126,13 +76,8 @@ pub fn Survey.of(plan: Plan, hall: Hall, train_mm: TrainLength = 0) -> Survey {
 
   // Ends that touch are a missing joint too, so a second search of every pair is seldom needed.
   wiring = Wiring.of(plan.railway, if missing.is_empty() { [] } else { touching_ends(open) })
-  standing = poses.map((id, pose) => Standing {
-    id,
-    footprint: Footprint(plan.railway.modules[id].outline, pose),
-  })
-
   problems = section_problems(plan)
-    + clearance_problems(standing, hall, plan.railway.joints, max_steps)
+    + clearance.problems_in(hall, plan.railway, poses)
     + loops.filter(closure => not closure.meets).map(closure => Problem.loop_does_not_meet(closure))
     + missing
     + reversing_loops(wiring)
@@ -140,8 +85,6 @@ pub fn Survey.of(plan: Plan, hall: Hall, train_mm: TrainLength = 0) -> Survey {
 
   Survey { poses, loops, wiring, problems }
 }
-
-type Standing { id: Text, footprint: Footprint }
 
 fn closure_at(joint: Joint, railway: Railway, poses: Map<Text, Pose>) -> Closure {
   from = poses[joint.from.module].end(railway.position_of(joint.from))
@@ -213,7 +156,7 @@ fn touching_ends(open: [OpenEnd]) -> List<(End, End)> {
 }
 
 fn missing_joints(open: [OpenEnd]) -> List<Problem> {
-  claim are_about_space(result)
+  claim lists_no_reversing_loop_or_long_train(result)
   claim if result.is_empty() {
     every i in 0..open.size {
       every j in i + 1..open.size { not are_near(open[i].at, open[j].at) }
@@ -336,74 +279,6 @@ fn section_problems(plan: Plan) -> List<Problem> {
     0 => [:empty_hall]
     1 => []
     else => [:separate_sections(Involved { modules: plan.anchors.keys() })]
-  }
-}
-
-fn clearance_problems(
-  standing: [Standing],
-  hall: Hall,
-  joints: [Joint],
-  steps: Int,
-) -> List<Problem> {
-  claim are_about_space(result)
-
-  var problems = List<Problem>(), budget = Budget { steps }
-  {
-    add_hall_problems(edit problems, standing, hall, edit budget)
-    add_overlaps(edit problems, standing, joints, edit budget)
-  } catch OverBudget {} {
-    problems.push(:too_crowded)
-  }
-
-  problems
-}
-
-fn add_hall_problems(
-  edit problems: List<Problem>,
-  standing: [Standing],
-  hall: Hall,
-  edit budget: Budget,
-) {
-  room = Footprint(hall.walls)
-  outside = ids_where(standing, footprint => footprint.leaves(room, touching_mm, edit budget))
-  if not outside.is_empty() { problems.push(:outside_walls(Involved { modules: outside })) }
-
-  for obstacle, shape in hall.obstacles {
-    blocked = Footprint(shape)
-    modules =
-      ids_where(standing, footprint => footprint.overlaps(blocked, touching_mm, edit budget))
-    if not modules.is_empty() {
-      problems.push(:on_obstacle(Obstructed { obstacle, modules }))
-    }
-  }
-}
-
-fn ids_where(standing: [Standing], matches: fn(Footprint) -> Bool fails OverBudget) -> List<Text> {
-  var ids = List<Text>()
-  for module in standing {
-    if matches(module.footprint) { ids.push(module.id) }
-  }
-
-  ids
-}
-
-fn add_overlaps(
-  edit problems: List<Problem>,
-  standing: [Standing],
-  joints: [Joint],
-  edit budget: Budget,
-) {
-  joined = Set.of(joints.map(joint => (joint.from.module, joint.to.module)))
-  var listed = 0
-  for index, a in standing {
-    for b in standing[index + 1..] {
-      if not a.footprint.overlaps(b.footprint, touching_mm, edit budget) { continue }
-      are_joined = joined.has((a.id, b.id)) or joined.has((b.id, a.id))
-      if are_joined and not a.footprint.overlaps(b.footprint, joined_mm, edit budget) { continue }
-      problems.push(:overlap(Involved { modules: [a.id, b.id] }))
-      listed += 1
-      if listed == max_listed { return }
-    }
   }
 }
 

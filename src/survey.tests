@@ -1,6 +1,7 @@
 import random
 import vectors
 import ./draws
+import ./problems { Obstructed }
 import ./samples {
   at, balloon_joints, balloon_modules, circle, curve, end, hall, plan_of, rectangle, straight,
 }
@@ -139,50 +140,4 @@ test "only the first 100 missing joints are listed, even between sections" {
   }
 
   expect missing_joints_in(plan).size == min(10 * rest, 100)
-}
-
-// It has 32 corners, is 1,501 mm long and 401 wide, and bows by 560.
-fn bow() -> Polygon {
-  edge = samples.points(List.filled_by(16, i => (i * 100 + i / 15, i * (15 - i) * 10)))
-  edge + edge.reversed().map(p => polygon.Point { ..p, y: p.y + 401 })
-}
-
-// Rows of 20, with no aisles. Each presses a millimeter into all that are around it.
-fn packed_bows(count: Size) -> List<Standing> {
-  outline = bow()
-  List.filled_by(count, i => Standing {
-    id: "{i}",
-    footprint: Footprint(outline, Pose.of(at(i % 20 * 1500, i / 20 * 400, 0))),
-  })
-}
-
-test "a hall that's packed solid with 32-cornered modules takes under a quarter of the steps" {
-  set_time_limit(120s)
-  walls = bow().map(p => polygon.Point { x: p.x * 100 - 60_000, y: p.y * 100 - 60_000 })
-  expect clearance_problems(packed_bows(500), Hall { walls }, [], max_steps / 4).is_empty()
-}
-
-test "a check that runs out of steps says so, and keeps what it has found" {
-  var room = Hall { walls: rectangle(0, 0, 2000, 2000) }
-  room.obstacles["pillar"] = rectangle(600, 600, 800, 800)
-  standing = packed_bows(2) + packed_bows(1)
-  all = clearance_problems(standing, room, [], max_steps)
-  var counts = Set<Int>()
-  for steps in 0..max_steps by 10 {
-    found = clearance_problems(standing, room, [], steps)
-    if found == all { break }
-    expect found == all[..found.size - 1] + [Problem.too_crowded]
-    counts.add(found.size - 1)
-  }
-
-  expect all.size == 3 and counts.keys() == [0, 1, 2]
-}
-
-test "a heap of modules that are too thin to overlap is too crowded to check" {
-  set_time_limit(120s)
-  edge = samples.points(List.filled_by(16, i => (i * 200, i % 2 * 3000)))
-  outline = edge + edge.reversed().map(p => polygon.Point { ..p, y: p.y + 1 })
-  var plan = plan_of(List.filled(500, modules.Module { ..straight(), outline }), "")
-  for id in 0..500 { plan.place("{id}", Pose.of(at(5000, 5000, 0))) }
-  expect problems_of(plan) is [:separate_sections(_), :too_crowded]
 }

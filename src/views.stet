@@ -1,10 +1,11 @@
 // A layout as clients see it.
 import json { Json }
+import ./halls { Hall }
 import ./layout { Layout }
 import ./modules { Degrees, Module }
 import ./pose { Pose, whole_millimeters }
+import ./problems { Closure, Problem }
 import ./railway { Joint }
-import ./survey { Closure, Hall, Problem }
 
 pub data PoseView { x: Int, y: Int, heading: Degrees }
 

@@ -4,9 +4,9 @@ import json { Json }
 import settings
 import web
 import /src/edits { Edit }
+import /src/halls { Hall }
 import /src/modules { Label, Module, Position, Track }
 import /src/polygon { Point }
-import /src/survey { Hall }
 
 // Starts the server, and waits until it says that it's ready.
 pub fn start() -> exec.Child {
