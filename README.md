@@ -237,7 +237,7 @@ Only tested, on drawn cases against plain models:
   reversers only if it has to (src/assembly.tests).
 - Which side of a gap gets the reverser, and that `facing_reversers` has just the joints where reversers
   face, a module's own included (src/assembly.tests).
-- That just the open ends which nearly meet are listed, each pair once (src/survey.tests).
+- That just the open ends which nearly meet are listed, each pair once (src/open_ends.tests).
 - That `connect_missing` passes over a pair only for one that shares an end with it and is at least as close,
   and joins and moves just what connecting the chosen pairs would (src/edits.tests).
 - That open ends which meet count as a joint would, for reversing loops and feeds (src/assembly.tests).

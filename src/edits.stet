@@ -2,10 +2,10 @@
 // so it can be applied on top of other people's.
 import json { Json }
 import ./modules { Angle, Position }
+import ./open_ends
 import ./plan { Handover, Plan, is_handed_over }
 import ./pose { Pose }
 import ./railway { End, Joint }
-import ./survey
 
 pub type Edit =
   | place(Place)
@@ -71,7 +71,7 @@ pub fn Edit.apply_to(self, edit plan: Plan) {
   claim if succeeds and self is :connect_missing(_) {
     every joint in plan.railway.joints {
       (old plan.railway.joints).has(joint)
-        or (@may_find(joint) and survey.is_missing(joint, old plan.railway, (old plan).poses()))
+        or (@may_find(joint) and open_ends.is_missing(joint, old plan.railway, (old plan).poses()))
     }
   }
 
@@ -81,7 +81,7 @@ pub fn Edit.apply_to(self, edit plan: Plan) {
     :lift(Lift { module }) => plan.lift(module)
     :connect(joint) => plan.connect(joint)
     :connect_missing(ConnectMissing { insulated }) =>
-      plan.connect_in_hall(survey.joints_to_make(plan, insulated))
+      plan.connect_in_hall(open_ends.joints_to_make(plan, insulated))
     :disconnect(Disconnect { from, to }) => plan.disconnect(from, to)
     :insulate(Insulate { from, to, insulated }) => plan.insulate(from, to, insulated)
     :replace(Replace { ends }) => plan.replace(ends)
