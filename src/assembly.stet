@@ -1,10 +1,9 @@
 // The list that the club builds from on the day.
 import json { Json }
 import ./layout { Layout }
-import ./modules { TrainLength }
 import ./problems { Problem, lists_long_train, lists_reversing_loop }
-import ./railway { End, Joint, Railway }
-import ./reversers
+import ./railway { End, Joint }
+import ./reversers { Power }
 import ./runs
 import ./trains { TrainLimits }
 import ./views { PoseView }
@@ -99,57 +98,4 @@ pub fn Assembly.of(layout: Layout, owners: Map<Text, Text>) -> Assembly {
     open_ends,
     spare_modules: railway.modules.keys().filter(id => not steps.has(id)),
   }
-}
-
-data Power { feeds: Map<End, Feed>, reversing_districts: List<Int> }
-
-// This allows for the train only if it fits, and keeps the usual feeds unless they leave a reverser
-// no room.
-fn Power.of(
-  railway: Railway,
-  joints: [Joint],
-  usual: Map<End, Feed>,
-  limits: TrainLimits?,
-  train_mm: TrainLength,
-) -> Power {
-  opposed = opposed_districts(railway, joints, usual)
-  if limits is some(known) and train_mm <= known.max_train_mm() {
-    cramped = known.cramped_for(train_mm)
-    feeds = if reversers.can_be_placed(joints, usual, cramped) {
-      usual
-    } else {
-      known.roomiest.feeds
-    }
-
-    return Power {
-      feeds,
-      reversing_districts: reversers.districts(joints, feeds, cramped, opposed),
-    }
-  }
-
-  Power { feeds: usual, reversing_districts: reversers.districts(joints, usual, Set(), opposed) }
-}
-
-// The districts that face a module's own reverser across any of these joints.
-fn opposed_districts(railway: Railway, joints: [Joint], feeds: Map<End, Feed>) -> Set<Int> {
-  var opposed = Set<Int>()
-  for Joint { from, to, .. } in joints {
-    if not railway.reversers_at(from).is_empty() { opposed.add(feeds[to].district) }
-    if not railway.reversers_at(to).is_empty() { opposed.add(feeds[from].district) }
-  }
-
-  opposed
-}
-
-// A district or a track that's on both sides of a joint doesn't face itself.
-fn Power.facing_reversers(self, railway: Railway, joints: [Joint]) -> List<Joint> {
-  named = Set.of(@reversing_districts)
-  joints.filter(joint => {
-    (from, to) = (@feeds[joint.from].district, @feeds[joint.to].district)
-    (from_tracks, to_tracks) = (railway.reversers_at(joint.from), railway.reversers_at(joint.to))
-    (from != to and named.has(from) and named.has(to))
-      or (named.has(from) and not to_tracks.is_empty())
-      or (named.has(to) and not from_tracks.is_empty())
-      or from_tracks.any(track => to_tracks.any(other => other != track))
-  })
 }

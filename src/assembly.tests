@@ -2,7 +2,7 @@ import graph
 import random
 import ./draws
 import ./edits { Place }
-import ./modules { Module, Track }
+import ./modules { Module, Track, TrainLength }
 import ./samples {
   assembly_of, at, balloon_joints, balloon_modules, curve, end, joint, layout_of, spot, straight,
   with_tracks, with_train,
@@ -497,9 +497,9 @@ fn expect_no_needless_facing(layout: Layout, assembly: Assembly, roomy: [Int]) {
 }
 
 fn is_a_choice(borders: [Border], named: [Int]) -> Bool {
-  opposed = borders.filter(border => border.has_opposite_rails)
-  opposed.all(border => border.sides.any(side => named.has(side)))
-    and named.all(district => opposed.any(border => border.sides.has(district)))
+  reversing = borders.filter(border => border.has_opposite_rails)
+  reversing.all(border => border.sides.any(side => named.has(side)))
+    and named.all(district => reversing.any(border => border.sides.has(district)))
 }
 
 // At each joint in turn that still needs a reverser, the side with fewer ends, or else `to`.
@@ -577,8 +577,8 @@ test "opposite rails that would meet between two cramped districts meet elsewher
   long = assembly_of(with_train(layout, 3000))
   expect long.problems.is_empty() and long.max_train_mm == 3828
   expect long.reversing_districts == [long.district_at(end("0.a"))]
-  opposed = opposite_rails_in(with_train(layout, 3000))
-  expect opposed == [joint("2.a|1.b")] or opposed == [joint("5.a|4.b")]
+  reversing = opposite_rails_in(with_train(layout, 3000))
+  expect reversing == [joint("2.a|1.b")] or reversing == [joint("5.a|4.b")]
 }
 
 test "of three districts that all reverse against each other, a cramped one is left out" {

@@ -1,78 +1,113 @@
-// Which districts get a polarity reverser.
+// Which districts get a polarity reverser, and the feeds that go with that choice.
 //
-// Where opposite rails meet across a gap, one side needs a reverser. But two that face each other
-// can both switch at once, which leaves the short. Each of those rules is about just two districts,
-// so this is 2-SAT: a decision whose consequences agree with each other never has to be taken back.
-//
-// A cramped district gets none, since one train could be on two of its gaps. An opposed
-// district faces a module's own reverser, so it gets one only if there's no better choice.
+// Where opposite rails meet across a border, one side needs a reverser. A cramped district gets
+// none, since one train could be on two of its borders. And two reversers that face each other can
+// both switch at once, which leaves the short, so the choice avoids that if it can.
 part proofs/reversers
 
 import graph
-import ./railway { End, Joint }
+import ./modules { TrainLength }
+import ./railway { End, Joint, Railway }
+import ./trains { TrainLimits }
 import ./wiring { Feed }
 
-// The districts on the two sides of a joint. `smaller` has no more ends than `larger`.
-data Gap { smaller: Int, larger: Int, reverses: Bool }
+// A joint between two districts. `smaller` has no more ends than `larger`, counting buffer stops.
+// The border `reverses` if opposite rails meet there.
+data Border { smaller: Int, larger: Int, reverses: Bool }
 
 // ## What has to be chosen
 
-spec fn Gap.is_beside(self, district: Int) -> Bool { district == @smaller or district == @larger }
+spec fn Border.is_beside(self, district: Int) -> Bool {
+  district == @smaller or district == @larger
+}
 
-spec fn covers(named: [Int], gaps: [Gap]) -> Bool {
-  every gap in gaps {
-    not gap.reverses or named.has(gap.smaller) or named.has(gap.larger)
+spec fn covers(named: [Int], borders: [Border]) -> Bool {
+  every border in borders {
+    not border.reverses or named.has(border.smaller) or named.has(border.larger)
   }
 }
 
-spec fn has_reversing_gap(district: Int, gaps: [Gap]) -> Bool {
-  any gap in gaps { gap.reverses and gap.is_beside(district) }
+spec fn has_reversing_border(district: Int, borders: [Border]) -> Bool {
+  any border in borders { border.reverses and border.is_beside(district) }
 }
 
-spec fn are_useful(named: [Int], gaps: [Gap]) -> Bool {
-  every district in named { has_reversing_gap(district, gaps) }
+spec fn are_useful(named: [Int], borders: [Border]) -> Bool {
+  every district in named { has_reversing_border(district, borders) }
 }
 
-spec fn are_apart(named: [Int], gaps: [Gap]) -> Bool {
-  every gap in gaps { not (named.has(gap.smaller) and named.has(gap.larger)) }
+spec fn are_apart(named: [Int], borders: [Border]) -> Bool {
+  every border in borders { not (named.has(border.smaller) and named.has(border.larger)) }
 }
 
 spec fn avoids(named: [Int], avoided: Set<Int>) -> Bool {
   every district in named { not avoided.has(district) }
 }
 
-spec fn can_be_apart(gaps: [Gap], avoided: Set<Int>) -> Bool {
+spec fn can_be_apart(borders: [Border], avoided: Set<Int>) -> Bool {
   any named: List<Int> {
-    covers(named, gaps) and avoids(named, avoided) and are_apart(named, gaps)
+    covers(named, borders) and avoids(named, avoided) and are_apart(named, borders)
   }
 }
 
-spec fn have_to_face(gaps: [Gap]) -> Bool {
-  every named: List<Int> { not (covers(named, gaps) and are_apart(named, gaps)) }
+spec fn have_to_face(borders: [Border]) -> Bool {
+  every named: List<Int> { not (covers(named, borders) and are_apart(named, borders)) }
 }
 
 // ## Choosing
 
-// Whether each gap where opposite rails meet has a side that isn't cramped.
-pub fn can_be_placed(joints: [Joint], feeds: Map<End, Feed>, cramped: Set<Int>) -> Bool {
-  have_room(gaps_at(joints, feeds), cramped)
+pub data Power { feeds: Map<End, Feed>, reversing_districts: List<Int> }
+
+// `joints` are those in the hall. This allows for the train only if it fits, and keeps the `usual`
+// feeds unless they leave a reverser no room.
+pub fn Power.of(
+  railway: Railway,
+  joints: [Joint],
+  usual: Map<End, Feed>,
+  limits: TrainLimits?,
+  train_mm: TrainLength,
+) -> Power {
+  var feeds = usual, cramped = Set<Int>()
+  if limits is some(known) and train_mm <= known.max_train_mm() {
+    cramped = known.cramped_for(train_mm)
+    if not have_room(borders_at(joints, usual), cramped) { feeds = known.roomiest.feeds }
+  }
+
+  facing_own = districts_facing_own_reversers(railway, joints, feeds)
+  reversing_districts = choose(borders_at(joints, feeds), cramped, facing_own)
+  Power { feeds, reversing_districts }
 }
 
-fn have_room(gaps: [Gap], cramped: Set<Int>) -> Bool {
-  gaps.all(gap => not (gap.reverses and cramped.has(gap.smaller) and cramped.has(gap.larger)))
+// The joints where two reversers still face each other. A district or a track that's on both sides
+// of a joint doesn't face itself.
+pub fn Power.facing_reversers(self, railway: Railway, joints: [Joint]) -> List<Joint> {
+  named = Set.of(@reversing_districts)
+  joints.filter(joint => {
+    (from, to) = (@feeds[joint.from].district, @feeds[joint.to].district)
+    (from_tracks, to_tracks) = (railway.reversers_at(joint.from), railway.reversers_at(joint.to))
+    (from != to and named.has(from) and named.has(to))
+      or (named.has(from) and not to_tracks.is_empty())
+      or (named.has(to) and not from_tracks.is_empty())
+      or from_tracks.any(track => to_tracks.any(other => other != track))
+  })
 }
 
-pub fn districts(
+// The districts that face a module's own reverser across any of these joints.
+fn districts_facing_own_reversers(
+  railway: Railway,
   joints: [Joint],
   feeds: Map<End, Feed>,
-  cramped: Set<Int>,
-  opposed: Set<Int>,
-) -> List<Int> {
-  choose(gaps_at(joints, feeds), cramped, opposed)
+) -> Set<Int> {
+  var districts = Set<Int>()
+  for Joint { from, to, .. } in joints {
+    if not railway.reversers_at(from).is_empty() { districts.add(feeds[to].district) }
+    if not railway.reversers_at(to).is_empty() { districts.add(feeds[from].district) }
+  }
+
+  districts
 }
 
-fn gaps_at(joints: [Joint], feeds: Map<End, Feed>) -> List<Gap> {
-  var sizes = Map<Int, Int>(), gaps = List<Gap>()
+fn borders_at(joints: [Joint], feeds: Map<End, Feed>) -> List<Border> {
+  var sizes = Map<Int, Int>(), borders = List<Border>()
   for _, feed in feeds { sizes.increment(feed.district) }
   for joint in joints {
     (from, to) = (feeds[joint.from], feeds[joint.to])
@@ -81,94 +116,115 @@ fn gaps_at(joints: [Joint], feeds: Map<End, Feed>) -> List<Gap> {
     (smaller, larger) = if sizes[a] < sizes[b] { (a, b) } else { (b, a) }
 
     // The two ends face each other, so one's left rail meets the other's right.
-    gaps.push(Gap { smaller, larger, reverses: from.left_rail_positive == to.left_rail_positive })
+    borders.push(Border {
+      smaller,
+      larger,
+      reverses: from.left_rail_positive == to.left_rail_positive,
+    })
   }
 
-  gaps
+  borders
 }
 
+// Whether each border where opposite rails meet has a side that isn't cramped.
+fn have_room(borders: [Border], cramped: Set<Int>) -> Bool {
+  borders.all(border => {
+    not (border.reverses and cramped.has(border.smaller) and cramped.has(border.larger))
+  })
+}
+
+// This makes three tries, each for the whole hall, and none of them names a cramped district:
+// 1. No named district faces another, or a module's own reverser.
+// 2. No named district faces another.
+// 3. Any may face, so this one can't fail.
+//
 // The choice is the same as if no district were cramped, unless that would name one that is.
-fn choose(gaps: [Gap], cramped: Set<Int>, opposed: Set<Int>) -> List<Int> {
-  require have_room(gaps, cramped)
-  claim covers(result, gaps) and are_useful(result, gaps) and avoids(result, cramped)
-  claim are_apart(result, gaps) or not can_be_apart(gaps, cramped)
-  claim (are_apart(result, gaps) and avoids(result, opposed))
-    or not can_be_apart(gaps, cramped.union(opposed))
+fn choose(borders: [Border], cramped: Set<Int>, facing_own: Set<Int>) -> List<Int> {
+  require have_room(borders, cramped)
+  claim covers(result, borders) and are_useful(result, borders) and avoids(result, cramped)
+  claim are_apart(result, borders) or not can_be_apart(borders, cramped)
+  claim (are_apart(result, borders) and avoids(result, facing_own))
+    or not can_be_apart(borders, cramped.union(facing_own))
 
-  choose_apart_avoiding(gaps, cramped.union(opposed))
-    else choose_apart_avoiding(gaps, cramped)
-    else choose_smaller(gaps, cramped)
+  choose_apart_avoiding(borders, cramped.union(facing_own))
+    else choose_apart_avoiding(borders, cramped)
+    else choose_smaller(borders, cramped)
 }
 
-fn choose_apart_avoiding(gaps: [Gap], avoided: Set<Int>) -> List<Int>? {
+fn choose_apart_avoiding(borders: [Border], avoided: Set<Int>) -> List<Int>? {
   claim if result is some(named) {
-    covers(named, gaps)
-      and are_useful(named, gaps)
-      and are_apart(named, gaps)
+    covers(named, borders)
+      and are_useful(named, borders)
+      and are_apart(named, borders)
       and avoids(named, avoided)
   } else {
-    not can_be_apart(gaps, avoided)
+    not can_be_apart(borders, avoided)
   }
 
   // A district that faces itself can't be in a choice whose reversers are apart.
   ruled_out =
-    avoided.keys().map(district => Gap { smaller: district, larger: district, reverses: false })
-  choose_apart(gaps + ruled_out)
+    avoided.keys().map(district => Border { smaller: district, larger: district, reverses: false })
+  choose_apart(borders + ruled_out)
 }
 
 // The district with fewer ends is usually the loop, and not the main line.
-fn choose_smaller(gaps: [Gap], cramped: Set<Int>) -> List<Int> {
-  proved require have_room(gaps, cramped)
-  claim covers(result, gaps) and are_useful(result, gaps) and avoids(result, cramped)
+fn choose_smaller(borders: [Border], cramped: Set<Int>) -> List<Int> {
+  proved require have_room(borders, cramped)
+  claim covers(result, borders) and are_useful(result, borders) and avoids(result, cramped)
 
   var chosen = Set<Int>()
-  for index, gap in gaps {
+  for index, border in borders {
     invariant every i in 0..index {
-      not gaps[i].reverses or chosen.has(gaps[i].smaller) or chosen.has(gaps[i].larger)
+      not borders[i].reverses or chosen.has(borders[i].smaller) or chosen.has(borders[i].larger)
     }
 
     invariant every district in chosen {
-      has_reversing_gap(district, gaps) and not cramped.has(district)
+      has_reversing_border(district, borders) and not cramped.has(district)
     }
 
-    if gap.reverses and not chosen.has(gap.larger) {
-      chosen.add(if cramped.has(gap.smaller) { gap.larger } else { gap.smaller })
+    if border.reverses and not chosen.has(border.larger) {
+      chosen.add(if cramped.has(border.smaller) { border.larger } else { border.smaller })
     }
   }
 
   chosen.keys()
 }
 
+// ## Keeping reversers apart
+
+// Each rule is about just two districts, so this is 2-SAT: a decision whose consequences agree with
+// each other never has to be taken back.
+//
 // This tries the smaller side first, so it gives the list of `choose_smaller` if those are apart.
-fn choose_apart(gaps: [Gap]) -> List<Int>? {
+fn choose_apart(borders: [Border]) -> List<Int>? {
   claim if result is some(named) {
-    covers(named, gaps) and are_useful(named, gaps) and are_apart(named, gaps)
+    covers(named, borders) and are_useful(named, borders) and are_apart(named, borders)
   } else {
-    have_to_face(gaps)
+    have_to_face(borders)
   }
 
-  beside = gaps_by_district(gaps)
+  beside = borders_by_district(borders)
   var decided = Map<Int, Bool>()
-  for gap in gaps {
+  for border in borders {
     // All that follows from each decision has been decided too.
-    invariant is_settled(decided, gaps)
+    invariant is_settled(decided, borders)
 
-    if not gap.reverses or decided.has(gap.smaller) { continue }
-    forced = try (forced_by((gap.smaller, true), beside, proof_only(gaps))
-      else forced_by((gap.smaller, false), beside, proof_only(gaps)))
+    if not border.reverses or decided.has(border.smaller) { continue }
+    forced = try (forced_by((border.smaller, true), beside, proof_only(borders))
+      else forced_by((border.smaller, false), beside, proof_only(borders)))
     decide(edit decided, forced)
   }
 
-  named_by(decided, gaps)
+  named_by(decided, borders)
 }
 
-fn named_by(decided: Map<Int, Bool>, gaps: [Gap]) -> List<Int> {
-  proved require is_settled(decided, gaps)
-  claim covers(result, gaps) and are_useful(result, gaps) and are_apart(result, gaps)
+fn named_by(decided: Map<Int, Bool>, borders: [Border]) -> List<Int> {
+  proved require is_settled(decided, borders)
+  claim covers(result, borders) and are_useful(result, borders) and are_apart(result, borders)
 
-  named = gaps
-    .filter(gap => gap.reverses)
-    .map(gap => if decided[gap.smaller] { gap.smaller } else { gap.larger })
+  named = borders
+    .filter(border => border.reverses)
+    .map(border => if decided[border.smaller] { border.smaller } else { border.larger })
   prove every district in named { decided.get(district) == true }
   Set.of(named).keys()
 }
@@ -199,45 +255,48 @@ fn decide(edit decided: Map<Int, Bool>, forced: Set<Decision>) {
   }
 }
 
-fn gaps_by_district(gaps: [Gap]) -> Map<Int, List<Gap>> {
-  claim is_index_of(result, gaps)
+fn borders_by_district(borders: [Border]) -> Map<Int, List<Border>> {
+  claim is_index_of(result, borders)
 
-  var beside = Map<Int, List<Gap>>()
-  for index, gap in gaps {
-    invariant is_index_of(beside, gaps[..index])
+  var beside = Map<Int, List<Border>>()
+  for index, border in borders {
+    invariant is_index_of(beside, borders[..index])
 
-    beside.get_or_insert(gap.smaller, []).push(gap)
-    beside.get_or_insert(gap.larger, []).push(gap)
+    beside.get_or_insert(border.smaller, []).push(border)
+    beside.get_or_insert(border.larger, []).push(border)
   }
 
   beside
 }
 
-// A reverser rules one out across each of its gaps. A district without one needs one across each
-// gap that reverses.
-fn effects_of(cause: Decision, beside: Map<Int, List<Gap>>) -> List<Decision> {
+// A reverser rules one out across each of its borders. A district without one needs one across each
+// border that reverses.
+fn effects_of(cause: Decision, beside: Map<Int, List<Border>>) -> List<Decision> {
   claim every effect: Decision {
     result.has(effect)
-      == (beside.get(cause.0) is some(gaps) and any gap in gaps { forces(gap, cause, effect) })
+      == (beside.get(cause.0) is some(borders)
+        and any border in borders { forces(border, cause, effect) })
   }
 
   (district, is_named) = cause
-  gaps = beside.get(district) else return []
-  gaps.filter(gap => is_named or gap.reverses).map(gap => (gap.across_from(district), not is_named))
+  borders = beside.get(district) else return []
+  borders
+    .filter(border => is_named or border.reverses)
+    .map(border => (border.across_from(district), not is_named))
 }
 
-fn Gap.across_from(self, district: Int) -> Int {
+fn Border.across_from(self, district: Int) -> Int {
   if district == @smaller { @larger } else { @smaller }
 }
 
 // All that follows from a decision, or none if that contradicts itself.
 fn forced_by(
   start: Decision,
-  beside: Map<Int, List<Gap>>,
-  gaps: ProofOnly<List<Gap>>,
+  beside: Map<Int, List<Border>>,
+  borders: ProofOnly<List<Border>>,
 ) -> Set<Decision>? {
-  proved require is_index_of(beside, gaps)
-  claim if result is some(forced) { forced.has(start) and is_complete(forced, gaps) }
+  proved require is_index_of(beside, borders)
+  claim if result is some(forced) { forced.has(start) and is_complete(forced, borders) }
   claim if result is some(forced) {
     every district: Int {
       not (forced.has((district, true)) and forced.has((district, false)))
@@ -246,22 +305,22 @@ fn forced_by(
 
   claim if result is none {
     every named: List<Int> {
-      not (covers(named, gaps) and are_apart(named, gaps) and named.has(start.0) == start.1)
+      not (covers(named, borders) and are_apart(named, borders) and named.has(start.0) == start.1)
     }
   }
 
   forced = graph.reachable([start], cause => effects_of(cause, beside))
   spec order = forced.keys()
-  prove follow_in_order(order, start, gaps)
+  prove follow_in_order(order, start, borders)
   prove every named: List<Int> {
-    if covers(named, gaps) and are_apart(named, gaps) and named.has(start.0) == start.1 {
+    if covers(named, borders) and are_apart(named, borders) and named.has(start.0) == start.1 {
       every decision in order { named.has(decision.0) == decision.1 }
     }
   } by {
-    every_choice_agrees(named, gaps, start, order, order.size)
+    every_choice_agrees(named, borders, start, order, order.size)
   }
 
-  prove is_complete(forced, gaps)
+  prove is_complete(forced, borders)
 
   if forced.any(((district, is_named)) => forced.has((district, not is_named))) { return none }
   forced
