@@ -231,12 +231,12 @@ Only tested, on drawn cases against plain models:
 - That the assembly list can be built in its order, and that its feeds and reversers leave no short, with
   or without a train on one gap, if no reversing loop is reported (src/assembly.tests).
 - That the reversers can be set to avoid a short, wherever the longest train that fits stands
-  (src/assembly.tests). That model leaves out a module's own reversers, whose lengths are tested next.
+  (src/reversers.tests). That model leaves out a module's own reversers, whose lengths are tested next.
 - Which loops and modules are listed as `train_too_long`, and what the limit is (src/trains.tests).
 - That a district is taken as cramped only if it is (src/runs.tests), and that a train changes feeds and
-  reversers only if it has to (src/assembly.tests).
+  reversers only if it has to (src/reversers.tests).
 - Which side of a gap gets the reverser, and that `facing_reversers` has just the joints where reversers
-  face, a module's own included (src/assembly.tests).
+  face, a module's own included (src/reversers.tests).
 - That just the open ends which nearly meet are listed, each pair once (src/open_ends.tests).
 - That `connect_missing` passes over a pair only for one that shares an end with it and is at least as close,
   and joins and moves just what connecting the chosen pairs would (src/edits.tests).

@@ -183,3 +183,13 @@ pub fn with_train(take layout: Layout, length_mm: TrainLength) -> Layout {
 pub fn assembly_of(layout: Layout) -> Assembly {
   Assembly.of(layout, Map<Text, Text>.of(layout.plan.railway.modules.keys(), id => (id, "Ann")))
 }
+
+pub fn has_reversing_loop(layout: Layout) -> Bool {
+  layout.survey().problems.any(problem => problem is :reversing_loop(_))
+}
+
+pub fn district_at(assembly: Assembly, fed: End) -> Int {
+  step =
+    assembly.steps.first_where(each => each.module == fed.module) else panic("it's in the hall")
+  step.feeds[fed.end].district
+}
