@@ -1,8 +1,9 @@
 import random
 import ./draws
-import ./edits { Place }
+import ./edits { Edit, Insulate }
 import ./modules { Module }
 import ./rail_model { Wire, rails_between, settings_of, shorts, wires_of }
+import ./sample_edits { place }
 import ./samples {
   assembly_of, at, curve, district_at, has_reversing_loop, joint, layout_of, spot, straight,
   with_tracks,
@@ -37,9 +38,7 @@ fn drawn_layout(seed: Int) -> Layout {
   }
 
   var layout = layout_of(modules, "")
-  if rng.chance(0.5) {
-    layout.merge([:place(Place { module: "1", at: at(0, 0, 0) })], layout.revision)
-  }
+  if rng.chance(0.5) { layout.merge([place("1", 0, 0)], layout.revision) }
 
   for _ in 0..rng.between(1, 24) {
     drawn = draws.joint(edit rng, layout.plan.railway) else break
@@ -96,7 +95,7 @@ test "each district is cut off from the rest, and reversers are listed only if t
 
   var bridged = copy layout
   for Joint { from, to, .. } in assembly.gaps() {
-    bridged.merge([:insulate(edits.Insulate { from, to, insulated: false })], bridged.revision)
+    bridged.merge([:insulate(Insulate { from, to, insulated: false })], bridged.revision)
   }
 
   expect assembly.reversing_districts.is_empty() == not has_reversing_loop(bridged)
@@ -150,8 +149,8 @@ fn drawn_tiles(edit rng: random.Rng) -> (Layout, List<Joint>) {
   turns = List.filled_by(6, _ => rng.below(4))
   var fitting = List<Joint>()
   for id, turn in turns {
-    place = at(id % 3 * 1000, id / 3 * 1000, modules.Degrees.units(turn * 90_000))
-    layout.merge([:place(Place { module: "{id}", at: place })], layout.revision)
+    heading = modules.Degrees.units(turn * 90_000)
+    layout.merge([place("{id}", id % 3 * 1000, id / 3 * 1000, heading)], layout.revision)
     for side, next in [id + 1, id + 3] {
       if next >= 6 or (side == 0 and next == 3) { continue }
       (from, to) = ((side - turn).floor_mod(4), (side + 2 - turns[next]).floor_mod(4))
@@ -170,9 +169,9 @@ test "rails that meet pass power, whether or not a planner has joined them" (see
     fitting.filter(_ => rng.chance(0.7)).map(each => Joint { ..each, insulated: rng.chance(0.5) })
   left_out = fitting.filter(each => not made.any(other => other.from == each.from))
   var layout = copy tiles
-  layout.merge(made.map(each => edits.Edit.connect(each)), layout.revision)
+  layout.merge(made.map(each => Edit.connect(each)), layout.revision)
   var as_built = copy layout
-  as_built.merge(left_out.map(each => edits.Edit.connect(each)), layout.revision)
+  as_built.merge(left_out.map(each => Edit.connect(each)), layout.revision)
 
   expect has_reversing_loop(layout) == has_reversing_loop(as_built)
   if not has_reversing_loop(layout) {

@@ -1,10 +1,11 @@
 // Modules and edits that are drawn at random. An edit is drawn to fit a plan, so most are accepted.
 import random { Rng }
-import ./edits { ConnectMissing, Disconnect, Edit, Insulate, Lift, Place, Replace, Turn }
+import ./edits { ConnectMissing, Disconnect, Edit, Insulate, Place, Replace, Turn }
 import ./layout { Layout }
 import ./modules { Angle, Degrees, Module, Position, Track, TrackLength }
 import ./plan { Handover }
 import ./railway { End, Joint, Railway }
+import ./sample_edits { lift, place }
 import ./samples { at, layout_of, turnout, with_tracks }
 import ./wiring { Wiring }
 
@@ -76,7 +77,7 @@ pub fn edit_of_kind(edit rng: Rng, railway: Railway, kind: Kind) -> Edit? {
   match kind {
     :place => :place(Place { module: id, at: position(edit rng) })
     :turn => :turn(Turn { module: id, degrees: angle(edit rng) })
-    :lift => :lift(Lift { module: id })
+    :lift => lift(id)
     :connect => :connect(try joint(edit rng, railway))
     :connect_missing => :connect_missing(ConnectMissing { insulated: rng.chance(0.5) })
     :disconnect =>
@@ -120,9 +121,7 @@ fn short_junction(edit rng: Rng) -> Module {
 pub fn short_junctions(edit rng: Rng) -> Layout {
   count = rng.between(3, 9)
   var layout = layout_of(List.filled_by(count, _ => short_junction(edit rng)), "")
-  if rng.chance(0.5) {
-    layout.merge([:place(Place { module: "1", at: at(0, 0, 0) })], layout.revision)
-  }
+  if rng.chance(0.5) { layout.merge([place("1", 0, 0)], layout.revision) }
 
   for _ in 0..rng.between(count, 2 * count) {
     drawn = joint(edit rng, layout.plan.railway) else break

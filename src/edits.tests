@@ -3,11 +3,13 @@ import random { Rng }
 import ./draws
 import ./modules { Degrees, Module }
 import ./problems { MissingJoint }
+import ./sample_edits { connect_missing }
 import ./samples { at, double, hall, joint, plan_of, spot, straight }
 import ./survey { Survey }
 
-fn connect_missing(take plan: Plan, insulated: Bool = false) -> Plan {
-  Edit.connect_missing(ConnectMissing { insulated }).apply_to(edit plan)
+fn Plan.after(self, change: Edit) -> Plan {
+  var plan = copy self
+  change.apply_to(edit plan)
   plan
 }
 
@@ -66,13 +68,13 @@ test "connect_missing does just what connecting the closest listed pairs in turn
   insulated: Bool,
 ) {
   plan = drawn_crowd(seed)
-  (actual, wanted) = (connect_missing(plan, insulated), connect_by_hand(plan, insulated))
+  (actual, wanted) = (plan.after(connect_missing(insulated)), connect_by_hand(plan, insulated))
   expect actual == wanted and actual.anchors.keys() == wanted.anchors.keys()
 }
 
 test "a pair is passed over only for one that shares an end and is at least as close" (seed: Int) {
   plan = drawn_crowd(seed)
-  (listed, joints) = (listed_pairs(plan), connect_missing(plan).railway.joints)
+  (listed, joints) = (listed_pairs(plan), plan.after(connect_missing()).railway.joints)
   made = listed.filter(pair => joints.has(Joint { from: pair.from, to: pair.to }))
   for pair in listed {
     expect made.any(other => {
@@ -93,7 +95,7 @@ test "an end that nearly meets two others goes by the gap, then the angle, then 
   var plan = plan_of(List.filled(3, straight()), "")
   plan.place("1", Pose.of(place))
   plan.place("2", Pose.of(at(6020, 5000, 1)))
-  expect connect_missing(plan).railway.joints == [joint(made)]
+  expect plan.after(connect_missing()).railway.joints == [joint(made)]
 }
 
 test "of two tracks 33 mm apart, the one that stands rail to rail is joined" {
@@ -104,14 +106,15 @@ test "of two tracks 33 mm apart, the one that stands rail to rail is joined" {
 
   var plan = plan_of([double(spacing: 33), module], "")
   plan.place("1", Pose.of(place))
-  joined = connect_missing(plan)
+  joined = plan.after(connect_missing())
   expect joined.railway.joints == joints.words().map(text => joint(text))
   expect spot(joined, "0") == spot(plan, "0") and spot(joined, "1") == place
   expect Survey.of(joined, hall()).problems.is_empty()
 }
 
 test "a very short module between two others is joined to them, and not to itself" {
-  joined = connect_missing(plan_of([double(each(30, 4)), double(), double()], "1.b-0.a 2.a-0.b"))
+  plan = plan_of([double(each(30, 4)), double(), double()], "1.b-0.a 2.a-0.b")
+  joined = plan.after(connect_missing())
   expect joined.railway.joints[2..] == [joint("0.c-1.d"), joint("0.d-2.c")]
   expect Survey.of(joined, hall()).problems.is_empty()
 }
@@ -122,13 +125,13 @@ test "the pairs are those that nearly met before any section moved" {
   var plan = plan_of(List.filled(3, straight()), "")
   plan.place("2", Pose.of(at(7030 + beyond_mm, 5000, 0)))
   plan.place("1", Pose.of(at(6030, 5000, 0)))
-  joined = connect_missing(plan)
+  joined = plan.after(connect_missing())
   expect joined.railway.joints == joints.words().map(text => joint(text))
   expect spot(joined, "2") == spot(plan, "2")
 }
 
 test "the two ends of a very short module are joined to each other" {
-  expect connect_missing(plan_of([straight(40)], "")).railway.joints == [joint("0.a-0.b")]
+  expect plan_of([straight(40)], "").after(connect_missing()).railway.joints == [joint("0.a-0.b")]
 }
 
 test "connect_missing isn't held to the 100 pairs that are listed" {
@@ -138,6 +141,6 @@ test "connect_missing isn't held to the 100 pairs that are listed" {
     plan_of(List.filled(500, double(100)), List.filled_by(499, i => "{i + 1}.a-{i}.b").join(" "))
   expect Survey.of(line, room).problems.count(problem => problem is :missing_joint(_)) == 100
 
-  joined = connect_missing(line)
+  joined = line.after(connect_missing())
   expect joined.railway.joints.size == 998 and Survey.of(joined, room).problems.is_empty()
 }

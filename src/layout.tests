@@ -1,28 +1,7 @@
-import ./edits { ConnectMissing, Disconnect, Insulate, Lift, Place, Replace, Turn }
-import ./plan { Handover }
-import ./samples {
-  at, balloon_joints, balloon_modules, double, joint, layout_of, spot, straight, turnout,
+import ./sample_edits {
+  connect, connect_missing, disconnect, hand_over, insulate, lift, place, turn,
 }
-
-fn place(module: Str, x: Int) -> Edit { :place(Place { module, at: at(x, 5000, 0) }) }
-fn turn(module: Str) -> Edit { :turn(Turn { module, degrees: 90 }) }
-fn lift(module: Str) -> Edit { :lift(Lift { module }) }
-fn connect(text: Str) -> Edit { :connect(joint(text)) }
-fn connect_missing() -> Edit { :connect_missing(ConnectMissing {}) }
-
-fn insulate(text: Str) -> Edit {
-  :insulate(Insulate { from: joint(text).from, to: joint(text).to })
-}
-
-fn disconnect(text: Str) -> Edit {
-  :disconnect(Disconnect { from: joint(text).from, to: joint(text).to })
-}
-
-// Reads words such as "2.a-3.a", which hands the joint at 2.a over to 3.a.
-fn hand_over(text: Str) -> Edit {
-  ends = text.words().map(word => Handover { from: joint(word).from, to: joint(word).to })
-  :replace(Replace { ends })
-}
+import ./samples { at, balloon_joints, balloon_modules, double, layout_of, spot, straight, turnout }
 
 test "a balloon loop can't be ready until it has two gaps" {
   var layout = layout_of(balloon_modules(), balloon_joints)
@@ -83,7 +62,7 @@ test "a batch with one bad edit changes nothing" {
 // Modules 0, 1 and 2 are a line that starts at (1000, 1000), and 3 and 4 are spare.
 fn line() -> Layout {
   var layout = layout_of(List.filled(5, straight()), "1.a-0.b 2.a-1.b")
-  layout.merge([:place(Place { module: "0", at: at(1000, 1000, 0) })], layout.revision)
+  layout.merge([place("0", 1000, 1000)], layout.revision)
   layout
 }
 
@@ -184,7 +163,7 @@ test "an old connect_missing and a move can't carry off a module that has been p
 fn with_new_section(joints: Str) -> (Layout, Int) {
   var layout = layout_of(List.filled(4, straight()), joints)
   seen = layout.revision
-  layout.merge([:place(Place { module: "2", at: at(20_000, 9000, 0) }), connect("1.b-2.a")], seen)
+  layout.merge([place("2", 20_000, 9000), connect("1.b-2.a")], seen)
   (layout, seen)
 }
 

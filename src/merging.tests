@@ -2,11 +2,12 @@
 // every plan that a planner could have seen, which the layout itself doesn't.
 import random { Rng }
 import ./draws
-import ./edits { ConnectMissing, Disconnect, Edit, Lift, Place, Replace, Turn }
+import ./edits { Disconnect, Edit, Lift, Place, Replace, Turn }
 import ./layout { EditRefused, Layout }
 import ./plan { Handover, Plan }
 import ./railway { End, Joint }
-import ./samples { at, end, layout_of, spot, turnout }
+import ./sample_edits { connect_missing, lift, place, turn }
+import ./samples { end, layout_of, spot, turnout }
 
 const ids: List<Text> = ["0", "1", "2", "3"]
 
@@ -26,9 +27,9 @@ fn end_of(plan: Plan, id: Str, is_joined: Bool) -> End {
 fn edit_of(plan: Plan, kind: Kind, a: Str, b: Str) -> Edit {
   (joined, to) = (end_of(plan, a, true), end_of(plan, b, false))
   match kind {
-    :place => :place(Place { module: a, at: at(777, 333, 17) })
-    :turn => :turn(Turn { module: a, degrees: 90 })
-    :lift => :lift(Lift { module: a })
+    :place => place(a, 777, 333, 17)
+    :turn => turn(a)
+    :lift => lift(a)
     :connect => :connect(Joint { from: end_of(plan, a, false), to })
     :disconnect => {
       partner = plan.railway.joint_at(joined).map(joint => joint.partner_of(joined))
@@ -50,7 +51,7 @@ fn replaced_by(edits: [Edit], revision: Int) -> Replaced {
 // The layout at each revision. At first, 0 and 1 are joined, 2 stands alone, and 3 is spare.
 fn history_of(events: [Event]) -> (List<Layout>, Replaced) {
   var layout = layout_of(List.filled(ids.size, turnout()), "1.a-0.b")
-  layout.merge([:place(Place { module: "2", at: at(9000, 9000, 0) })], layout.revision)
+  layout.merge([place("2", 9000, 9000)], layout.revision)
   var history: List<Layout> = [layout], replaced: Replaced = []
   for event in events {
     steps: List<Step> = match event {
@@ -133,7 +134,7 @@ test "nor do they by way of connect_missing, once the two have been pushed toget
   for saw in history {
     for a in ids {
       for move in [Kind.place, :turn, :lift] {
-        edits = [Edit.connect_missing(ConnectMissing {}), edit_of(now.plan, move, a, a)]
+        edits = [connect_missing(), edit_of(now.plan, move, a, a)]
         expect_no_surprise(saw, now, edits, [a])
       }
     }
@@ -176,11 +177,11 @@ test "an old edit is refused if its module was moved, or its section joined to a
 
     for id in ids {
       var now = copy history[history.size - 1]
-      place = edit_of(now.plan, :place, id, id)
+      edits = [edit_of(now.plan, :place, id, id)]
       if counts_as_moved(history[index..], replaced, id) {
-        expect now.merge([place], saw.revision) fails EditRefused { index: 0, reason: :moved_since }
+        expect now.merge(edits, saw.revision) fails EditRefused { index: 0, reason: :moved_since }
       } else if not has_left {
-        expect now.merge([place], saw.revision) succeeds
+        expect now.merge(edits, saw.revision) succeeds
       }
     }
   }
@@ -322,7 +323,7 @@ fn first_to_carry_off(history: [Layout], replaced: Replaced, edits: [Edit]) -> S
 // Whether connect_missing would join a module that stood apart in `saw` to one that a move names.
 fn is_joined_unknowingly(saw: Layout, now: Layout, change: Edit) -> Bool {
   var plan = copy now.plan
-  Edit.connect_missing(ConnectMissing {}).apply_to(edit plan)
+  connect_missing().apply_to(edit plan)
   (moved, joined) = moved_and_joined(change)
   not moved.is_empty() and (moved + joined).any(id => standing_apart(saw).any(other => {
     section_of(now.plan, id) != section_of(now.plan, other)

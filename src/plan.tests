@@ -1,4 +1,5 @@
 import ./problems { Closure }
+import ./sample_edits { handovers }
 import ./samples { at, circle, curve, end, hall, joint, plan_of, points, spot, straight, turnout }
 import ./survey { Survey }
 
@@ -46,11 +47,6 @@ test "what's left behind stays where it stood, even if the anchor goes" {
   plan.withdraw(["{each(0..5)}"])
   expect plan.poses().size == 4
   for id, _ in plan.railway.modules { expect spot(plan, id) == spot(before, id) }
-}
-
-// Reads "1.a-4.a", which hands the joint at 1.a over to 4.a.
-fn handovers(text: Str) -> List<Handover> {
-  text.words().map(word => Handover { from: joint(word).from, to: joint(word).to })
 }
 
 test "a replaced section becomes spare in one piece, and the line closes up" {

@@ -3,10 +3,10 @@
 import random
 import ./assembly { Assembly }
 import ./draws
-import ./edits { Place }
 import ./layout { Layout }
 import ./modules { Module, Track }
 import ./rail_model { rails_between, settings_of, shorts, wires_of }
+import ./sample_edits { place }
 import ./samples {
   assembly_of, at, balloon_joints, balloon_modules, district_at, end, has_reversing_loop, joint,
   layout_of, straight, with_tracks, with_train,
@@ -141,7 +141,7 @@ test "one facing joint that can't be avoided brings back another, and both are l
   first = samples.balloon_with_gaps("1.a|0.b 6.b|0.c")
   var layout = layout_of(parts, "{first} 14.b-0.a 7.a-14.a {second_balloon} {branch}")
   layout.describe(layout.name, samples.wide_hall(), 0)
-  layout.merge([:place(Place { module: "0", at: at(20_000, 9000, 0) })], layout.revision)
+  layout.merge([place("0", 20_000, 9000)], layout.revision)
 
   assembly = assembly_of(layout)
   expect assembly.reversing_districts == assembly.districts_at(named)

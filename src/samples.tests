@@ -1,13 +1,13 @@
 // Shapes and modules that the tests share.
 import ./assembly { Assembly }
-import ./edits { Edit, Place }
 import ./halls { Hall }
 import ./layout { Layout }
-import ./modules { Angle, Label, Module, Position, Track, TrainLength }
+import ./modules { Angle, Module, Position, Track, TrainLength }
 import ./plan { Plan }
 import ./pose { Pose, whole_millimeters }
 import ./polygon { Millimeters, Point }
 import ./railway { End, Joint, Railway }
+import ./sample_edits { connect_each, place }
 
 pub fn points(pairs: [(Int, Int)]) -> List<Point> { pairs.map(((x, y)) => Point { x, y }) }
 
@@ -170,8 +170,7 @@ pub fn wide_hall() -> Hall { Hall { walls: rectangle(0, 0, 60_000, 20_000) } }
 pub fn layout_of(modules: [Module], joints: Str) -> Layout {
   var layout = Layout("Spring show", hall())
   for index, module in modules { layout.put("{index}", module) }
-  place = Edit.place(Place { module: "0", at: at(5000, 5000, 0) })
-  layout.merge([place] + joints.words().map(text => Edit.connect(joint(text))), layout.revision)
+  layout.merge([place("0", 5000)] + connect_each(joints), layout.revision)
   layout
 }
 

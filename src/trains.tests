@@ -1,7 +1,7 @@
 import random
 import ./draws
-import ./edits { Lift }
 import ./layout { Layout }
+import ./sample_edits { connect_each, lift, place }
 import ./samples {
   assembly_of, balloon_with_gaps, layout_of, open_balloon, straight, with_tracks, with_train,
 }
@@ -49,7 +49,7 @@ test "a module's own reverser has to hold the train, while it's in the hall" {
 
   layout = with_train(layout, 5001)
   expect layout.survey().problems.size == 1 and too_long_in(layout) == [["1"]]
-  layout.merge([:lift(Lift { module: "0" })], layout.revision)
+  layout.merge([lift("0")], layout.revision)
   expect layout.survey().problems == [:empty_hall] and assembly_of(layout).max_train_mm == 30_000
 }
 
@@ -78,11 +78,7 @@ test "only the 100 tightest of the loops and modules are listed" {
     layout.put("loop{i}", straight(2000 - i))
     layout.put("own{i}", balloon_module(2000 - i))
     joints = "loop{i}.a|fork{i}.b loop{i}.b|fork{i}.c own{i}.a-fork{i}.a"
-    place = edits.Edit.place(edits.Place { module: "fork{i}", at: samples.at(0, i * 9000, 0) })
-    layout.merge(
-      [place] + joints.words().map(text => edits.Edit.connect(samples.joint(text))),
-      layout.revision,
-    )
+    layout.merge([place("fork{i}", 0, i * 9000)] + connect_each(joints), layout.revision)
   }
 
   listed = too_long_in(layout)
