@@ -5,12 +5,13 @@ import server/access_test { Customer }
 import server/request_search
 import server/scenarios { Reply, TestClient, anonymous, as_user, power_loss, start }
 import server/two_worlds
-import ./edits { ConnectMissing, Disconnect, Edit, Insulate, Lift, Place, Replace, Turn }
+import ./edits { Edit }
 import ./modules { Module }
-import ./plan { Handover }
-import ./railway { Joint }
+import ./sample_edits {
+  connect, connect_each, connect_missing, disconnect, hand_over, insulate, lift, place, turn,
+}
 import ./samples {
-  at, balloon_joints, balloon_modules, balloon_with_gaps, double, hall, joint, open_balloon,
+  at, balloon_joints, balloon_modules, balloon_with_gaps, double, end, hall, joint, open_balloon,
   open_balloon_joints, straight,
 }
 
@@ -52,27 +53,32 @@ fn Show.new(modules: [Module]) -> Show {
   Show { ann, bo, cy, path, ids: modules.map(module => bring(cy, path, module)) }
 }
 
-// Reads a joint such as "0.b-1.a", whose numbers are positions in `ids`.
-fn Show.joint(self, text: Str) -> Joint {
-  var made = joint(text)
-  made.from.module = @ids[made.from.module.to_int() else panic("not a position")]
-  made.to.module = @ids[made.to.module.to_int() else panic("not a position")]
-  made
+// The tests name a module by its position in `ids`, as in `lift("0")` or "0.b-1.a". This puts the
+// real ids in their JSON.
+fn Show.with_ids(self, take text: Text) -> Text {
+  for index, id in @ids {
+    text = text.replace(`"module":"` + "{index}\"", `"module":"` + "{id}\"")
+  }
+
+  text
+}
+
+fn Show.joint_json(self, text: Str) -> Text { @with_ids(json.encode(joint(text))) }
+
+fn Show.joints_json(self, joints: Str) -> Text {
+  @with_ids(json.encode(joints.words().map(text => joint(text))))
 }
 
 fn Show.revision(self) -> Int { @bo.get(@path).int_at("revision") }
 
 fn Show.send(self, planner: TestClient, revision: Int, edits: List<Edit>) -> Reply {
-  planner.post(
-    "{@path}/edits",
-    json.object().put("revision", revision).put("edits", edits).finish(),
-  )
+  body = json.object().put("revision", revision).put("edits", edits).finish()
+  planner.post("{@path}/edits", @with_ids(body))
 }
 
 // Stands the first module in the hall, and makes these joints.
 fn Show.assemble(self, joints: Str) -> Reply {
-  place = Edit.place(Place { module: @ids[0], at: at(5000, 5000, 0) })
-  @send(@bo, @revision(), [place] + joints.words().map(text => Edit.connect(@joint(text))))
+  @send(@bo, @revision(), [place("0", 5000)] + connect_each(joints))
 }
 
 fn Show.mark_ready(self, planner: TestClient, revision: Int) -> Reply {
@@ -251,8 +257,7 @@ test "a balloon loop is insulated and marked ready, until the hall shrinks" with
     for gaps, text in ["0.b-1.a", "5.b-0.c"] {
       expect layout.json_at("problems.0.has_one_gap") == "{gaps == 1}"
       expect show.mark_ready(show.bo, show.revision()).text_at("error") == "has_problems"
-      Joint { from, to, .. } = show.joint(text)
-      layout = show.send(show.bo, show.revision(), [:insulate(Insulate { from, to })])
+      layout = show.send(show.bo, show.revision(), [insulate(text)])
     }
 
     expect show.mark_ready(show.cy, show.revision()).status() == 403
@@ -270,14 +275,13 @@ fn problem_types(reply: Reply) -> List<Text> {
 
 // The problem that an open balloon's last two ends are.
 fn Show.missing_joint(self, gap_mm: Int, angle: modules.Degrees) -> Text {
-  Joint { from, to, .. } = @joint("0.c-6.b")
-  json.object()
+  problem = json.object()
     .put("type", "missing_joint")
-    .put("from", from)
-    .put("to", to)
+    .put("from", end("0.c"))
+    .put("to", end("6.b"))
     .put("gap_mm", gap_mm)
     .put("angle", angle)
-    .finish()
+  @with_ids(problem.finish())
 }
 
 test "a balloon loop can't be ready with a forgotten joint whose ends are 6 mm apart"
@@ -289,7 +293,7 @@ test "a balloon loop can't be ready with a forgotten joint whose ends are 6 mm a
     expect refused.status() == 409 and refused.text_at("error") == "has_problems"
     expect layout.json_at("problems") == "[{show.missing_joint(6, 0)}]"
 
-    closed = show.send(show.bo, show.revision(), [:connect(show.joint("6.b-0.c"))])
+    closed = show.send(show.bo, show.revision(), [connect("6.b-0.c")])
     expect problem_types(closed) == ["loop_does_not_meet", "reversing_loop"]
   })
 }
@@ -301,8 +305,7 @@ test "open ends that meet exactly need their joint too" with scenarios {
     expect problem_types(layout) == ["missing_joint", "reversing_loop"]
     expect layout.json_at("problems.0") == show.missing_joint(0, 0)
 
-    Joint { from, to, .. } = show.joint("1.a-0.b")
-    gaps: List<Edit> = [:connect(show.joint("6.b|0.c")), :insulate(Insulate { from, to })]
+    gaps: List<Edit> = [connect("6.b|0.c"), insulate("1.a-0.b")]
     expect show.send(show.bo, show.revision(), gaps).json_at("problems") == "[]"
     expect show.mark_ready(show.bo, show.revision()).json_at("ready") == "true"
   })
@@ -319,7 +322,7 @@ test "open ends nearly meet within 40 mm and 5 degrees, and only in the hall" wi
     expect show.assemble(open_balloon_joints).json_at("problems")
       == if is_near { "[{show.missing_joint(1000 - length, heading)}]" } else { "[]" }
 
-    lifted = show.send(show.bo, show.revision(), [:lift(Lift { module: show.ids[0] })])
+    lifted = show.send(show.bo, show.revision(), [lift("0")])
     expect problem_types(lifted) == ["empty_hall"]
   })
 }
@@ -363,8 +366,7 @@ test "a layout that an earlier build marked isn't ready if this one finds a prob
         expect ann.get("{show.path}/assembly").json_at("ready") == ready
         expect ann.get("/layouts").json_at("layouts.{index}.ready") == ready
         expect layout.int_at("revision") == 9
-        expect layout.json_at("joints")
-          == json.encode(open_balloon_joints.words().map(text => show.joint(text)))
+        expect layout.json_at("joints") == show.joints_json(open_balloon_joints)
       }
 
       power_loss()
@@ -376,8 +378,7 @@ test "a layout that an earlier build marked isn't ready if this one finds a prob
 test "a layout that an earlier build passed can be mended, and is then ready again" with scenarios {
   with_earlier_data(ann => {
     show = Show.listed_at(ann, 0)
-    Joint { from, to, .. } = show.joint("1.a-0.b")
-    gaps: List<Edit> = [:connect(show.joint("6.b|0.c")), :insulate(Insulate { from, to })]
+    gaps: List<Edit> = [connect("6.b|0.c"), insulate("1.a-0.b")]
     expect show.send(ann, 9, gaps).json_at("ready") == "false"
     expect show.mark_ready(ann, 10).json_at("ready") == "true"
     expect ann.get("/layouts").json_at("layouts.0.ready") == "true"
@@ -682,19 +683,6 @@ test "of two patches at once that name the same revision, only one is made" with
   })
 }
 
-fn connect_missing(insulated: Bool = false) -> Edit {
-  :connect_missing(ConnectMissing { insulated })
-}
-
-// Bo sends just that edit, with no `insulated`.
-fn Show.connect_missing(self, seen: Int) -> Reply {
-  @bo.post("{@path}/edits", `{"edits":[{"type":"connect_missing"}],"revision":` + "{seen}}")
-}
-
-fn Show.joints_json(self, joints: Str) -> Text {
-  json.encode(joints.words().map(text => @joint(text)))
-}
-
 // One track of a line of three doubles.
 const first_track = "1.a-0.b 2.a-1.b"
 
@@ -705,7 +693,9 @@ test "connect_missing joins a line's second track, and is accepted with nothing 
     line = show.assemble(first_track)
     expect problem_types(line) == ["missing_joint", "missing_joint"]
 
-    joined = show.connect_missing(show.revision())
+    // This leaves out `insulated`, as a client may.
+    body = `{"edits":[{"type":"connect_missing"}],"revision":` + "{show.revision()}}"
+    joined = show.bo.post("{show.path}/edits", body)
     expect joined.json_at("joints") == show.joints_json("{first_track} 0.d-1.c 1.d-2.c")
     for index in 0..2 {
       for side in ["from", "to"] {
@@ -719,7 +709,7 @@ test "connect_missing joins a line's second track, and is accepted with nothing 
     seen = show.revision()
     expect show.mark_ready(show.bo, seen).json_at("ready") == "true"
 
-    again = show.connect_missing(seen)
+    again = show.send(show.bo, seen, [connect_missing()])
     expect again.json_at("joints") == joined.json_at("joints")
     expect again.int_at("revision") == seen + 1 and again.json_at("ready") == "false"
   })
@@ -729,13 +719,7 @@ test "connect_missing sees the request's earlier edits, and insulates only its o
     with scenarios {
   with_server(() => {
     show = Show(List.filled(3, double()))
-    edits: List<Edit> = [
-      :place(Place { module: show.ids[0], at: at(5000, 5000, 0) }),
-      :connect(show.joint("1.a-0.b")),
-      :connect(show.joint("2.a-1.b")),
-      connect_missing(insulated: true),
-    ]
-
+    edits = [place("0", 5000)] + connect_each(first_track) + [connect_missing(insulated: true)]
     joined = show.send(show.bo, show.revision(), edits)
     expect joined.json_at("joints") == show.joints_json("{first_track} 0.d|1.c 1.d|2.c")
     expect joined.json_at("problems") == "[]"
@@ -768,7 +752,7 @@ test "connect_missing spans 40 mm in one section without moving it, but not 41" 
   with_server(() => {
     show = Show([double(), short])
     before = show.assemble("1.a-0.b")
-    after = show.connect_missing(show.revision())
+    after = show.send(show.bo, show.revision(), [connect_missing()])
     expect after.json_at("modules") == before.json_at("modules")
     if gap_mm == 40 {
       expect after.json_at("joints") == show.joints_json("1.a-0.b 0.d-1.c")
@@ -784,11 +768,11 @@ test "between two sections, connect_missing moves that of the problem's from" wi
   with_server(() => {
     show = Show([straight(), straight()])
     seen = show.assemble("").int_at("revision")
-    apart = show.send(show.bo, seen, [:place(Place { module: show.ids[1], at: at(6030, 5000, 0) })])
+    apart = show.send(show.bo, seen, [place("1", 6030)])
     expect problem_types(apart) == ["separate_sections", "missing_joint"]
     expect apart.text_at("problems.1.to.module") == show.ids[0]
 
-    joined = show.connect_missing(show.revision())
+    joined = show.send(show.bo, show.revision(), [connect_missing()])
     expect joined.json_at("joints") == show.joints_json("1.a-0.b")
       and joined.json_at("problems") == "[]"
     expect joined.json_at("modules.0.at") == apart.json_at("modules.0.at")
@@ -800,8 +784,9 @@ test "connect_missing leaves spare modules alone" with scenarios {
   with_server(() => {
     show = Show(List.filled(3, double()))
     seen = show.assemble(first_track).int_at("revision")
-    expect show.send(show.bo, seen, [:lift(Lift { module: show.ids[0] })]).status() == 200
-    expect show.connect_missing(show.revision()).json_at("joints") == show.joints_json(first_track)
+    expect show.send(show.bo, seen, [lift("0")]).status() == 200
+    expect show.send(show.bo, show.revision(), [connect_missing()]).json_at("joints")
+      == show.joints_json(first_track)
   })
 }
 
@@ -809,9 +794,7 @@ test "connect_missing changes nothing before a bad edit, or from an exhibitor" w
   with_server(() => {
     show = Show(List.filled(3, double()))
     before = show.assemble(first_track).body
-    Joint { from, to, .. } = show.joint("0.a-2.b")
-    refused =
-      show.send(show.bo, show.revision(), [connect_missing(), :disconnect(Disconnect { from, to })])
+    refused = show.send(show.bo, show.revision(), [connect_missing(), disconnect("0.a-2.b")])
     expect refused.status() == 409 and refused.text_at("error") == "not_joined"
     expect refused.text_at("field") == "edits[1]"
     expect show.send(show.cy, show.revision(), [connect_missing()]).status() == 403
@@ -823,8 +806,8 @@ test "an old connect_missing keeps the joint that another planner has made since
   with_server(() => {
     show = Show(List.filled(3, double()))
     seen = show.assemble(first_track).int_at("revision")
-    expect show.send(show.ann, seen, [:connect(show.joint("1.c|0.d"))]).status() == 200
-    expect show.connect_missing(seen).json_at("joints")
+    expect show.send(show.ann, seen, [connect("1.c|0.d")]).status() == 200
+    expect show.send(show.bo, seen, [connect_missing()]).json_at("joints")
       == show.joints_json("{first_track} 1.c|0.d 1.d-2.c")
   })
 }
@@ -838,7 +821,7 @@ test "of two planners who send connect_missing at once, the first makes every jo
       only: [],
       () => tasks.all(
         () => show.send(show.ann, seen, [connect_missing(insulated: true)]),
-        () => show.connect_missing(seen),
+        () => show.send(show.bo, seen, [connect_missing()]),
       ),
     )
 
@@ -855,8 +838,8 @@ test "of two planners who want the same end, one gets it, and a correction merge
     (anns, bos, _) = simulate(
       only: [],
       () => tasks.all(
-        () => show.send(show.ann, seen, [:connect(show.joint("1.a-0.b"))]),
-        () => show.send(show.bo, seen, [:connect(show.joint("2.a-0.b"))]),
+        () => show.send(show.ann, seen, [connect("1.a-0.b")]),
+        () => show.send(show.bo, seen, [connect("2.a-0.b")]),
         () => show.cy.put("/modules/{show.ids[0]}", json.encode(straight(1200))),
       ),
     )
@@ -871,35 +854,25 @@ test "of two planners who want the same end, one gets it, and a correction merge
 test "a planner who saw a module alone can't move the line that was joined to it" with scenarios {
   with_server(() => {
     show = Show(List.filled(4, straight()))
-    (line, lone) = (show.ids[0], show.ids[3])
-    setup: List<Edit> = [
-      :place(Place { module: line, at: at(1000, 1000, 0) }),
-      :connect(show.joint("1.a-0.b")),
-      :connect(show.joint("2.a-1.b")),
-      :place(Place { module: lone, at: at(5000, 5000, 0) }),
-    ]
-
+    setup = [place("0", 1000, 1000)] + connect_each("1.a-0.b 2.a-1.b") + [place("3", 5000)]
     seen = show.send(show.ann, show.revision(), setup).int_at("revision")
-    joined = show.send(show.ann, seen, [:connect(show.joint("2.b-3.a"))])
+    joined = show.send(show.ann, seen, [connect("2.b-3.a")])
     expect joined.json_at("modules.0.at") == `{"x":2000,"y":5000,"heading":0.000}`
 
-    lift = Edit.lift(Lift { module: lone })
-    turn = Edit.turn(Turn { module: lone, degrees: 90 })
-    place = Edit.place(Place { module: lone, at: at(9000, 9000, 0) })
     for restarts in [false, true] {
       if restarts {
         power_loss()
         start([])
       }
 
-      for change in [lift, turn, place] {
+      for change in [lift("3"), turn("3"), place("3", 9000, 9000)] {
         refused = show.send(show.bo, seen, [change])
         expect refused.status() == 409 and refused.text_at("error") == "moved_since"
         expect refused.text_at("field") == "edits[0]" and show.bo.get(show.path).body == joined.body
       }
     }
 
-    expect show.send(show.bo, show.revision(), [lift]).int_at("joints.size") == 3
+    expect show.send(show.bo, show.revision(), [lift("3")]).int_at("joints.size") == 3
     expect show.bo.get("{show.path}/assembly").int_at("spare_modules.size") == 4
   })
 }
@@ -946,8 +919,8 @@ test "the assembly list keeps both halves of a line whose middle is withdrawn" w
     expect assembly.json_at("ready") == "false"
     expect assembly.json_at("facing_reversers") == "[]"
     expect assembly.text_at("problems.0.type") == "separate_sections"
-    expect assembly.json_at("steps.1.joints.0") == json.encode(show.joint("1.a|0.b"))
-    expect assembly.json_at("steps.3.joints.0") == json.encode(show.joint("4.a-3.b"))
+    expect assembly.json_at("steps.1.joints.0") == show.joint_json("1.a|0.b")
+    expect assembly.json_at("steps.3.joints.0") == show.joint_json("4.a-3.b")
     expect assembly.text_at("steps.3.owner") == "cy" and assembly.int_at("steps.3.at.x") == 9000
   })
 }
@@ -958,17 +931,18 @@ test "whatever fails, an accepted edit is kept, and a retry doesn't turn twice" 
     show = Show([straight(), straight()])
     seen = show.assemble("0.b-1.a").int_at("revision")
     (bo, cy) = (show.bo.with_header("idempotency-key", "k"), show.cy)
-    turn = Edit.turn(Turn { module: show.ids[0], degrees: 90 })
     (module, longer) = ("/modules/{show.ids[0]}", json.encode(straight(1200)))
-    (turned, corrected) =
-      simulate(() => tasks.all(() => show.send(bo, seen, [turn]), () => cy.put(module, longer)))
+    (turned, corrected) = simulate(
+      () => tasks.all(() => show.send(bo, seen, [turn("0")]), () => cy.put(module, longer))
+    )
 
     layout = cy.get(show.path)
     if turned.end is :status(200) { expect layout.json_at("modules.1.at.heading") == "90.000" }
     if corrected.end is :status(200) { expect layout.json_at("modules.0.module") == longer }
     expect layout.json_at("modules.0.module") == cy.get(module).json_at("module")
 
-    expect show.send(bo, seen, [turn]).status() == 200 and cy.put(module, longer).status() == 200
+    expect show.send(bo, seen, [turn("0")]).status() == 200
+      and cy.put(module, longer).status() == 200
     power_loss()
     start([])
     expect cy.get(show.path).json_at("modules.1.at") == `{"x":5000,"y":6200,"heading":90.000}`
@@ -977,10 +951,9 @@ test "whatever fails, an accepted edit is kept, and a retry doesn't turn twice" 
 
 // Bo makes each kind of planner's request, always under the same idempotency key.
 fn Show.statuses_of_keyed_changes(self, seen: Int) -> List<Int> {
-  turn = Edit.turn(Turn { module: @ids[0], degrees: 90 })
   [
     @mark_ready(@bo.with_header("idempotency-key", "ready"), seen).status(),
-    @send(@bo.with_header("idempotency-key", "turn"), seen, [turn]).status(),
+    @send(@bo.with_header("idempotency-key", "turn"), seen, [turn("0")]).status(),
     @bo.with_header("idempotency-key", "rename").patch(@path, `{"name":"Fair"}`).status(),
   ]
 }
@@ -1005,7 +978,7 @@ fn Show.send_every_write(self, member: TestClient, own_module: Str, seen: Int) -
   keyed = List.filled_by(6, i => member.with_header("idempotency-key", "{i}"))
   [
     @mark_ready(keyed[0], seen),
-    @send(keyed[1], seen, [:lift(Lift { module: @ids[0] })]),
+    @send(keyed[1], seen, [lift("0")]),
     keyed[2].patch(@path, `{"name":"Fair"}`),
     keyed[3].put("{@path}/modules/{own_module}", ""),
     keyed[4].delete("{@path}/modules/{own_module}"),
@@ -1060,17 +1033,16 @@ fn set_up_team(name: Str) -> Customer {
   seen = show.assemble("").int_at("revision")
 
   // These end where they began, so they can be sent again.
-  Joint { from, to, .. } = show.joint("0.b-2.a")
   edits: List<Edit> = [
-    :place(Place { module: ids[0], at: at(5000, 5000, 0) }),
-    :connect(show.joint("0.b-1.a")),
-    :replace(Replace { ends: [Handover { from: show.joint("0.b-1.a").to, to }] }),
-    :insulate(Insulate { from, to }),
-    :disconnect(Disconnect { from, to }),
+    place("0", 5000),
+    connect("0.b-1.a"),
+    hand_over("1.a-2.a"),
+    insulate("0.b-2.a"),
+    disconnect("0.b-2.a"),
     connect_missing(),
-    :disconnect(Disconnect { from, to }),
-    :turn(Turn { module: ids[2], degrees: 90 }),
-    :lift(Lift { module: ids[2] }),
+    disconnect("0.b-2.a"),
+    turn("2"),
+    lift("2"),
   ]
 
   expect show.send(organizer, seen, edits).status() == 200
@@ -1095,15 +1067,14 @@ test "no kind of edit reaches a module of another team's layout" with scenarios 
     before = show.assemble("0.b-1.a").body
     di = sign_up("di")
     own = Show { ..show, path: start_layout(di) }
-    Joint { from, to, .. } = show.joint("0.b-1.a")
     attempts: List<(Edit, Text)> = [
-      (:place(Place { module: from.module, at: at(0, 0, 0) }), "no_such_module"),
-      (:turn(Turn { module: from.module, degrees: 90 }), "not_in_hall"),
-      (:lift(Lift { module: from.module }), "not_in_hall"),
-      (:connect(show.joint("1.b-2.a")), "no_such_end"),
-      (:disconnect(Disconnect { from, to }), "not_joined"),
-      (:insulate(Insulate { from, to }), "not_joined"),
-      (:replace(Replace { ends: [Handover { from, to: from }] }), "not_joined"),
+      (place("0", 0, 0), "no_such_module"),
+      (turn("0"), "not_in_hall"),
+      (lift("0"), "not_in_hall"),
+      (connect("1.b-2.a"), "no_such_end"),
+      (disconnect("0.b-1.a"), "not_joined"),
+      (insulate("0.b-1.a"), "not_joined"),
+      (hand_over("0.b-0.b"), "not_joined"),
     ]
 
     for (change, code) in attempts { expect own.send(di, 1, [change]).text_at("error") == code }
