@@ -4,7 +4,7 @@ import ./draws
 import ./modules { Degrees, Module }
 import ./problems { MissingJoint }
 import ./sample_edits { connect_missing }
-import ./samples { at, double, hall, joint, plan_of, spot, straight }
+import ./samples { at, double, hall, joint, missing_joints_in, plan_of, spot, straight }
 import ./survey { Survey }
 
 fn Plan.after(self, change: Edit) -> Plan {
@@ -13,15 +13,8 @@ fn Plan.after(self, change: Edit) -> Plan {
   plan
 }
 
-fn listed_pairs(plan: Plan) -> List<MissingJoint> {
-  pairs = Survey.of(plan, hall()).problems
-    .filter_map(problem => if problem is :missing_joint(pair) { pair } else { none })
-  expect pairs.size < 100  // So none is left out.
-  pairs
-}
-
 fn connect_by_hand(take plan: Plan, insulated: Bool) -> Plan {
-  listed = listed_pairs(plan)
+  listed = missing_joints_in(plan)
   var chosen = List<MissingJoint>(), taken = List<End>()
   for pair in listed.sorted_by(pair => (pair.gap_mm, pair.angle)) {
     if taken.has(pair.from) or taken.has(pair.to) { continue }
@@ -45,7 +38,7 @@ fn crowded_position(edit rng: Rng, axis: Degrees = 0) -> Position {
 }
 
 // Several sections, some of them spare, with many ends that nearly meet more than one other.
-fn drawn_crowd(seed: Int) -> Plan {
+fn drawn_heap(seed: Int) -> Plan {
   var rng = random.new(seed), plan = Plan()
   axis = Degrees.units(if rng.chance(0.5) { 0 } else { rng.below(180_000) })
   for id in 0..rng.between(1, 8) {
@@ -60,6 +53,7 @@ fn drawn_crowd(seed: Int) -> Plan {
     }
   }
 
+  expect missing_joints_in(plan).size < 100  // So none is left out of the list.
   plan
 }
 
@@ -67,14 +61,14 @@ test "connect_missing does just what connecting the closest listed pairs in turn
   seed: Int,
   insulated: Bool,
 ) {
-  plan = drawn_crowd(seed)
+  plan = drawn_heap(seed)
   (actual, wanted) = (plan.after(connect_missing(insulated)), connect_by_hand(plan, insulated))
   expect actual == wanted and actual.anchors.keys() == wanted.anchors.keys()
 }
 
 test "a pair is passed over only for one that shares an end and is at least as close" (seed: Int) {
-  plan = drawn_crowd(seed)
-  (listed, joints) = (listed_pairs(plan), plan.after(connect_missing()).railway.joints)
+  plan = drawn_heap(seed)
+  (listed, joints) = (missing_joints_in(plan), plan.after(connect_missing()).railway.joints)
   made = listed.filter(pair => joints.has(Joint { from: pair.from, to: pair.to }))
   for pair in listed {
     expect made.any(other => {

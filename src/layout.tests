@@ -1,10 +1,12 @@
 import ./sample_edits {
   connect, connect_missing, disconnect, hand_over, insulate, lift, place, turn,
 }
-import ./samples { at, balloon_joints, balloon_modules, double, layout_of, spot, straight, turnout }
+import ./samples {
+  at, double, layout_of, spot, straight, turnout, turnout_balloon, turnout_balloon_joints,
+}
 
 test "a balloon loop can't be ready until it has two gaps" {
-  var layout = layout_of(balloon_modules(), balloon_joints)
+  var layout = layout_of(turnout_balloon(), turnout_balloon_joints)
   for gap in ["0.b-1.a", "5.b-0.c"] {
     expect layout.mark_ready(layout.revision) fails :has_problems
     layout.merge([insulate(gap)], layout.revision)
@@ -15,7 +17,7 @@ test "a balloon loop can't be ready until it has two gaps" {
 }
 
 test "a balloon loop can't be ready by leaving out its last joint" {
-  var layout = layout_of(balloon_modules(), balloon_joints)
+  var layout = layout_of(turnout_balloon(), turnout_balloon_joints)
   layout.merge([disconnect("5.b-0.c")], layout.revision)
   expect layout.mark_ready(layout.revision) fails :has_problems
 }

@@ -11,8 +11,8 @@ import ./sample_edits {
   connect, connect_each, connect_missing, disconnect, hand_over, insulate, lift, place, turn,
 }
 import ./samples {
-  at, balloon_joints, balloon_modules, balloon_with_gaps, double, end, hall, joint, open_balloon,
-  open_balloon_joints, straight,
+  at, double, end, fork_balloon, fork_balloon_joints, fork_balloon_open_joints, hall, joint,
+  straight, turnout_balloon, turnout_balloon_joints,
 }
 
 fn with_server(scenario: fn()) { scenarios.run(main, scenario) }
@@ -251,8 +251,8 @@ test "a module is withdrawn by its owner or a planner, or when its owner leaves"
 
 test "a balloon loop is insulated and marked ready, until the hall shrinks" with scenarios {
   with_server(() => {
-    show = Show(balloon_modules())
-    var layout = show.assemble(balloon_joints)
+    show = Show(turnout_balloon())
+    var layout = show.assemble(turnout_balloon_joints)
     expect layout.json_at("modules.3.at") == `{"x":8000,"y":7000,"heading":90.000}`
     for gaps, text in ["0.b-1.a", "5.b-0.c"] {
       expect layout.json_at("problems.0.has_one_gap") == "{gaps == 1}"
@@ -287,8 +287,8 @@ fn Show.missing_joint(self, gap_mm: Int, angle: modules.Degrees) -> Text {
 test "a balloon loop can't be ready with a forgotten joint whose ends are 6 mm apart"
     with scenarios {
   with_server(() => {
-    show = Show(open_balloon(straight(994)))
-    layout = show.assemble(open_balloon_joints)
+    show = Show(fork_balloon(straight(994)))
+    layout = show.assemble(fork_balloon_open_joints)
     refused = show.mark_ready(show.bo, show.revision())
     expect refused.status() == 409 and refused.text_at("error") == "has_problems"
     expect layout.json_at("problems") == "[{show.missing_joint(6, 0)}]"
@@ -300,8 +300,8 @@ test "a balloon loop can't be ready with a forgotten joint whose ends are 6 mm a
 
 test "open ends that meet exactly need their joint too" with scenarios {
   with_server(() => {
-    show = Show(open_balloon(straight()))
-    layout = show.assemble(open_balloon_joints)
+    show = Show(fork_balloon())
+    layout = show.assemble(fork_balloon_open_joints)
     expect problem_types(layout) == ["missing_joint", "reversing_loop"]
     expect layout.json_at("problems.0") == show.missing_joint(0, 0)
 
@@ -318,8 +318,8 @@ test "open ends nearly meet within 40 mm and 5 degrees, and only in the hall" wi
   var last = straight(length)
   last.ends["b"] = at(length, 0, heading)
   with_server(() => {
-    show = Show(open_balloon(last))
-    expect show.assemble(open_balloon_joints).json_at("problems")
+    show = Show(fork_balloon(last))
+    expect show.assemble(fork_balloon_open_joints).json_at("problems")
       == if is_near { "[{show.missing_joint(1000 - length, heading)}]" } else { "[]" }
 
     lifted = show.send(show.bo, show.revision(), [lift("0")])
@@ -366,7 +366,7 @@ test "a layout that an earlier build marked isn't ready if this one finds a prob
         expect ann.get("{show.path}/assembly").json_at("ready") == ready
         expect ann.get("/layouts").json_at("layouts.{index}.ready") == ready
         expect layout.int_at("revision") == 9
-        expect layout.json_at("joints") == show.joints_json(open_balloon_joints)
+        expect layout.json_at("joints") == show.joints_json(fork_balloon_open_joints)
       }
 
       power_loss()
@@ -530,8 +530,8 @@ fn Show.limit(self) -> Int { @cy.get("{@path}/assembly").int_at("max_train_mm") 
 
 test "a balloon with gaps 800 mm apart takes a train of 800, and none longer" with scenarios {
   with_server(() => {
-    show = Show(open_balloon(straight()))
-    layout = show.assemble(balloon_with_gaps("1.a|0.b 2.a|1.b"))
+    show = Show(fork_balloon())
+    layout = show.assemble(fork_balloon_joints("1.a|0.b 2.a|1.b"))
     expect layout.int_at("longest_train_mm") == 0 and show.limit() == 800
     expect show.mark_ready(show.bo, show.revision()).json_at("ready") == "true"
 
@@ -549,8 +549,8 @@ test "a balloon with gaps 800 mm apart takes a train of 800, and none longer" wi
 
 test "measured curves raise the limit, and a correction can put it below the train" with scenarios {
   with_server(() => {
-    show = Show(open_balloon(straight()))
-    _ = show.assemble(balloon_with_gaps("1.a|0.b 6.b|0.c"))
+    show = Show(fork_balloon())
+    _ = show.assemble(fork_balloon_joints("1.a|0.b 6.b|0.c"))
     expect show.limit() == 7042
     for curve in [2, 4, 5] { expect show.measure(curve, "1571").status() == 200 }
     expect show.limit() == 7513
@@ -729,8 +729,8 @@ test "connect_missing sees the request's earlier edits, and insulates only its o
 test "connect_missing closes a balloon loop, which shorts unless it's insulated" with scenarios {
   insulated = each(true, false)
   with_server(() => {
-    show = Show(open_balloon(straight()))
-    joints = open_balloon_joints.replace("1.a-0.b", "1.a|0.b")
+    show = Show(fork_balloon())
+    joints = fork_balloon_open_joints.replace("1.a-0.b", "1.a|0.b")
     seen = show.assemble(joints).int_at("revision")
     closed = show.send(show.bo, seen, [connect_missing(insulated)])
     if insulated {

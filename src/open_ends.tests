@@ -3,11 +3,11 @@ import random
 import vectors
 import ./draws
 import ./problems { Closure }
-import ./samples { at, end, hall, plan_of, straight }
+import ./samples { at, end, hall, missing_joints_in, plan_of, straight }
 import ./survey { Survey }
 
 // The ends of one section, crowded together and facing roughly east or west, and a spare module.
-fn drawn_crowd(seed: Int) -> Plan {
+fn drawn_section(seed: Int) -> Plan {
   var rng = random.new(seed), crowd = List.filled(4, samples.turnout())
   for edit module in crowd {
     for label in module.ends.keys() {
@@ -21,15 +21,10 @@ fn drawn_crowd(seed: Int) -> Plan {
   plan
 }
 
-fn missing_joints_in(plan: Plan) -> List<MissingJoint> {
-  Survey.of(plan, hall()).problems
-    .filter_map(problem => if problem is :missing_joint(pair) { pair } else { none })
-}
-
 test "two open ends are listed once, just if joining them would make a loop that nearly meets" (
   seed: Int,
 ) {
-  plan = drawn_crowd(seed)
+  plan = drawn_section(seed)
   listed = missing_joints_in(plan)
   open = "0.a 0.c 1.c 2.b 2.c".words().map(name => end(name))
   var near = 0

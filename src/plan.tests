@@ -1,6 +1,6 @@
 import ./problems { Closure }
 import ./sample_edits { handovers }
-import ./samples { at, circle, curve, end, hall, joint, plan_of, points, spot, straight, turnout }
+import ./samples { at, circle, curve, elbow, end, hall, joint, plan_of, spot, straight, turnout }
 import ./survey { Survey }
 
 fn five_straights(joints: Str) -> Plan { plan_of(List.filled(5, straight()), joints) }
@@ -72,10 +72,8 @@ test "a section of a loop has to be cut out at both ends" {
 
 // Modules 0 to 5 are an oval that misses by 200 mm, because 3 is too long. 6 is a spare straight.
 fn oval(spare_length: Int) -> Plan {
-  outline = points([(0, -200), (1200, -200), (1200, 1000), (800, 1000), (800, 200), (0, 200)])
-  bend = Module { ..curve(), outline }
   plan_of(
-    [straight(), bend, bend, straight(1200), bend, bend, straight(spare_length)],
+    [straight(), elbow(), elbow(), straight(1200), elbow(), elbow(), straight(spare_length)],
     "1.a-0.b 2.a-1.b 3.a-2.b 4.a-3.b 5.a-4.b 0.a-5.b",
   )
 }

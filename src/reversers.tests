@@ -8,8 +8,8 @@ import ./modules { Module, Track }
 import ./rail_model { rails_between, settings_of, shorts, wires_of }
 import ./sample_edits { place }
 import ./samples {
-  assembly_of, at, balloon_joints, balloon_modules, district_at, end, has_reversing_loop, joint,
-  layout_of, straight, with_tracks, with_train,
+  assembly_of, at, district_at, end, has_reversing_loop, joint, layout_of, straight,
+  turnout_balloon, turnout_balloon_joints, with_tracks, with_train,
 }
 import ./train_model
 
@@ -21,8 +21,8 @@ fn Assembly.districts_at(self, names: Str) -> List<Int> {
 // ## Which side gets the reverser
 
 test "the reverser goes on the short stretch between a balloon's gaps" {
-  joints = balloon_joints.replace("-2.a", "|2.a").replace("-4.a", "|4.a")
-  assembly = assembly_of(layout_of(balloon_modules(), joints))
+  joints = turnout_balloon_joints.replace("-2.a", "|2.a").replace("-4.a", "|4.a")
+  assembly = assembly_of(layout_of(turnout_balloon(), joints))
   reversed =
     assembly.steps.filter(step => assembly.reversing_districts.has(step.feeds["a"].district))
   expect reversed.map(step => step.module) == ["2", "3"]
@@ -30,8 +30,8 @@ test "the reverser goes on the short stretch between a balloon's gaps" {
 }
 
 test "no reverser is offered for a loop that still lacks a gap" {
-  joints = balloon_joints.replace("-2.a", each("-2.a", "|2.a"))
-  expect assembly_of(layout_of(balloon_modules(), joints)).reversing_districts.is_empty()
+  joints = turnout_balloon_joints.replace("-2.a", each("-2.a", "|2.a"))
+  expect assembly_of(layout_of(turnout_balloon(), joints)).reversing_districts.is_empty()
 }
 
 // This straight also has a track from its end a to a buffer stop.
@@ -53,8 +53,8 @@ const second_balloon = "8.a|7.b 9.a-8.b 10.a-9.b 11.a-10.b 12.a-11.b 13.a-12.b 1
 
 // Two balloons, whose forks 0 and 7 stand back to back. The first is insulated at these joints.
 fn dogbone(gaps: Str, train_mm: TrainLength = 0) -> Assembly {
-  first = samples.balloon_with_gaps(gaps)
-  balloon = samples.open_balloon(straight())
+  first = samples.fork_balloon_joints(gaps)
+  balloon = samples.fork_balloon()
   assembly_of(
     with_train(layout_of(balloon + balloon, "{first} 7.a-0.a {second_balloon}"), train_mm)
   )
@@ -106,8 +106,8 @@ fn with_reverser(module: Module) -> Module {
 
 test "a balloon's reverser goes on its loop, if its fork would face a module's own" {
   (train, lead_in) = (each(0, 3000), each("7.b-0.a", "7.b|0.a"))
-  parts = samples.open_balloon(straight()) + [with_reverser(straight(3000))]
-  layout = layout_of(parts, "{samples.balloon_with_gaps("1.a|0.b 6.b|0.c")} {lead_in}")
+  parts = samples.fork_balloon() + [with_reverser(straight(3000))]
+  layout = layout_of(parts, "{samples.fork_balloon_joints("1.a|0.b 6.b|0.c")} {lead_in}")
   assembly = assembly_of(with_train(layout, train))
   expect assembly.reversing_districts == assembly.districts_at("1.a")
   expect assembly.facing_reversers.is_empty() and assembly.max_train_mm == 7042
@@ -116,9 +116,9 @@ test "a balloon's reverser goes on its loop, if its fork would face a module's o
 test "a module's own reverser faces the partner end's district, and not the one at its own end" {
   (first, named) =
     each((straight(800), "0.a"), (with_spur(straight(800), has_reverser: true), "1.a"))
-  var parts = samples.open_balloon(straight())
+  var parts = samples.fork_balloon()
   parts[1] = first
-  var layout = layout_of(parts, samples.balloon_with_gaps("1.a|0.b 6.b|0.c"))
+  var layout = layout_of(parts, samples.fork_balloon_joints("1.a|0.b 6.b|0.c"))
   assembly = assembly_of(layout)
   expect assembly.reversing_districts == assembly.districts_at(named)
   expect assembly.facing_reversers.is_empty()
@@ -135,10 +135,10 @@ fn branching_straight() -> Module {
 test "one facing joint that can't be avoided brings back another, and both are listed" {
   // Module 14 lies between the two forks, and 15 is spare or on the first loop's branch.
   (branch, named, listed) = each(("", "1.a 8.a", ""), ("15.a-3.c", "0.a 7.a", "14.b-0.a 7.a-14.a"))
-  balloon = samples.open_balloon(straight())
+  balloon = samples.fork_balloon()
   var parts = balloon + balloon + List.filled(2, with_reverser(straight(3000)))
   parts[3] = branching_straight()
-  first = samples.balloon_with_gaps("1.a|0.b 6.b|0.c")
+  first = samples.fork_balloon_joints("1.a|0.b 6.b|0.c")
   var layout = layout_of(parts, "{first} 14.b-0.a 7.a-14.a {second_balloon} {branch}")
   layout.describe(layout.name, samples.wide_hall(), 0)
   layout.merge([place("0", 20_000, 9000)], layout.revision)
@@ -150,18 +150,18 @@ test "one facing joint that can't be avoided brings back another, and both are l
 }
 
 test "where either district would face a module's own reverser, the list warns of it" {
-  var parts = samples.open_balloon(straight()) + List.filled(2, with_reverser(straight(3000)))
+  var parts = samples.fork_balloon() + List.filled(2, with_reverser(straight(3000)))
   parts[3] = branching_straight()
-  joints = "{samples.balloon_with_gaps("1.a|0.b 6.b|0.c")} 7.b-0.a 8.a-3.c"
+  joints = "{samples.fork_balloon_joints("1.a|0.b 6.b|0.c")} 7.b-0.a 8.a-3.c"
   assembly = assembly_of(layout_of(parts, joints))
   expect assembly.reversing_districts == assembly.districts_at("0.a")
   expect assembly.facing_reversers == [joint("7.b-0.a")] and assembly.problems.is_empty()
 }
 
 test "the list warns of two modules' own reversers that face each other" {
-  var parts = samples.open_balloon(with_reverser(straight()))
+  var parts = samples.fork_balloon(with_reverser(straight()))
   parts[5] = with_reverser(parts[5])
-  assembly = assembly_of(layout_of(parts, samples.balloon_with_gaps("")))
+  assembly = assembly_of(layout_of(parts, samples.fork_balloon_joints("")))
   expect assembly.reversing_districts.is_empty() and assembly.problems.is_empty()
   expect assembly.facing_reversers == [joint("6.a-5.b")]
 }
@@ -335,7 +335,7 @@ fn opposite_rails_in(layout: Layout) -> List<Joint> {
 
 test "opposite rails that would meet between two cramped districts meet elsewhere" {
   joints = "1.a-0.b 2.a|1.b 4.a|3.b 5.a|4.b 6.a-5.b 6.b-0.c 3.a|2.b"
-  layout = layout_of(samples.open_balloon(straight()), joints)
+  layout = layout_of(samples.fork_balloon(), joints)
   usual = assembly_of(layout)
   expect opposite_rails_in(layout) == [joint("3.a|2.b")]
   expect usual.reversing_districts == usual.districts_at("2.a")

@@ -1,6 +1,6 @@
 import random
 import ./draws
-import ./samples { balloon_with_gaps, end, open_balloon, railway_of, straight, with_tracks }
+import ./samples { end, fork_balloon, fork_balloon_joints, railway_of, straight, with_tracks }
 import ./train_model
 import ./wiring { Wiring }
 
@@ -11,12 +11,12 @@ fn room_at(name: Str, modules: [Module], joints: Str) -> Int {
 }
 
 test "an unmeasured curve counts as its chord, rounded down" {
-  expect room_at("3.a", open_balloon(straight()), balloon_with_gaps("1.a|0.b 6.b|0.c"))
+  expect room_at("3.a", fork_balloon(), fork_balloon_joints("1.a|0.b 6.b|0.c"))
     == 800 + 2 * 1000 + 3 * 1414
 }
 
 test "a run outside a district, across other gaps, makes it cramped too" {
-  expect room_at("0.a", open_balloon(straight()), balloon_with_gaps("1.a|0.b 2.a|1.b 3.a|2.b"))
+  expect room_at("0.a", fork_balloon(), fork_balloon_joints("1.a|0.b 2.a|1.b 3.a|2.b"))
     == 800 + 1414
 }
 

@@ -6,8 +6,10 @@ import ./modules { Angle, Module, Position, Track, TrainLength }
 import ./plan { Plan }
 import ./pose { Pose, whole_millimeters }
 import ./polygon { Millimeters, Point }
+import ./problems { MissingJoint }
 import ./railway { End, Joint, Railway }
 import ./sample_edits { connect_each, place }
+import ./survey { Survey }
 
 pub fn points(pairs: [(Int, Int)]) -> List<Point> { pairs.map(((x, y)) => Point { x, y }) }
 
@@ -123,13 +125,13 @@ pub fn spot(plan: Plan, id: Str) -> Position? {
   at(whole_millimeters(pose.at.x), whole_millimeters(pose.at.y), pose.heading)
 }
 
-// Out of a turnout's straight leg, round three curves, and back in at its curved leg. It meets
-// exactly, and reverses.
-pub fn balloon_modules() -> List<Module> {
+// A balloon loop that goes out of a turnout's straight leg, round three curves, and back in at its
+// curved leg. It meets exactly, and reverses.
+pub fn turnout_balloon() -> List<Module> {
   [turnout(), curve(), straight(), curve(), curve(), straight()]
 }
 
-pub const balloon_joints = "0.b-1.a 1.b-2.a 2.b-3.a 3.b-4.a 4.b-5.a 5.b-0.c"
+pub const turnout_balloon_joints = "0.b-1.a 1.b-2.a 2.b-3.a 3.b-4.a 4.b-5.a 5.b-0.c"
 
 // A curve on an L-shaped board.
 pub fn elbow() -> Module {
@@ -148,16 +150,18 @@ pub fn fork() -> Module {
   }
 }
 
-// A balloon loop that lacks its last joint, 6.b-0.c. Those ends meet if `last` is a meter long.
-pub fn open_balloon(last: Module) -> List<Module> {
+// A balloon loop of a fork and elbows. Its last two ends, 6.b and 0.c, meet if `last` is a meter
+// long.
+pub fn fork_balloon(last: Module = straight()) -> List<Module> {
   [fork(), straight(800), elbow(), straight(), elbow(), elbow(), last]
 }
 
-pub const open_balloon_joints = "1.a-0.b 2.a-1.b 3.a-2.b 4.a-3.b 5.a-4.b 6.a-5.b"
+// These leave those two ends open.
+pub const fork_balloon_open_joints = "1.a-0.b 2.a-1.b 3.a-2.b 4.a-3.b 5.a-4.b 6.a-5.b"
 
 // All seven of that balloon's joints, of which these are insulated.
-pub fn balloon_with_gaps(gaps: Str) -> Text {
-  var joints = "{open_balloon_joints} 6.b-0.c"
+pub fn fork_balloon_joints(gaps: Str) -> Text {
+  var joints = "{fork_balloon_open_joints} 6.b-0.c"
   for gap in gaps.words() { joints = joints.replace(gap.replace("|", "-"), gap) }
   joints
 }
@@ -165,6 +169,11 @@ pub fn balloon_with_gaps(gaps: Str) -> Text {
 pub fn hall() -> Hall { Hall { walls: rectangle(0, 0, 20_000, 20_000) } }
 
 pub fn wide_hall() -> Hall { Hall { walls: rectangle(0, 0, 60_000, 20_000) } }
+
+pub fn missing_joints_in(plan: Plan) -> List<MissingJoint> {
+  Survey.of(plan, hall()).problems
+    .filter_map(problem => if problem is :missing_joint(pair) { pair } else { none })
+}
 
 // A layout that has the plan of `plan_of`.
 pub fn layout_of(modules: [Module], joints: Str) -> Layout {

@@ -1,6 +1,7 @@
 import ./problems { Obstructed }
 import ./samples {
-  at, balloon_joints, balloon_modules, circle, curve, end, hall, plan_of, rectangle, straight,
+  at, circle, curve, end, hall, plan_of, rectangle, straight, turnout_balloon,
+  turnout_balloon_joints,
 }
 
 fn problems_of(plan: Plan) -> List<Problem> { Survey.of(plan, hall()).problems }
@@ -27,7 +28,7 @@ test "a loop meets within 5 mm and half a degree" {
 }
 
 test "a loop that's a little long doesn't count as an overlap where it closes" {
-  var plan = plan_of(balloon_modules(), balloon_joints.replace("-", "|"))
+  var plan = plan_of(turnout_balloon(), turnout_balloon_joints.replace("-", "|"))
   plan.put("5", straight(1005))
   expect problems_of(plan).is_empty()
 }
@@ -56,7 +57,7 @@ test "a fifth quarter circle lands on the first" {
 
 test "a balloon loop meets, but shorts" {
   modules: List<Text> = ["0", "1", "2", "3", "4", "5"]
-  expect problems_of(plan_of(balloon_modules(), balloon_joints))
+  expect problems_of(plan_of(turnout_balloon(), turnout_balloon_joints))
     == [:reversing_loop(ReversingLoop { modules, has_one_gap: false })]
 }
 

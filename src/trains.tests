@@ -3,7 +3,7 @@ import ./draws
 import ./layout { Layout }
 import ./sample_edits { connect_each, lift, place }
 import ./samples {
-  assembly_of, balloon_with_gaps, layout_of, open_balloon, straight, with_tracks, with_train,
+  assembly_of, fork_balloon, fork_balloon_joints, layout_of, straight, with_tracks, with_train,
 }
 import ./train_model
 
@@ -17,11 +17,11 @@ fn too_long_in(layout: Layout) -> List<List<Text>> {
 }
 
 test "a train of 3 m is too long for 11 of the 21 ways to insulate a balloon" {
-  gaps = balloon_with_gaps("").replace("-", "|").words().map(gap => Text(gap))
+  gaps = fork_balloon_joints("").replace("-", "|").words().map(gap => Text(gap))
   var refused = 0
   for index, first in gaps {
     for second in gaps[..index] {
-      layout = layout_of(open_balloon(straight()), balloon_with_gaps("{first} {second}"))
+      layout = layout_of(fork_balloon(), fork_balloon_joints("{first} {second}"))
       expect layout.survey().problems.is_empty()
       refused += too_long_in(with_train(layout, 3000)).size
     }
@@ -66,7 +66,7 @@ test "a ring that doesn't reverse takes any train, however short its districts a
 }
 
 test "a loop that lacks a gap is the only problem, and its limit is 0" {
-  layout = layout_of(open_balloon(straight()), balloon_with_gaps("1.a|0.b"))
+  layout = layout_of(fork_balloon(), fork_balloon_joints("1.a|0.b"))
   assembly = assembly_of(with_train(layout, 30_000))
   expect assembly.problems is [:reversing_loop(_)] and assembly.max_train_mm == 0
 }
