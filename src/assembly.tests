@@ -37,21 +37,15 @@ fn drawn_layout(seed: Int) -> Layout {
     modules.push(with_tracks(draws.one_of(edit rng, track_plans)))
   }
 
-  var layout = layout_of(modules, "")
-  if rng.chance(0.5) { layout.merge([place("1", 0, 0)], layout.revision) }
-
-  for _ in 0..rng.between(1, 24) {
-    drawn = draws.joint(edit rng, layout.plan.railway) else break
+  start = draws.unjoined_layout(edit rng, modules)
+  draws.joined_at_random(edit rng, start, rng.between(1, 24), (_, layout, drawn) => {
     for made in [drawn, Joint { ..drawn, insulated: true }] {
-      var next = copy layout
-      next.merge([:connect(made)], layout.revision)
-      if has_reversing_loop(next) { continue }
-      layout = next
-      break
+      next = draws.with_joint(layout, made)
+      if not has_reversing_loop(next) { return next }
     }
-  }
 
-  layout
+    none
+  })
 }
 
 fn Assembly.gaps(self) -> List<Joint> {

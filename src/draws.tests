@@ -104,6 +104,37 @@ pub fn any_edit(edit rng: Rng, railway: Railway) -> Edit {
   }
 }
 
+// ## Layouts that are joined at random
+
+// Module 0 is in the hall, and half of the time so is module 1, as a section of its own.
+pub fn unjoined_layout(edit rng: Rng, modules: [Module]) -> Layout {
+  var layout = layout_of(modules, "")
+  if rng.chance(0.5) { layout.merge([place("1", 0, 0)], layout.revision) }
+  layout
+}
+
+// Draws a joint this many times, or until the free ends run out. For each, `planner` gives the
+// layout to go on with, or none to leave the joint out.
+pub fn joined_at_random(
+  edit rng: Rng,
+  take start: Layout,
+  times: Int,
+  planner: fn(edit Rng, Layout, Joint) -> Layout?,
+) -> Layout {
+  var layout = start
+  for _ in 0..times {
+    drawn = joint(edit rng, layout.plan.railway) else break
+    layout = planner(edit rng, layout, drawn) else continue
+  }
+
+  layout
+}
+
+pub fn with_joint(take layout: Layout, made: Joint) -> Layout {
+  layout.merge([:connect(made)], layout.revision)
+  layout
+}
+
 // Its tracks are a few millimeters long, so that runs often tie. Some are unmeasured, and may be 0.
 fn short_junction(edit rng: Rng) -> Module {
   plain = ["a-b", "a-b a-b", "a-b a-c", "a-b a-c", "a-b a-c a-d", "a-b a-d c-b", "a-b c-d"]
@@ -120,15 +151,9 @@ fn short_junction(edit rng: Rng) -> Module {
 // may be spare, and there may be two in the hall.
 pub fn short_junctions(edit rng: Rng) -> Layout {
   count = rng.between(3, 9)
-  var layout = layout_of(List.filled_by(count, _ => short_junction(edit rng)), "")
-  if rng.chance(0.5) { layout.merge([place("1", 0, 0)], layout.revision) }
-
-  for _ in 0..rng.between(count, 2 * count) {
-    drawn = joint(edit rng, layout.plan.railway) else break
-    var next = copy layout
-    next.merge([:connect(Joint { ..drawn, insulated: rng.chance(0.8) })], layout.revision)
-    if Wiring.of(next.plan.railway).faults.is_empty() or rng.chance(0.03) { layout = next }
-  }
-
-  layout
+  start = unjoined_layout(edit rng, List.filled_by(count, _ => short_junction(edit rng)))
+  joined_at_random(edit rng, start, rng.between(count, 2 * count), (dice, layout, drawn) => {
+    next = with_joint(layout, Joint { ..drawn, insulated: dice.chance(0.8) })
+    if Wiring.of(next.plan.railway).faults.is_empty() or dice.chance(0.03) { next } else { none }
+  })
 }

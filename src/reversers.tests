@@ -180,13 +180,10 @@ fn drawn_junctions(seed: Int, has_own_reversers: Bool) -> Layout {
   }
 
   count = rng.between(3, 8)
-  var layout = layout_of(List.filled_by(count, _ => with_tracks(draws.one_of(edit rng, plans))), "")
-  for _ in 0..rng.between(count, 2 * count) {
-    made = draws.joint(edit rng, layout.plan.railway) else break
-    layout.merge([:connect(Joint { ..made, insulated: rng.chance(0.9) })], layout.revision)
-  }
-
-  layout
+  start = layout_of(List.filled_by(count, _ => with_tracks(draws.one_of(edit rng, plans))), "")
+  draws.joined_at_random(edit rng, start, rng.between(count, 2 * count), (dice, layout, drawn) => {
+    draws.with_joint(layout, Joint { ..drawn, insulated: dice.chance(0.9) })
+  })
 }
 
 // A joint in the hall between two districts, going by the list's feeds.
