@@ -5,12 +5,12 @@
 //       stet run slow/heaps.stet
 import exec
 import json { Json }
-import /src/edits { Edit, Place }
 import /src/halls { Hall }
 import /src/modules { Label, Position }
 import /src/polygon { Point, Polygon }
 import /test/client {
-  call, label, largest_module, register_modules, send, sign_up, start, start_layout,
+  call, label, largest_module, place, register_modules, send, sign_up, start, start_layout,
+  stocked_revision,
 }
 
 // A strip with 32 corners, whose lower edge has these heights.
@@ -53,9 +53,8 @@ fn main() {
     patch = json.object().put("outline", outline).put("ends", ends_on(outline)).finish()
     for id in ids { _ = call(api, "PATCH", "/modules/{id}", patch) }
     layout = start_layout(api, ids)
-    _ = send(api, layout, 501, List.filled_by(500, i => {
-      Edit.place(Place { module: ids[i], at: Position { x: 0, y: i * spacing, heading: 0 } })
-    }))
+    places = List.filled_by(ids.size, i => place(ids[i], 0, i * spacing))
+    _ = send(api, layout, stocked_revision, places)
 
     hall = json.object().put("hall", hall_like(outline)).finish()
     _ = call(api, "PATCH", "/layouts/{layout}", hall)

@@ -2,9 +2,12 @@
 // million near pairs to choose from. Run it as you would heaps.stet.
 import exec
 import json
-import /src/edits { ConnectMissing, Edit, Place }
+import /src/edits { ConnectMissing, Edit }
 import /src/modules { Module, Position }
-import /test/client { call, largest_module, register_modules, send, sign_up, start, start_layout }
+import /test/client {
+  call, largest_module, place, register_modules, send, sign_up, start, start_layout,
+  stocked_revision,
+}
 
 fn main() {
   server = start()
@@ -15,8 +18,8 @@ fn main() {
   for id in ids { _ = call(api, "PUT", "/modules/{id}", knot) }
 
   layout = start_layout(api, ids)
-  heap = ids.map(module => Edit.place(Place { module, at: Position { x: 0, y: 0, heading: 0 } }))
-  _ = send(api, layout, 501, heap + [Edit.connect_missing(ConnectMissing {})])
+  heap = ids.map(module => place(module, 0, 0))
+  _ = send(api, layout, stocked_revision, heap + [Edit.connect_missing(ConnectMissing {})])
   made = json.parse(call(api, "GET", "/layouts/{layout}")).at("joints").items().count()
   if made != 2000 { panic("the wrong number of joints was made") }
   _ = exec.stop(server, :term, 10s)

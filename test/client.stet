@@ -3,10 +3,10 @@ import exec
 import json { Json }
 import settings
 import web
-import /src/edits { Edit }
+import /src/edits { Edit, Place }
 import /src/halls { Hall }
 import /src/modules { Label, Module, Position, Track }
-import /src/polygon { Point }
+import /src/polygon { Millimeters, Point }
 
 // Starts the server, and waits until it says that it's ready.
 pub fn start() -> exec.Child {
@@ -61,6 +61,11 @@ fn largest_hall() -> Hall {
   hall
 }
 
+// Stands a module here, facing along the x axis.
+pub fn place(module: Str, x: Millimeters, y: Millimeters) -> Edit {
+  :place(Place { module, at: Position { x, y, heading: 0 } })
+}
+
 // Returns the revision after the last of these edits.
 pub fn send(api: web.Client, layout: Str, seen: Int, edits: [Edit]) -> Int {
   var revision = seen
@@ -80,13 +85,19 @@ pub fn sign_up() -> web.Client {
   api
 }
 
-// Registers 500 of the largest module, and returns their ids.
+// As many as a layout holds.
+const module_count = 500
+
+// Registers that many of the largest module, and returns their ids.
 pub fn register_modules(api: web.Client) -> List<Text> {
   module = json.encode(largest_module())
   var ids = List<Text>()
-  for _ in 0..500 { ids.push(id_in(call(api, "POST", "/modules", module))) }
+  for _ in 0..module_count { ids.push(id_in(call(api, "POST", "/modules", module))) }
   ids
 }
+
+// A layout's revision once it has all of those. It starts at 1, and each module makes a new one.
+pub const stocked_revision = 1 + module_count
 
 // Brings these modules to a new layout, and returns its id.
 pub fn start_layout(api: web.Client, ids: [Text]) -> Text {

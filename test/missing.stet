@@ -3,17 +3,17 @@
 import exec
 import json
 import web
-import /src/edits { ConnectMissing, Edit, Place }
-import /src/modules { Position }
-import ./client { call, register_modules, send, sign_up, start, start_layout }
+import /src/edits { ConnectMissing, Edit }
+import ./client {
+  call, place, register_modules, send, sign_up, start, start_layout, stocked_revision,
+}
 
 // Stands every module by itself, this far east of the last. Then sends as many connect_missing
 // edits as a request holds, from an old revision.
 fn connect_row(api: web.Client, ids: [Text], step_mm: Int, joints: Int) {
   layout = start_layout(api, ids)
-  revision = send(api, layout, 501, List.filled_by(500, i => {
-    Edit.place(Place { module: ids[i], at: Position { x: i * step_mm, y: 0, heading: 0 } })
-  }))
+  places = List.filled_by(ids.size, i => place(ids[i], i * step_mm, 0))
+  revision = send(api, layout, stocked_revision, places)
 
   _ = send(api, layout, revision - 1, List.filled(100, Edit.connect_missing(ConnectMissing {})))
   made = json.parse(call(api, "GET", "/layouts/{layout}")).at("joints").items().count()

@@ -3,12 +3,12 @@
 // server, and checks that nothing was lost.
 import exec
 import json
-import /src/edits { Edit, Place, Replace, Turn }
-import /src/modules { Position }
+import /src/edits { Edit, Replace, Turn }
 import /src/plan { Handover }
 import /src/railway { End, Joint }
 import ./client {
-  call, label, largest_module, register_modules, send, sign_up, start, start_layout,
+  call, label, largest_module, place, register_modules, send, sign_up, start, start_layout,
+  stocked_revision,
 }
 
 // Joins each module's east ends to the next one's west ends, and the last to the first.
@@ -33,8 +33,7 @@ fn main() {
 
   // A straight line is ready. The last four joints then close loops that don't meet.
   joints = ring(ids)
-  place = Edit.place(Place { module: ids[0], at: Position { x: 0, y: 0, heading: 0 } })
-  var revision = send(api, layout, 501, [place] + joints[..1996])
+  var revision = send(api, layout, stocked_revision, [place(ids[0], 0, 0)] + joints[..1996])
   _ = call(api, "POST", "/layouts/{layout}/ready", json.object().put("revision", revision).finish())
   revision = send(api, layout, revision, joints[1996..])
   revision = send(api, layout, revision, ids[..100].map(id => refit(id)))

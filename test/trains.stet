@@ -4,11 +4,12 @@ import exec
 import json
 import random
 import web
-import /src/edits { Edit, Place }
-import /src/modules { Module, Position, Track }
+import /src/edits { Edit }
+import /src/modules { Module, Track }
 import /src/railway { End, Joint }
 import ./client {
-  call, label, largest_module, register_modules, send, sign_up, start, start_layout,
+  call, label, largest_module, place, register_modules, send, sign_up, start, start_layout,
+  stocked_revision,
 }
 
 // Gives every module these tracks, and joins these ends across gaps. Returns the layout's id.
@@ -16,13 +17,8 @@ fn build(api: web.Client, ids: [Text], tracks: List<Track>, gaps: [(End, End)]) 
   module = json.encode(Module { ..largest_module(), tracks })
   for id in ids { _ = call(api, "PUT", "/modules/{id}", module) }
   layout = start_layout(api, ids)
-  place = Edit.place(Place { module: ids[0], at: Position { x: 0, y: 0, heading: 0 } })
-  _ = send(
-    api,
-    layout,
-    501,
-    [place] + gaps.map(((from, to)) => Edit.connect(Joint { from, to, insulated: true })),
-  )
+  joints = gaps.map(((from, to)) => Edit.connect(Joint { from, to, insulated: true }))
+  _ = send(api, layout, stocked_revision, [place(ids[0], 0, 0)] + joints)
   layout
 }
 
