@@ -1,18 +1,20 @@
 // These tests run the real server on a simulated network, disk and clock.
-import json
+import json { Json }
 import tasks
 import server/access_test { Customer }
 import server/request_search
 import server/scenarios { Reply, TestClient, anonymous, as_user, power_loss, start }
 import server/two_worlds
 import ./edits { Edit }
-import ./modules { Module }
+import ./halls { Obstacles }
+import ./modules { Label, Module }
+import ./polygon { Polygon }
 import ./sample_edits {
   connect, connect_each, connect_missing, disconnect, hand_over, insulate, lift, place, turn,
 }
 import ./samples {
   at, double, end, fork_balloon, fork_balloon_joints, fork_balloon_open_joints, hall, joint,
-  straight, turnout_balloon, turnout_balloon_joints,
+  rectangle, straight, turnout_balloon, turnout_balloon_joints,
 }
 
 fn with_server(scenario: fn()) { scenarios.run(main, scenario) }
@@ -262,8 +264,7 @@ test "a balloon loop is insulated and marked ready, until the hall shrinks" with
 
     expect show.mark_ready(show.cy, show.revision()).status() == 403
     expect show.mark_ready(show.bo, show.revision()).json_at("ready") == "true"
-    smaller = json.object().put("hall", hall()).finish().replace("20000", "8000")
-    layout = show.bo.patch(show.path, smaller)
+    layout = show.patch(show.bo, Patch { hall: SentHall { walls: rectangle(0, 0, 8000, 8000) } })
     expect layout.json_at("ready") == "false"
       and layout.text_at("problems.0.type") == "outside_walls"
   })
@@ -327,23 +328,44 @@ test "open ends nearly meet within 40 mm and 5 degrees, and only in the hall" wi
   })
 }
 
-// The data folder of the build at commit 70540d0, on 2027-01-08. Ann had just marked three open
-// balloons ready, at revision 9. Each is named for the length of its last straight, and that name
-// was also the request's idempotency key.
-const earlier_data = embed "../golden/70540d0/"
-const earlier_session = "s_f58bd2dc51fff632cd672b28bacbc2ce"  // It opens only that sample.
+const golden = embed "../golden/"
 
-fn with_earlier_data(scenario: fn(TestClient)) {
-  with_data(earlier_data, earlier_session, scenario)
+// The folder in golden/ that the build at this commit wrote on 2027-01-08, and Ann's session, which
+// opens only that sample.
+data EarlierData { commit: Str, session: Str }
+
+// Ann had just marked three open balloons ready, at revision 9. Each is named for the length of its
+// last straight, and that name was also the request's idempotency key.
+const before_missing_joints = EarlierData {
+  commit: "70540d0",
+  session: "s_f58bd2dc51fff632cd672b28bacbc2ce",
 }
 
-// Starts the server on a data folder from 2027-01-08, in which Ann has this session.
-fn with_data(files: [(Str, [u8])], session: Str, scenario: fn(TestClient)) {
+// Ann had just marked a balloon ready, at revision 9, with a gap at each end of its straight
+// of 800.
+const before_trains = EarlierData {
+  commit: "75e9d02",
+  session: "s_558cccaecf3860b41417e0293493d905",
+}
+
+// Ann had just marked two joined straights ready, at revision 5, with the first one's end b at an x
+// of 10003.
+const before_stray_ends_were_refused = EarlierData {
+  commit: "8c1c4ed",
+  session: "s_882f5af4ed8b0387dafcba5be876695d",
+}
+
+// Starts the server on that folder and on that day. The scenario is given Ann.
+fn with_earlier_data(earlier: EarlierData, scenario: fn(TestClient)) {
   scenarios.run(main, autostart: false, () => {
-    for (name, bytes) in files { scenarios.write_file("data/{name}", bytes) }
+    for (path, bytes) in golden {
+      name = path.strip_prefix("{earlier.commit}/") else continue
+      scenarios.write_file("data/{name}", bytes)
+    }
+
     scenarios.move_clock(scenarios.day * -52)
     start([])
-    scenario(as_user("ann").with_header("authorization", "Bearer {session}"))
+    scenario(as_user("ann").with_header("authorization", "Bearer {earlier.session}"))
   })
 }
 
@@ -357,7 +379,7 @@ fn Show.listed_at(ann: TestClient, index: Int) -> Show {
 
 test "a layout that an earlier build marked isn't ready if this one finds a problem"
     with scenarios {
-  with_earlier_data(ann => {
+  with_earlier_data(before_missing_joints, ann => {
     for _ in 0..2 {
       for index, (name, ready) in [("1000", "false"), ("994", "false"), ("959", "true")] {
         show = Show.listed_at(ann, index)
@@ -376,7 +398,7 @@ test "a layout that an earlier build marked isn't ready if this one finds a prob
 }
 
 test "a layout that an earlier build passed can be mended, and is then ready again" with scenarios {
-  with_earlier_data(ann => {
+  with_earlier_data(before_missing_joints, ann => {
     show = Show.listed_at(ann, 0)
     gaps: List<Edit> = [connect("6.b|0.c"), insulate("1.a-0.b")]
     expect show.send(ann, 9, gaps).json_at("ready") == "false"
@@ -386,7 +408,7 @@ test "a layout that an earlier build passed can be mended, and is then ready aga
 }
 
 test "repeating the request that an earlier build passed doesn't show it as ready" with scenarios {
-  with_earlier_data(ann => {
+  with_earlier_data(before_missing_joints, ann => {
     for index, name in ["1000", "994", "959"] {
       path = "{Show.listed_at(ann, index).path}/ready"
       repeated = ann.with_header("idempotency-key", name).post(path, `{"revision":9}`)
@@ -399,13 +421,8 @@ test "repeating the request that an earlier build passed doesn't show it as read
   })
 }
 
-// The data folder of the build at commit 75e9d02. Ann had just marked a balloon ready, at revision
-// 9, with a gap at each end of its straight of 800.
-const data_without_trains = embed "../golden/75e9d02/"
-const session_without_trains = "s_558cccaecf3860b41417e0293493d905"  // It opens only that sample.
-
 test "a layout that was ready before there were trains still is, with a train of 0" with scenarios {
-  with_data(data_without_trains, session_without_trains, ann => {
+  with_earlier_data(before_trains, ann => {
     path = Show.listed_at(ann, 0).path
     for reply in [ann.get(path), ann.get("{path}/assembly")] {
       expect reply.json_at("ready") == "true" and reply.int_at("revision") == 9
@@ -453,14 +470,9 @@ test "a module can't have an end far out in the hollow of its outline" with scen
   })
 }
 
-// The data folder of the build at commit 8c1c4ed. Ann had just marked two joined straights ready,
-// at revision 5, with the first one's end b at an x of 10003.
-const data_with_stray_end = embed "../golden/8c1c4ed/"
-const session_with_stray_end = "s_882f5af4ed8b0387dafcba5be876695d"  // It opens only that sample.
-
 test "a module that was saved with a stray end can be used, but a correction has to mend it"
     with scenarios {
-  with_data(data_with_stray_end, session_with_stray_end, ann => {
+  with_earlier_data(before_stray_ends_were_refused, ann => {
     show = Show.listed_at(ann, 0)
     (layout, path) = (ann.get(show.path), "/modules/{show.ids[0]}")
     expect layout.json_at("ready") == "true" and layout.int_at("revision") == 5
@@ -496,7 +508,7 @@ test "a layout keeps its train through a new name and a restart" with scenarios 
 }
 
 fn Show.set_train(self, planner: TestClient, length_mm: Int) -> Reply {
-  planner.patch(@path, json.object().put("longest_train_mm", length_mm).finish())
+  @patch(planner, Patch { longest_train_mm: length_mm })
 }
 
 // Its owner measures the one track of the module at this position.
@@ -579,52 +591,63 @@ test "a new train and a new name at once are both kept" with scenarios {
   })
 }
 
-// The members of a hall, as JSON.
-fn walls_to(x: Int) -> Text { `"walls":` + json.encode(samples.rectangle(0, 0, x, 20_000)) }
-
-fn pillar() -> Text {
-  `"obstacles":{"pillar":` + json.encode(samples.rectangle(5400, 4900, 5600, 5100)) + "}"
+// The body of a layout's PATCH. Whatever is none is left out.
+data Patch is Json {
+  name: Text? = none,
+  hall: SentHall? = none,
+  longest_train_mm: Int? = none,
+  revision: Int? = none,
 }
 
-fn Show.send_hall(self, planner: TestClient, members: Str) -> Reply {
-  planner.patch(@path, `{"hall":{` + members + "}}")
+data SentHall is Json { walls: Polygon, obstacles: Obstacles? = none }
+
+fn Show.patch(self, planner: TestClient, patch: Patch) -> Reply {
+  planner.patch(@path, json.encode(patch))
 }
+
+// This leaves out the obstacles.
+fn hall_to(x: Int) -> SentHall { SentHall { walls: rectangle(0, 0, x, 20_000) } }
+
+// The obstacle is under a show's first module.
+fn SentHall.with_obstacle(self, name: Label) -> SentHall {
+  SentHall { ..self, obstacles: Map.of_pairs([(name, rectangle(5400, 4900, 5600, 5100))]) }
+}
+
+fn hall_with_pillar() -> SentHall { hall_to(60_000).with_obstacle("pillar") }
 
 test "correcting the walls keeps another planner's pillar" with scenarios {
   with_server(() => {
     show = Show([straight()])
     _ = show.assemble("")
-    expect problem_types(show.send_hall(show.ann, "{walls_to(60_000)},{pillar()}"))
+    expect problem_types(show.patch(show.ann, Patch { hall: hall_with_pillar() }))
       == ["on_obstacle"]
 
-    corrected = show.send_hall(show.bo, walls_to(61_000))
+    corrected = show.patch(show.bo, Patch { hall: hall_to(61_000) })
     expect problem_types(corrected) == ["on_obstacle"]
-    expect corrected.json_at("hall") == "\{{walls_to(61_000)},{pillar()}}"
+    expect corrected.json_at("hall") == json.encode(hall_to(61_000).with_obstacle("pillar"))
   })
 }
 
 test "a layout's patch sets just what it gives, and keeps all that it leaves out" with scenarios {
-  post = pillar().replace("pillar", "post")
-  (name, train) = (each("", `"Fair"`), each("", "0"))
-  (sent_hall, new_hall) = each(
-    ("", "{walls_to(60_000)},{pillar()}"),
-    (walls_to(61_000), "{walls_to(61_000)},{pillar()}"),
-    ("{walls_to(61_000)},{post}", "{walls_to(61_000)},{post}"),
+  name: Text? = each(none, "Fair")
+  train: Int? = each(none, 0)
+  with_post = hall_to(61_000).with_obstacle("post")
+  halls: (SentHall?, SentHall) = each(
+    (none, hall_with_pillar()),
+    (hall_to(61_000), hall_to(61_000).with_obstacle("pillar")),
+    (with_post, with_post),
   )
 
-  var members = List<Text>()
-  if name != "" { members.push(`"name":` + name) }
-  if train != "" { members.push(`"longest_train_mm":` + train) }
-  if sent_hall != "" { members.push(`"hall":{` + sent_hall + "}") }
+  (sent_hall, new_hall) = halls
   with_server(() => {
     show = Show([])
-    expect show.send_hall(show.ann, "{walls_to(60_000)},{pillar()}").status() == 200
+    expect show.patch(show.ann, Patch { hall: hall_with_pillar() }).status() == 200
     expect show.set_train(show.ann, 3000).status() == 200
 
-    patched = show.bo.patch(show.path, "\{{members.join(",")}}")
-    expect patched.json_at("name") == if name == "" { `"ann's show"` } else { name }
-    expect patched.json_at("longest_train_mm") == if train == "" { "3000" } else { train }
-    expect patched.json_at("hall") == "\{{new_hall}}"
+    patched = show.patch(show.bo, Patch { name, hall: sent_hall, longest_train_mm: train })
+    expect patched.text_at("name") == (name else "ann's show")
+    expect patched.int_at("longest_train_mm") == (train else 3000)
+    expect patched.json_at("hall") == json.encode(new_hall)
   })
 }
 
@@ -646,24 +669,21 @@ test "a patch of nulls makes a revision that isn't ready, and keeps all else" wi
   })
 }
 
-fn Show.send_hall_from(self, planner: TestClient, revision: Int, members: Str) -> Reply {
-  planner.patch(@path, `{"hall":{` + members + `},"revision":` + "{revision}}")
-}
-
 test "a patch that names a revision is accepted only if that's the latest" with scenarios {
   with_server(() => {
     show = Show([straight()])
     seen = show.assemble("").int_at("revision")
-    before = show.send_hall(show.ann, "{walls_to(60_000)},{pillar()}").body
-    cleared = walls_to(61_000) + `,"obstacles":{}`
+    before = show.patch(show.ann, Patch { hall: hall_with_pillar() }).body
+    cleared = Patch { hall: SentHall { ..hall_to(61_000), obstacles: Map() } }
     for revision in [0, seen, seen + 2] {
-      refused = show.send_hall_from(show.bo, revision, cleared)
+      refused = show.patch(show.bo, Patch { ..cleared, revision })
       expect refused.status() == 409 and refused.text_at("error") == "changed_since"
     }
 
-    expect show.send_hall(show.bo, cleared.replace(`{}`, "null")).status() == 400
+    null_obstacles = json.encode(cleared).replace(`{}`, "null")
+    expect show.bo.patch(show.path, null_obstacles).status() == 400
     expect show.bo.get(show.path).body == before
-    expect show.send_hall_from(show.bo, seen + 1, cleared).json_at("problems") == "[]"
+    expect show.patch(show.bo, Patch { ..cleared, revision: seen + 1 }).json_at("problems") == "[]"
   })
 }
 
@@ -673,8 +693,8 @@ test "of two patches at once that name the same revision, only one is made" with
     (anns, bos) = simulate(
       only: [],
       () => tasks.all(
-        () => show.send_hall_from(show.ann, 1, "{walls_to(60_000)},{pillar()}"),
-        () => show.send_hall_from(show.bo, 1, walls_to(61_000)),
+        () => show.patch(show.ann, Patch { hall: hall_with_pillar(), revision: 1 }),
+        () => show.patch(show.bo, Patch { hall: hall_to(61_000), revision: 1 }),
       ),
     )
 
@@ -1021,15 +1041,11 @@ fn set_up_team(name: Str) -> Customer {
   show = Show { ann: organizer, bo: organizer, cy: exhibitor, path, ids }
   expect organizer.put("/modules/{ids[0]}", json.encode(module)).status() == 200
   expect organizer.patch("/modules/{ids[0]}", json.encode(module)).status() == 200
-  expect organizer.patch(
-    path,
-    json.object()
-      .put("name", "{name}'s fair")
-      .put("hall", hall())
-      .put("longest_train_mm", 3000)
-      .finish(),
-  ).status() == 200
-  expect show.send_hall_from(organizer, show.revision(), walls_to(20_000)).status() == 200
+  bare_hall = SentHall { ..hall_to(20_000), obstacles: Map() }
+  described = Patch { name: "{name}'s fair", hall: bare_hall, longest_train_mm: 3000 }
+  expect show.patch(organizer, described).status() == 200
+  walls_only = Patch { hall: hall_to(20_000), revision: show.revision() }
+  expect show.patch(organizer, walls_only).status() == 200
   seen = show.assemble("").int_at("revision")
 
   // These end where they began, so they can be sent again.
