@@ -1,91 +1,25 @@
 // These tests run the real server on a simulated network, disk and clock.
-import json { Json }
+import json
 import tasks
 import server/access_test { Customer }
 import server/request_search
 import server/scenarios { Reply, TestClient, anonymous, as_user, power_loss, start }
 import server/two_worlds
 import ./edits { Edit }
-import ./halls { Obstacles }
 import ./modules { Label, Module }
-import ./polygon { Polygon }
 import ./sample_edits {
   connect, connect_each, connect_missing, disconnect, hand_over, insulate, lift, place, turn,
 }
 import ./samples {
-  at, double, end, fork_balloon, fork_balloon_joints, fork_balloon_open_joints, hall, joint,
-  rectangle, straight, turnout_balloon, turnout_balloon_joints,
+  at, double, end, fork_balloon, fork_balloon_joints, fork_balloon_open_joints, rectangle, straight,
+  turnout_balloon, turnout_balloon_joints,
+}
+import ./scenes/club {
+  Patch, SentHall, Show, bring, give_role, hall_to, layout_with_train, problem_types, register,
+  sign_up, start_layout,
 }
 
-fn with_server(scenario: fn()) { scenarios.run(main, scenario) }
-
-fn sign_up(name: Str) -> TestClient {
-  as_user(name).with_login(anonymous().post("/join", "name={name}&password={name}+password", :form))
-}
-
-fn register(owner: TestClient, module: Module) -> Text {
-  owner.post("/modules", json.encode(module)).text_at("id")
-}
-
-// Returns the new layout's path.
-fn start_layout(organizer: TestClient) -> Text {
-  body = json.object().put("name", "{organizer.name}'s show").put("hall", hall()).finish()
-  "/layouts/{organizer.post("/layouts", body).text_at("id")}"
-}
-
-fn give_role(organizer: TestClient, path: Str, name: Str, role: Str) -> Reply {
-  organizer.post("{path}/members", json.object().put("name", name).put("role", role).finish())
-}
-
-// Returns the module's id.
-fn bring(owner: TestClient, path: Str, module: Module) -> Text {
-  id = register(owner, module)
-  expect owner.put("{path}/modules/{id}", "").status() == 204
-  id
-}
-
-// Ann organizes the layout, Bo plans it, and Cy has brought its modules.
-data Show { ann: TestClient, bo: TestClient, cy: TestClient, path: Text, ids: List<Text> }
-
-fn Show.new(modules: [Module]) -> Show {
-  (ann, bo, cy) = (sign_up("ann"), sign_up("bo"), sign_up("cy"))
-  path = start_layout(ann)
-  expect give_role(ann, path, "bo", "planner").status() == 204
-  expect give_role(ann, path, "cy", "exhibitor").status() == 204
-  Show { ann, bo, cy, path, ids: modules.map(module => bring(cy, path, module)) }
-}
-
-// The tests name a module by its position in `ids`, as in `lift("0")` or "0.b-1.a". This puts the
-// real ids in their JSON.
-fn Show.with_ids(self, take text: Text) -> Text {
-  for index, id in @ids {
-    text = text.replace(`"module":"` + "{index}\"", `"module":"` + "{id}\"")
-  }
-
-  text
-}
-
-fn Show.joint_json(self, text: Str) -> Text { @with_ids(json.encode(joint(text))) }
-
-fn Show.joints_json(self, joints: Str) -> Text {
-  @with_ids(json.encode(joints.words().map(text => joint(text))))
-}
-
-fn Show.revision(self) -> Int { @bo.get(@path).int_at("revision") }
-
-fn Show.send(self, planner: TestClient, revision: Int, edits: List<Edit>) -> Reply {
-  body = json.object().put("revision", revision).put("edits", edits).finish()
-  planner.post("{@path}/edits", @with_ids(body))
-}
-
-// Stands the first module in the hall, and makes these joints.
-fn Show.assemble(self, joints: Str) -> Reply {
-  @send(@bo, @revision(), [place("0", 5000)] + connect_each(joints))
-}
-
-fn Show.mark_ready(self, planner: TestClient, revision: Int) -> Reply {
-  planner.post("{@path}/ready", json.object().put("revision", revision).finish())
-}
+pub fn with_server(scenario: fn()) { scenarios.run(main, scenario) }
 
 fn log_in(name: Str, password: Str) -> Reply {
   anonymous().post("/login", json.object().put("name", name).put("password", password).finish())
@@ -270,10 +204,6 @@ test "a balloon loop is insulated and marked ready, until the hall shrinks" with
   })
 }
 
-fn problem_types(reply: Reply) -> List<Text> {
-  List.filled_by(reply.int_at("problems.size"), i => reply.text_at("problems.{i}.type"))
-}
-
 // The problem that an open balloon's last two ends are.
 fn Show.missing_joint(self, gap_mm: Int, angle: modules.Degrees) -> Text {
   problem = json.object()
@@ -434,11 +364,6 @@ test "a layout that was ready before there were trains still is, with a train of
   })
 }
 
-// Its owner corrects the x of the first module's end b.
-fn Show.move_end(self, x: Int) -> Reply {
-  @cy.patch("/modules/{@ids[0]}", `{"ends":{"b":{"x":` + "{x}}}}")
-}
-
 test "a correction can't put an end more than 100 mm outside its outline" with scenarios {
   with_server(() => {
     show = Show([straight(), straight()])
@@ -491,10 +416,6 @@ test "a module that was saved with a stray end can be used, but a correction has
   })
 }
 
-fn layout_with_train(length: Str) -> Text {
-  `{"name":"Show","hall":` + json.encode(hall()) + `,"longest_train_mm":` + length + "}"
-}
-
 test "a layout keeps its train through a new name and a restart" with scenarios {
   with_server(() => {
     ann = sign_up("ann")
@@ -505,10 +426,6 @@ test "a layout keeps its train through a new name and a restart" with scenarios 
     expect ann.get(path).int_at("longest_train_mm") == 3000
     expect ann.get("{path}/assembly").int_at("longest_train_mm") == 3000
   })
-}
-
-fn Show.set_train(self, planner: TestClient, length_mm: Int) -> Reply {
-  @patch(planner, Patch { longest_train_mm: length_mm })
 }
 
 // Its owner measures the one track of the module at this position.
@@ -537,8 +454,6 @@ test "a bad length or an exhibitor's train is refused, and changes nothing" with
       and show.bo.get("/layouts").int_at("layouts.size") == 1
   })
 }
-
-fn Show.limit(self) -> Int { @cy.get("{@path}/assembly").int_at("max_train_mm") }
 
 test "a balloon with gaps 800 mm apart takes a train of 800, and none longer" with scenarios {
   with_server(() => {
@@ -591,29 +506,12 @@ test "a new train and a new name at once are both kept" with scenarios {
   })
 }
 
-// The body of a layout's PATCH. Whatever is none is left out.
-data Patch is Json {
-  name: Text? = none,
-  hall: SentHall? = none,
-  longest_train_mm: Int? = none,
-  revision: Int? = none,
-}
-
-data SentHall is Json { walls: Polygon, obstacles: Obstacles? = none }
-
-fn Show.patch(self, planner: TestClient, patch: Patch) -> Reply {
-  planner.patch(@path, json.encode(patch))
-}
-
-// This leaves out the obstacles.
-fn hall_to(x: Int) -> SentHall { SentHall { walls: rectangle(0, 0, x, 20_000) } }
-
 // The obstacle is under a show's first module.
-fn SentHall.with_obstacle(self, name: Label) -> SentHall {
-  SentHall { ..self, obstacles: Map.of_pairs([(name, rectangle(5400, 4900, 5600, 5100))]) }
+fn with_obstacle(sent: SentHall, name: Label) -> SentHall {
+  SentHall { ..sent, obstacles: Map.of_pairs([(name, rectangle(5400, 4900, 5600, 5100))]) }
 }
 
-fn hall_with_pillar() -> SentHall { hall_to(60_000).with_obstacle("pillar") }
+fn hall_with_pillar() -> SentHall { with_obstacle(hall_to(60_000), "pillar") }
 
 test "correcting the walls keeps another planner's pillar" with scenarios {
   with_server(() => {
@@ -624,17 +522,17 @@ test "correcting the walls keeps another planner's pillar" with scenarios {
 
     corrected = show.patch(show.bo, Patch { hall: hall_to(61_000) })
     expect problem_types(corrected) == ["on_obstacle"]
-    expect corrected.json_at("hall") == json.encode(hall_to(61_000).with_obstacle("pillar"))
+    expect corrected.json_at("hall") == json.encode(with_obstacle(hall_to(61_000), "pillar"))
   })
 }
 
 test "a layout's patch sets just what it gives, and keeps all that it leaves out" with scenarios {
   name: Text? = each(none, "Fair")
   train: Int? = each(none, 0)
-  with_post = hall_to(61_000).with_obstacle("post")
+  with_post = with_obstacle(hall_to(61_000), "post")
   halls: (SentHall?, SentHall) = each(
     (none, hall_with_pillar()),
-    (hall_to(61_000), hall_to(61_000).with_obstacle("pillar")),
+    (hall_to(61_000), with_obstacle(hall_to(61_000), "pillar")),
     (with_post, with_post),
   )
 
@@ -987,7 +885,7 @@ test "a planner who can no longer see a layout can't get it by repeating a reque
       expect show.statuses_of_keyed_changes(seen) == [200, 200, 200]
     }
 
-    bos_place = "{show.path}/members/{show.ann.get("{show.path}/members").text_at("members.1.id")}"
+    bos_place = show.bos_place()
     expect show.ann.delete(if is_deleted { show.path } else { bos_place }).status() == 204
     expect show.statuses_of_keyed_changes(seen) == [404, 404, 404]
   })
@@ -1016,7 +914,7 @@ test "however someone's part ends, no repeat shows them another member's module"
     (own, seen) = (register(member, straight()), show.assemble("").int_at("revision"))
     expect show.send_every_write(member, own, seen).any(reply => reply.contains("Viaduct"))
 
-    bos_place = "{show.path}/members/{show.ann.get("{show.path}/members").text_at("members.1.id")}"
+    bos_place = show.bos_place()
     ended = match parting {
       :leaves => show.bo.delete(bos_place)
       :is_dismissed => show.ann.delete(bos_place)
