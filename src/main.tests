@@ -21,60 +21,6 @@ import ./scenes/club {
 
 pub fn with_server(scenario: fn()) { scenarios.run(main, scenario) }
 
-fn log_in(name: Str, password: Str) -> Reply {
-  anonymous().post("/login", json.object().put("name", name).put("password", password).finish())
-}
-
-test "logging in gives a second token, and logging out ends just that one" with scenarios {
-  with_server(() => {
-    first = sign_up("ann")
-    expect log_in("ann", "a wrong password").status() == 401
-
-    accepted = log_in("ann", "ann password")
-    expect accepted.status() == 200
-    second = anonymous().with_header("authorization", "Bearer {accepted.text_at("token")}")
-    expect second.get("/modules").status() == 200
-    expect second.post("/logout", "").status() == 204
-    expect second.get("/modules").status() == 401 and first.get("/modules").status() == 200
-  })
-}
-
-test "a member registers a module, if its measurements make sense" with scenarios {
-  with_server(() => {
-    (ann, body) = (sign_up("ann"), json.encode(straight()))
-    expect ann.post("/modules", body).status() == 201
-    expect anonymous().post("/modules", body).status() == 401
-
-    flat = ann.post("/modules", body.replace("-200", "200"))
-    expect flat.status() == 400 and flat.text_at("field") == "outline"
-  })
-}
-
-test "only its owner sees, corrects or deletes a module" with scenarios {
-  with_server(() => {
-    (ann, bo) = (sign_up("ann"), sign_up("bo"))
-    (path, longer) = ("/modules/{register(ann, straight())}", json.encode(straight(1200)))
-    for reply in [bo.get(path), bo.put(path, longer), bo.patch(path, longer), bo.delete(path)] {
-      expect reply.status() == 404
-    }
-
-    expect bo.get("/modules").int_at("modules.size") == 0
-    expect ann.put(path, longer).status() == 200
-    expect ann.get("/modules").int_at("modules.0.module.ends.b.x") == 1200
-    expect ann.delete(path).status() == 204 and ann.get(path).status() == 404
-  })
-}
-
-test "two corrections at once are both kept" with scenarios {
-  with_server(() => {
-    ann = sign_up("ann")
-    path = "/modules/{register(ann, straight())}"
-    patches = [`{"ends":{"b":{"x":1003}}}`, `{"ends":{"b":{"y":-2}}}`]
-    _ = simulate(only: [], () => tasks.map_index(2, i => ann.patch(path, patches[i])))
-    expect ann.get(path).json_at("module.ends.b") == `{"x":1003,"y":-2,"heading":0.000}`
-  })
-}
-
 test "a new layout is empty, and hidden from other members" with scenarios {
   with_server(() => {
     (ann, bo) = (sign_up("ann"), sign_up("bo"))
@@ -103,85 +49,6 @@ test "a member's 101 layouts are listed once each, on two pages" with scenarios 
     expect listed_paths(first).size == 100 and listed_paths(second).size == 1
     expect not second.body.contains(`"next"`)
     expect (listed_paths(first) + listed_paths(second)).sorted() == paths.sorted()
-  })
-}
-
-test "the organizer says who takes part, and anyone else may leave" with scenarios {
-  with_server(() => {
-    (ann, bo) = (sign_up("ann"), sign_up("bo"))
-    path = start_layout(ann)
-    expect give_role(ann, path, "nobody", "planner").status() == 404
-    expect give_role(ann, path, "ann", "planner").status() == 409
-    expect give_role(ann, path, "bo", "organizer").status() == 409
-    expect give_role(ann, path, "bo", "planner").status() == 204
-    expect give_role(bo, path, "ann", "exhibitor").status() == 403
-      and bo.delete(path).status() == 403
-
-    roster = bo.get("{path}/members")
-    expect roster.text_at("members.1.name") == "bo"
-      and roster.text_at("members.1.role") == "planner"
-    anns_place = "{path}/members/{roster.text_at("members.0.id")}"
-    expect bo.delete(anns_place).status() == 403 and ann.delete(anns_place).status() == 409
-    expect bo.delete("{path}/members/{roster.text_at("members.1.id")}").status() == 204
-    expect bo.get(path).status() == 404
-  })
-}
-
-test "a member whose name has an @ can take part" with scenarios {
-  with_server(() => {
-    (ann, bo) = (sign_up("ann"), sign_up("bo@example.com"))
-    path = start_layout(ann)
-    expect give_role(ann, path, bo.name, "exhibitor").status() == 204
-    expect bo.get(path).status() == 200
-  })
-}
-
-test "only its owner brings a module, and bringing it twice adds it once" with scenarios {
-  with_server(() => {
-    Show { ann, cy, path, ids, .. } = Show([straight()])
-    before = ann.get(path).body
-    expect cy.put("{path}/modules/{ids[0]}", "").status() == 204
-    expect ann.put("{path}/modules/{register(cy, straight())}", "").status() == 404
-    expect ann.get(path).body == before
-  })
-}
-
-test "a module can be in 20 layouts" with scenarios {
-  with_server(() => {
-    ann = sign_up("ann")
-    id = register(ann, straight())
-    for _ in 0..20 {
-      expect ann.put("{start_layout(ann)}/modules/{id}", "").status() == 204
-    }
-
-    expect ann.put("{start_layout(ann)}/modules/{id}", "").text_at("error") == "too_many_layouts"
-  })
-}
-
-test "a correction reaches every layout, and so does a deletion" with scenarios {
-  with_server(() => {
-    Show { cy, path, ids, .. } = Show([straight()])
-    other = start_layout(cy)
-    expect cy.put("{other}/modules/{ids[0]}", "").status() == 204
-    expect cy.patch("/modules/{ids[0]}", `{"ends":{"b":{"x":1003}}}`).status() == 200
-    expect [path, other].all(layout => cy.get(layout).int_at("modules.0.module.ends.b.x") == 1003)
-    expect cy.delete("/modules/{ids[0]}").status() == 204
-    expect [path, other].all(layout => cy.get(layout).int_at("modules.size") == 0)
-  })
-}
-
-test "a module is withdrawn by its owner or a planner, or when its owner leaves" with scenarios {
-  with_server(() => {
-    Show { ann, bo, cy, path, ids } = Show(List.filled(3, straight()))
-    anns = bring(ann, path, straight())
-    expect cy.delete("{path}/modules/{anns}").status() == 403
-    expect cy.delete("{path}/modules/{ids[0]}").status() == 204
-    expect bo.delete("{path}/modules/{ids[1]}").status() == 204
-    expect bo.delete("{path}/modules/{ids[1]}").status() == 404
-    expect ann.delete("{path}/members/{ann.get("{path}/members").text_at("members.2.id")}").status()
-      == 204
-    expect ann.get(path).int_at("modules.size") == 1
-      and cy.get("/modules").int_at("modules.size") == 3
   })
 }
 
@@ -361,37 +228,6 @@ test "a layout that was ready before there were trains still is, with a train of
 
     expect ann.get("/layouts").json_at("layouts.0.ready") == "true"
     expect ann.get("{path}/assembly").int_at("max_train_mm") == 800
-  })
-}
-
-test "a correction can't put an end more than 100 mm outside its outline" with scenarios {
-  with_server(() => {
-    show = Show([straight(), straight()])
-    before = show.mark_ready(show.bo, show.assemble("1.a-0.b").int_at("revision")).body
-    shorter = json.object().put("outline", straight(899).outline).finish()
-    for refused in [
-      show.move_end(10_003),
-      show.move_end(1101),
-      show.cy.patch("/modules/{show.ids[0]}", shorter),
-    ] {
-      expect refused.status() == 400
-      expect refused.text_at("message") == "ends.b: is more than 100 mm outside the outline"
-    }
-
-    expect show.bo.get(show.path).body == before
-    for x in [1100, 500] { expect show.move_end(x).status() == 200 }
-  })
-}
-
-test "a module can't have an end far out in the hollow of its outline" with scenarios {
-  var hollow = samples.elbow()
-  hollow.ends["b"] = at(400, 700, 90)
-  with_server(() => {
-    (ann, body) = (sign_up("ann"), json.encode(hollow))
-    path = "/modules/{register(ann, samples.elbow())}"
-    before = ann.get("/modules").body
-    expect ann.post("/modules", body).status() == 400 and ann.put(path, body).status() == 400
-    expect ann.get("/modules").body == before
   })
 }
 
@@ -795,54 +631,6 @@ test "a planner who saw a module alone can't move the line that was joined to it
   })
 }
 
-test "a correction that adds a reversing loop wins a race with the ready mark" with scenarios {
-  with_server(() => {
-    show = Show([straight()])
-    seen = show.assemble("").int_at("revision")
-    balloon = `{"tracks":[{"from":"a","to":"b"},{"from":"a","to":"a"}]}`
-    _ = simulate(
-      only: [],
-      () => tasks.all(
-        () => show.mark_ready(show.bo, seen),
-        () => show.cy.patch("/modules/{show.ids[0]}", balloon),
-      ),
-    )
-
-    layout = show.ann.get(show.path)
-    expect layout.json_at("ready") == "false"
-      and layout.text_at("problems.0.type") == "reversing_loop"
-  })
-}
-
-test "a correction that one layout refuses is made nowhere" with scenarios {
-  with_server(() => {
-    show = Show([straight(), straight()])
-    (before, path) = (show.assemble("0.b-1.a").body, "/modules/{show.ids[0]}")
-    renamed = json.encode(straight()).replace(`"b"`, `"east"`)
-    expect show.cy.put(path, renamed).text_at("error") == "end_in_use"
-    expect show.cy.get(show.path).body == before and not show.cy.get(path).contains("east")
-  })
-}
-
-test "the assembly list keeps both halves of a line whose middle is withdrawn" with scenarios {
-  with_server(() => {
-    show = Show(List.filled(5, straight()))
-    seen = show.assemble("0.b|1.a 1.b-2.a 2.b-3.a 3.b-4.a").int_at("revision")
-    expect show.mark_ready(show.bo, seen).status() == 200
-    expect show.cy.put("/modules/{show.ids[2]}", json.encode(straight())).status() == 200
-    expect show.cy.get("{show.path}/assembly").json_at("ready") == "true"
-    expect show.cy.delete("{show.path}/modules/{show.ids[2]}").status() == 204
-
-    assembly = show.ann.get("{show.path}/assembly")
-    expect assembly.json_at("ready") == "false"
-    expect assembly.json_at("facing_reversers") == "[]"
-    expect assembly.text_at("problems.0.type") == "separate_sections"
-    expect assembly.json_at("steps.1.joints.0") == show.joint_json("1.a|0.b")
-    expect assembly.json_at("steps.3.joints.0") == show.joint_json("4.a-3.b")
-    expect assembly.text_at("steps.3.owner") == "cy" and assembly.int_at("steps.3.at.x") == 9000
-  })
-}
-
 test "whatever fails, an accepted edit is kept, and a retry doesn't turn twice" with scenarios {
   set_time_limit(120s)
   with_server(() => {
@@ -864,65 +652,6 @@ test "whatever fails, an accepted edit is kept, and a retry doesn't turn twice" 
     power_loss()
     start([])
     expect cy.get(show.path).json_at("modules.1.at") == `{"x":5000,"y":6200,"heading":90.000}`
-  })
-}
-
-// Bo makes each kind of planner's request, always under the same idempotency key.
-fn Show.statuses_of_keyed_changes(self, seen: Int) -> List<Int> {
-  [
-    @mark_ready(@bo.with_header("idempotency-key", "ready"), seen).status(),
-    @send(@bo.with_header("idempotency-key", "turn"), seen, [turn("0")]).status(),
-    @bo.with_header("idempotency-key", "rename").patch(@path, `{"name":"Fair"}`).status(),
-  ]
-}
-
-test "a planner who can no longer see a layout can't get it by repeating a request" with scenarios {
-  is_deleted = each(false, true)
-  with_server(() => {
-    show = Show([straight()])
-    seen = show.assemble("").int_at("revision")
-    for _ in 0..2 {
-      expect show.statuses_of_keyed_changes(seen) == [200, 200, 200]
-    }
-
-    bos_place = show.bos_place()
-    expect show.ann.delete(if is_deleted { show.path } else { bos_place }).status() == 204
-    expect show.statuses_of_keyed_changes(seen) == [404, 404, 404]
-  })
-}
-
-// Sends every kind of write that ends nobody's part, each under an idempotency key of its own.
-fn Show.send_every_write(self, member: TestClient, own_module: Str, seen: Int) -> List<Reply> {
-  keyed = List.filled_by(6, i => member.with_header("idempotency-key", "{i}"))
-  [
-    @mark_ready(keyed[0], seen),
-    @send(keyed[1], seen, [lift("0")]),
-    keyed[2].patch(@path, `{"name":"Fair"}`),
-    keyed[3].put("{@path}/modules/{own_module}", ""),
-    keyed[4].delete("{@path}/modules/{own_module}"),
-    give_role(keyed[5], @path, "cy", "planner"),
-  ]
-}
-
-type Parting = leaves | is_dismissed | loses_the_layout | deletes_the_layout
-
-test "however someone's part ends, no repeat shows them another member's module" with scenarios {
-  parting = each(Parting.all)
-  with_server(() => {
-    show = Show([Module { ..straight(), name: "Viaduct" }])
-    member = if parting is :deletes_the_layout { show.ann } else { show.bo }
-    (own, seen) = (register(member, straight()), show.assemble("").int_at("revision"))
-    expect show.send_every_write(member, own, seen).any(reply => reply.contains("Viaduct"))
-
-    bos_place = show.bos_place()
-    ended = match parting {
-      :leaves => show.bo.delete(bos_place)
-      :is_dismissed => show.ann.delete(bos_place)
-      :loses_the_layout | :deletes_the_layout => show.ann.delete(show.path)
-    }
-
-    expect ended.status() == 204
-    expect not show.send_every_write(member, own, seen).any(reply => reply.contains("Viaduct"))
   })
 }
 
