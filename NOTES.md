@@ -81,7 +81,6 @@ There are three reasons, of which the last two keep rule 8.
 
 ### Power, reversers and trains
 - Power passes through every joint that isn't insulated, and every track, however the turnouts are set.
-  An end's left rail is the one on the left, looking out of the module.
 - Two open ends that meet as closely as a loop has to are wired as a joint that isn't insulated. They're still
   listed as open, halt a run, and don't make one section of two. Ends that only nearly meet pass no power.
 - Going through the joints in order, a reverser goes to the side with fewer ends, unless that's cramped
@@ -91,7 +90,6 @@ There are three reasons, of which the last two keep rule 8.
 - A `has_reverser` track doesn't face the district at its own end. Nor does it face itself, if its two ends are
   joined to each other.
 - When the train changes polarities, any district's may change. The districts and their numbers never do.
-- While `train_too_long` or `reversing_loop` is listed, feeds and reversers are those for a train of 0.
 - A run may go along a `has_reverser` track, and may come back over its own track by way of a loop.
 
 ### Measurements and requests
